@@ -1,0 +1,44 @@
+// The tree of tasks.
+import ./paths { TaskPath }
+import ./task { Report, Task }
+
+// This only keeps a runaway script from using up the memory.
+pub const max_tasks = 100_000
+
+pub data BoardIsFull {}
+
+pub type Node {
+  pub readonly task: Task = Task.new(),
+  pub readonly children: Map<Text, Node> = Map(),
+}
+
+// The root has no name and takes no reports. It's the implied parent of the top-level tasks.
+pub type Board { pub readonly root: Node = Node {}, room: Int }
+
+pub fn Board.new(room: Size = max_tasks) -> Board { Board { room } }
+
+// Adds the task and any missing ancestors, so a child may report before its parent does.
+pub fn Board.record(edit self, path: TaskPath, report: Report) {
+  claim if fails { identical(self, old self) }
+
+  new_tasks = @root.count_missing(path.names)
+  if new_tasks > @room { fail BoardIsFull {} }
+  @room -= new_tasks
+  @root.record(path.names, report)
+}
+
+fn Node.count_missing(self, names: [Text]) -> Size {
+  [name, ..] = names else return 0
+  child = @children.get(name) else return names.size
+  child.count_missing(names[1..])
+}
+
+fn Node.record(edit self, names: [Text], report: Report) {
+  [name, ..] = names else return @task.merge(report)
+  @children.get_or_insert(name, Node {}).record(names[1..], report)
+}
+
+pub fn Node.find(self, names: [Text]) -> read Node? {
+  [name, ..] = names else return self
+  (try @children.get(name)).find(names[1..])
+}
