@@ -24,6 +24,9 @@ pub type Task {
 
 pub fn Task.new() -> Task { Task {} }
 
+// False for a task that only starts and finishes, or only groups others.
+pub fn Task.has_units(self) -> Bool { @total is not none or @done > 0 }
+
 fn larger(known: Int?, reported: Int?) -> Int? {
   first = known else return reported
   max(first, reported else first)

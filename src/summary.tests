@@ -1,0 +1,74 @@
+import ./helpers { Bench }
+import ./task { Report }
+
+test "children count by their weights, at every level" {
+  var bench = Bench.new()
+  bench.plan("release/build", weight: 3)
+  bench.plan("release/upload")
+  bench.report("release/build/linux", 1, 2)
+  bench.finish("release/build/mac")
+  expect bench.at("release/build").millionths == 750_000
+  expect bench.overall().millionths == 562_500
+  expect bench.at("release/build").state == :running
+    and bench.at("release/upload").state == :planned
+}
+
+test "a parent's own units count as one more child" {
+  var bench = Bench.new()
+  bench.report("a", 1, 2)
+  bench.plan("a/b", weight: 4)
+  expect bench.at("a").millionths == 100_000
+}
+
+test "units that were counted before the total was known aren't lost" {
+  var bench = Bench.new()
+  bench.report("scan", 30)
+  expect bench.overall().millionths == 0
+  bench.report("scan", total: 120)
+  expect bench.overall().millionths == 250_000
+  bench.report("scan", total: 300)
+  expect bench.overall().millionths == 100_000
+}
+
+test "a count at or past its total is still short of complete" {
+  var bench = Bench.new()
+  bench.report("a", each(10, 11), each(0, 10))
+  expect bench.overall().state == :running and bench.overall().millionths == whole - 1
+}
+
+test "a finished parent waits for its grandchild, however light" {
+  var bench = Bench.new()
+  bench.send("a/heavy", Report { stage: :finished, weight: Int.max_value() })
+  bench.report("a/b/c")
+  bench.finish("a/b")
+  bench.finish("a")
+  expect bench.at("a").state == :running and bench.at("a").millionths == whole - 1
+  bench.finish("a/b/c")
+  expect bench.at("a").state == :complete and bench.overall().millionths == whole
+}
+
+test "a late child reopens a complete parent" {
+  var bench = Bench.new()
+  bench.finish("a")
+  bench.plan("a/b")
+  expect bench.at("a").state == :running
+}
+
+test "a parent that has reported isn't complete until it says so" {
+  var bench = Bench.new()
+  bench.report("a")
+  bench.finish("a/b")
+  expect bench.at("a").state == :running
+}
+
+test "an empty board isn't complete" { expect Bench.new().overall().state == :planned }
+
+test "the largest figures don't overflow" {
+  var bench = Bench.new()
+  most = Int.max_value()
+  for path in ["a", "b", "c"] {
+    bench.send(path, Report { stage: :started, weight: most, total: most, done: most / 2 + 1 })
+  }
+
+  expect bench.overall().millionths == 500_000
+}
