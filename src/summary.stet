@@ -1,4 +1,5 @@
 // Works out how each branch of the board stands.
+import json { Json }
 import ./board { Node }
 import ./task { Task, Units, Weight }
 
@@ -24,6 +25,8 @@ pub type Summary {
     every child in @children { child.state is :complete }
   }
   claim (@millionths == whole) == (@state is :complete)
+
+pub Summary is Json
 
 // True if every task in the branch has reported that it's finished. An implied one only groups its
 // children, and so needs no report.

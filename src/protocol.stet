@@ -1,0 +1,28 @@
+// What goes over the socket: a line of JSON for each request, and a line for its reply.
+import json { Json }
+import ./summary { Summary }
+import ./task { Units, Weight }
+
+// This has room for the longest path, even if all of it is escaped.
+pub const max_request_bytes = 64 << 10
+
+pub type Request = plan(Update) | report(Update) | finish(Update) | status(Query)
+
+pub data Update {
+  task: Text,
+  parent: Text = "",
+  weight: Weight? = none,
+  total: Units? = none,
+  done: Units = 0,
+}
+
+// With no task, a query is about the whole board.
+pub data Query { task: Text? = none, parent: Text = "" }
+
+pub type Reply = ok | status(Status) | refused(Refusal)
+
+pub data Status { tree: Summary }
+pub data Refusal { reason: Text }
+
+pub Request is Json { tag = :member("type") }
+pub Reply is Json { tag = :member("type") }
