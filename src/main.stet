@@ -1,10 +1,81 @@
-// board: one progress board for nested, parallel scripts.
+// board: one progress board for nested, parallel scripts. It's both the daemon and its client.
 import cli
+import io
+import settings
+import system
+import ./client
+import ./daemon
+import ./protocol { Query, Request, Update }
+import ./task { Units, Weight }
 
 // Combines progress reports from nested, parallel scripts.
-data Options is cli.Cli {}
+data Options {
+  parent: Text?,  // the task that TASK is part of, if not $BOARD_PARENT
+  command: Command,
+}
+
+type Command =
+  | serve                        // run the daemon
+  | plan(task: Text, Figures)    // announce a task, or its weight or total, without working on it
+  | report(task: Text, Figures)  // say that this script is working on a task, and how far it is
+  | finish(task: Text, Figures)  // say that a task's own work is finished
+  | status(task: Text?)          // show the whole board, or one branch
+
+data Figures {
+  weight: Weight?,  // the task's share of its parent, beside its siblings' (1 if never given)
+  total: Units?,    // how many units it has
+  done: Units = 0,  // how many are done so far, in all
+}
+
+Options is cli.Cli { parent as "--parent PATH", command as "COMMAND" }
+Figures is cli.Cli {}
+
+const exit_refused: u8 = 1
+const exit_no_answer: u8 = 3
+
+fn board_folder() -> Path {
+  settings.path("BOARD_DIR")
+    else settings.path("XDG_RUNTIME_DIR/progress-board")
+    else settings.path("HOME/.local/state/progress-board")
+    else fail settings.invalid("BOARD_DIR", "it isn't set, and nor is HOME")
+}
+
+fn Figures.update(self, task: Str, parent: Str) -> Update {
+  Update { task, parent, weight: @weight, total: @total, done: @done }
+}
+
+fn complain(exit_code: u8, message: Str) -> u8 {
+  io.report(exit_code, "board: {system.unquoted_line(message)}")
+}
+
+fn run_daemon(folder: Path) -> u8 {
+  daemon.serve(folder) catch e { return complain(exit_refused, "{e}") }
+  0
+}
+
+fn run_client(folder: Path, request: Request) -> u8 {
+  reply = client.ask(folder, request) catch e {
+    return complain(exit_no_answer, "no answer from a daemon in {folder.display()}: {e}")
+  }
+
+  match reply {
+    :ok => {}
+    :status(_) => Console.print(reply.encode())
+    :refused(refusal) => return complain(exit_refused, refusal.reason)
+  }
+
+  0
+}
 
 fn main() -> u8 {
-  _ = cli.read<Options>("board") catch e { return cli.report(e) }
-  0
+  options = cli.read<Options>("board") catch e { return cli.report(e) }
+  folder = board_folder()
+  parent: Text = options.parent else "{settings.text("BOARD_PARENT") else ""}"
+  match options.command {
+    :serve => run_daemon(folder)
+    :plan(task, figures) => run_client(folder, :plan(figures.update(task, parent)))
+    :report(task, figures) => run_client(folder, :report(figures.update(task, parent)))
+    :finish(task, figures) => run_client(folder, :finish(figures.update(task, parent)))
+    :status(task) => run_client(folder, :status(Query { task, parent }))
+  }
 }

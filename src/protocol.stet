@@ -26,3 +26,7 @@ pub data Refusal { reason: Text }
 
 pub Request is Json { tag = :member("type") }
 pub Reply is Json { tag = :member("type") }
+
+pub fn Reply.encode(self) -> Text {
+  json.encode_deep(self) catch _ { panic("the depth of a path is limited") }
+}

@@ -1,4 +1,4 @@
-fn Service.ask(edit self, line: Str) -> Text { json.encode_deep(@answer(line)) }
+fn Service.ask(edit self, line: Str) -> Text { @answer(line).encode() }
 
 test "a report shows in the status" {
   var service = Service.new()

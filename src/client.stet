@@ -1,0 +1,24 @@
+// Asks the daemon one thing.
+import error
+import json
+import net
+import streams
+import system
+import tasks
+import ./peers
+import ./protocol { Reply, Request }
+
+// A script shouldn't hang on a daemon that has been stopped.
+const patience = 10s
+
+pub fn ask(folder: Path, request: Request) -> Reply {
+  tasks.limit_waits(patience, () => {
+    daemon = net.connect_at("{folder}/socket")
+    if not peers.is_trusted_daemon(daemon) { fail error.other("it's another user's") }
+
+    daemon.add(json.encode(request) + "\n")
+    var lines = streams.LineReader.new(system.no_limit)
+    if not daemon.next_line(edit lines) { fail error.other("it hung up") }
+    json.decode<Reply>(lines.line())
+  })
+}

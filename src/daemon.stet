@@ -1,0 +1,58 @@
+// Listens on the socket, and gives each client a task of its own.
+import error
+import io
+import net
+import sockets
+import streams
+import tasks
+import ./peers
+import ./protocol { Refusal, Reply, max_request_bytes }
+import ./service { Service }
+
+// Only one request is answered at a time, so each sees the board whole.
+shared port Requests = Service { answer }
+
+// Serves until a signal asks it to stop.
+pub fn serve(folder: Path) {
+  io.make_private_folders(folder)
+
+  // The system releases the lock however this process ends, so it's never left stale.
+  _lock = io.lock("{folder}/", 0s) catch io.Error { reason: :busy, .. } {
+    fail error.other("another daemon is already serving {folder.display()}")
+  }
+
+  listener = net.listen_at("{folder}/socket")
+  with Requests = Service.new() {
+    _ = sockets.until_signal([:int, :term], 5s, () => {
+      tasks.workers(tasks.unlimited, next: () => listener.next_client(), work: serve_client)
+    })
+  }
+}
+
+fn serve_client(client: net.Conn) {
+  claim before Requests.answer(_) { peers.is_trusted_client(client) returned true }
+
+  if not peers.is_trusted_client(client) { return refuse(client, "this board is another user's") }
+
+  var lines = streams.LineReader.new_fail_fast(max_request_bytes)
+  loop {
+    // A line that was cut short, as when its sender dies, is a failure here and is never read.
+    has_line = client.next_line(edit lines) catch e {
+      if e.cause is :long_line(..) {
+        refuse(client, "a request can't be over {max_request_bytes} bytes")
+      }
+
+      return
+    }
+
+    if not has_line { return }
+    send(client, Requests.answer(lines.line()))
+  }
+}
+
+fn refuse(client: net.Conn, reason: Str) { send(client, :refused(Refusal { reason })) }
+
+fn send(client: net.Conn, reply: Reply) {
+  // A client may leave without its replies. The reports that it had sent by then still count.
+  _ = Net.write(client, reply.encode() + "\n")
+}

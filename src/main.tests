@@ -1,0 +1,72 @@
+// These tests run the daemon and its clients on a simulated machine.
+import json
+import tasks
+import server/scenarios { CommandResult, HostProcess, run_command, start_command }
+import ./protocol { Reply }
+import ./summary { Summary }
+
+fn with_machine(scene: fn()) {
+  scenarios.run(main, autostart: false, settings: ["BOARD_DIR=run"], scene: scene)
+}
+
+fn start_daemon() -> HostProcess {
+  process = start_command("serve")
+  _ = tasks.sleep(1s)
+  process
+}
+
+fn with_daemon(scene: fn()) {
+  with_machine(() => {
+    _ = start_daemon()
+    scene()
+  })
+}
+
+fn run_ok(arguments: Str) { expect run_command(arguments) == CommandResult {} }
+
+fn tree(task: Str) -> Summary {
+  printed = run_command("status {task}").stdout
+  some(:status(status)) = json.try_decode<Reply>(printed) else panic("not a status: {printed}")
+  status.tree
+}
+
+test "a parent comes from the option, or else from the environment" with scenarios {
+  with_daemon(() => {
+    run_ok("BOARD_PARENT=release report build --total 4 --done 1")
+    run_ok("BOARD_PARENT=other finish test --parent release")
+    expect tree("release").millionths == 625_000
+    expect tree("").children.size == 1
+  })
+}
+
+test "clients that report at once, some twice, are each counted once" with scenarios {
+  with_daemon(() => {
+    _ = tasks.map_index(24, n => run_ok("report all/t{n % 3} --total 8 --done {n % 12 / 3 + 1}"))
+    expect tree("all").children.map(child => child.done) == [4, 4, 4]
+  })
+}
+
+test "each kind of failure has its exit code" with scenarios {
+  with_machine(() => {
+    expect run_command("status").exit_code == 3
+    expect run_command("report a --weight 0").exit_code == 2
+    _ = start_daemon()
+    expect run_command("status a")
+      == CommandResult { exit_code: 1, stderr: "board: there's no task a\n" }
+  })
+}
+
+test "a second daemon refuses to start, until the first has gone" with scenarios {
+  with_machine(() => {
+    first = start_daemon()
+    expect run_command("serve")
+      == CommandResult { exit_code: 1, stderr: "board: another daemon is already serving run\n" }
+    run_ok("plan a")
+
+    first.signal(:kill)
+    second = start_daemon()
+    run_ok("plan a")
+    second.signal(:term)
+    expect second.wait_for_exit(1s) == 0
+  })
+}
