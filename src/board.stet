@@ -1,5 +1,6 @@
 // The tree of tasks.
 import ./paths { TaskPath }
+import ./processes { ProcessId }
 import ./task { Report, Task }
 
 // This only keeps a runaway script from using up the memory.
@@ -34,6 +35,8 @@ fn Node.count_missing(self, names: [Text]) -> Size {
 }
 
 fn Node.record(edit self, names: [Text], report: Report) {
+  decreases names.size
+
   [name, ..] = names else return @task.merge(report)
   @children.get_or_insert(name, Node {}).record(names[1..], report)
 }
@@ -41,4 +44,10 @@ fn Node.record(edit self, names: [Text], report: Report) {
 pub fn Node.find(self, names: [Text]) -> read Node? {
   [name, ..] = names else return self
   (try @children.get(name)).find(names[1..])
+}
+
+// Adds the processes that this branch's unfinished tasks depend on.
+pub fn Node.collect_processes(self, edit found: Set<ProcessId>) {
+  if @task.is_open() and @task.process is some(process) { found.add(process) }
+  for _, child in @children { child.collect_processes(edit found) }
 }

@@ -30,10 +30,11 @@ pub fn serve(folder: Path) {
 }
 
 fn serve_client(client: net.Conn) {
-  claim before Requests.answer(_) { peers.is_trusted_client(client) returned true }
+  claim before Requests.answer(_, _) { peers.is_trusted_client(client) returned true }
 
   if not peers.is_trusted_client(client) { return refuse(client, "this board is another user's") }
 
+  sender = peers.pid_of(client)
   var lines = streams.LineReader.new_fail_fast(max_request_bytes)
   loop {
     // A line that was cut short, as when its sender dies, is a failure here and is never read.
@@ -46,7 +47,7 @@ fn serve_client(client: net.Conn) {
     }
 
     if not has_line { return }
-    send(client, Requests.answer(lines.line()))
+    send(client, Requests.answer(lines.line(), sender))
   }
 }
 

@@ -1,16 +1,27 @@
 // A board that a test can report to in one short line.
 import ./board { Board }
 import ./paths { TaskPath }
-import ./summary { Summary, summarize }
+import ./processes { Pid, ProcessId }
+import ./summary { Conditions, Summary, summarize }
 import ./task { Report, Units, Weight }
 
-pub type Bench { board: Board = Board.new() }
+pub type Bench { board: Board = Board.new(), sender: Pid = 1, alive: Set<ProcessId> = Set() }
 
 pub fn Bench.new() -> Bench { Bench {} }
 
+fn process(pid: Pid) -> ProcessId { ProcessId { pid, start_time: pid } }
+
+// The next reports come from this process. One with a higher ID is younger.
+pub fn Bench.switch_to(edit self, pid: Pid) { @sender = pid }
+
+pub fn Bench.kill(edit self, pid: Pid) { _ = @alive.swap_remove(process(pid)) }
+
 pub fn Bench.send(edit self, path: Str, report: Report) {
-  @board.record(TaskPath.parse("", path), report)
+  @alive.add(process(@sender))
+  @board.record(TaskPath.parse("", path), Report { ..report, process: process(@sender) })
 }
+
+fn Bench.conditions(self) -> Conditions { Conditions { alive: @alive } }
 
 pub fn Bench.plan(edit self, path: Str, weight: Weight? = none) {
   @send(path, Report { stage: :planned, weight })
@@ -22,9 +33,9 @@ pub fn Bench.report(edit self, path: Str, done: Units = 0, total: Units? = none)
 
 pub fn Bench.finish(edit self, path: Str) { @send(path, Report { stage: :finished }) }
 
-pub fn Bench.overall(self) -> Summary { summarize("", @board.root) }
+pub fn Bench.overall(self) -> Summary { summarize("", @board.root, @conditions()) }
 
 pub fn Bench.at(self, path: Str) -> Summary {
   node = @board.root.find(TaskPath.parse("", path).names) else panic("there's no task {path}")
-  summarize(path, node)
+  summarize(path, node, @conditions())
 }

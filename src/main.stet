@@ -5,7 +5,8 @@ import settings
 import system
 import ./client
 import ./daemon
-import ./protocol { Query, Request, Update }
+import ./processes { Pid }
+import ./protocol { Query, Reporter, Request, Update }
 import ./task { Units, Weight }
 
 // Combines progress reports from nested, parallel scripts.
@@ -25,6 +26,7 @@ data Figures {
   weight: Weight?,  // the task's share of its parent, beside its siblings' (1 if never given)
   total: Units?,    // how many units it has
   done: Units = 0,  // how many are done so far, in all
+  pid: Pid?,        // the process that does the work, if not the one that ran this command
 }
 
 Options is cli.Cli { parent as "--parent PATH", command as "COMMAND" }
@@ -41,7 +43,8 @@ fn board_folder() -> Path {
 }
 
 fn Figures.update(self, task: Str, parent: Str) -> Update {
-  Update { task, parent, weight: @weight, total: @total, done: @done }
+  process: Reporter = if @pid is some(pid) { :pid(pid) } else { :senders_parent }
+  Update { task, parent, process, weight: @weight, total: @total, done: @done }
 }
 
 fn complain(exit_code: u8, message: Str) -> u8 {

@@ -2,6 +2,7 @@
 import net
 import sockets
 import unix
+import ./processes { Pid }
 
 const root_user = 0
 
@@ -16,6 +17,12 @@ pub fn is_trusted_client(connection: net.Conn) -> Bool {
 
 pub fn is_trusted_daemon(connection: net.Conn) -> Bool {
   Sockets.peer_credentials(connection) is :known(peer) and may_use(Process.user(), peer.user)
+}
+
+// Returns none if the peer is outside this process's PID namespace.
+pub fn pid_of(connection: net.Conn) -> Pid? {
+  :known(peer) = Sockets.peer_credentials(connection) else return none
+  Pid.of(peer.process)
 }
 
 test "a board is for its own user and root" {

@@ -1,5 +1,6 @@
 // What goes over the socket: a line of JSON for each request, and a line for its reply.
 import json { Json }
+import ./processes { Pid }
 import ./summary { Summary }
 import ./task { Units, Weight }
 
@@ -11,10 +12,14 @@ pub type Request = plan(Update) | report(Update) | finish(Update) | status(Query
 pub data Update {
   task: Text,
   parent: Text = "",
+  process: Reporter = :sender,
   weight: Weight? = none,
   total: Units? = none,
   done: Units = 0,
 }
+
+// The process that an update speaks for. The sender is whichever one opened the connection.
+pub type Reporter = sender | senders_parent | pid(Pid)
 
 // With no task, a query is about the whole board.
 pub data Query { task: Text? = none, parent: Text = "" }

@@ -1,9 +1,10 @@
 // Answers requests from the board.
 import json
-import ./board { Board, BoardIsFull, max_tasks }
+import ./board { Board, BoardIsFull, Node, max_tasks }
 import ./paths { BadPath, TaskPath }
-import ./protocol { Query, Refusal, Reply, Request, Status, Update }
-import ./summary { summarize }
+import ./processes { CannotInspect, Pid, ProcessId }
+import ./protocol { Query, Refusal, Reply, Reporter, Request, Status, Update }
+import ./summary { Conditions, summarize }
 import ./task { Report, Stage }
 
 pub type Service { board: Board }
@@ -11,12 +12,13 @@ pub type Service { board: Board }
 pub fn Service.new() -> Service { Service { board: Board.new() } }
 
 // Returns the reply to one line from a client. A request that's refused changes nothing.
-pub fn Service.answer(edit self, line: [u8]) -> Reply {
-  @carry_out(json.decode_strict<Request>(line)) catch failure {
+pub fn Service.answer(edit self, line: [u8], sender: Pid?) -> Reply {
+  @carry_out(json.decode_strict<Request>(line), sender) catch failure {
     reason = match failure {
       json.Error(e) => "bad request: {e}"
       BadPath(problem) => copy problem.message
       BoardIsFull(_) => "the board is full, at {max_tasks} tasks"
+      CannotInspect(e) => "can't check on process {e.pid}: {e.reason}"
       Refusal(refusal) => copy refusal.reason
     }
 
@@ -24,17 +26,18 @@ pub fn Service.answer(edit self, line: [u8]) -> Reply {
   }
 }
 
-fn Service.carry_out(edit self, request: Request) -> Reply {
+fn Service.carry_out(edit self, request: Request, sender: Pid?) -> Reply {
   match request {
-    :plan(update) => @record(:planned, update)
-    :report(update) => @record(:started, update)
-    :finish(update) => @record(:finished, update)
+    :plan(update) => @record(:planned, update, sender)
+    :report(update) => @record(:started, update, sender)
+    :finish(update) => @record(:finished, update, sender)
     :status(query) => :status(@status(query))
   }
 }
 
-fn Service.record(edit self, stage: Stage, update: Update) -> Reply {
-  report = Report { stage, weight: update.weight, total: update.total, done: update.done }
+fn Service.record(edit self, stage: Stage, update: Update, sender: Pid?) -> Reply {
+  process = identify(update.process, sender)
+  report = Report { stage, process, weight: update.weight, total: update.total, done: update.done }
   @board.record(TaskPath.parse(update.parent, update.task), report)
   :ok
 }
@@ -48,5 +51,24 @@ fn Service.status(self, query: Query) -> Status {
 
   path = names.join("/")
   node = @board.root.find(names) else fail Refusal { reason: "there's no task {path}" }
-  Status { tree: summarize(path, node) }
+  Status { tree: summarize(path, node, Conditions { alive: living_processes(node) }) }
+}
+
+fn identify(reporter: Reporter, sender: Pid?) -> ProcessId? {
+  match (reporter, sender) {
+    (:pid(pid), _) | (:sender, some(pid)) => processes.identify(pid)
+    (:senders_parent, some(pid)) => processes.identify_parent(pid)
+    (_, none) => fail Refusal { reason: "the daemon can't see processes in your PID namespace" }
+  }
+}
+
+// Processes are checked for each question, and not on a timer, so an answer is never out of date.
+fn living_processes(node: Node) -> Set<ProcessId> {
+  var needed = Set<ProcessId>(), alive = Set<ProcessId>()
+  node.collect_processes(edit needed)
+  for process in needed {
+    if processes.is_alive(process) { alive.add(process) }
+  }
+
+  alive
 }

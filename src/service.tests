@@ -1,10 +1,21 @@
-fn Service.ask(edit self, line: Str) -> Text { @answer(line).encode() }
+import unix { FakeMachine, FakeProcess, ProcessInfo }
+import ./summary { Summary }
+
+fn process(parent: Int, start_time: Int) -> ProcessInfo {
+  ProcessInfo { name: "sh", parent, memory: none, start_time }
+}
+
+// Requests come from process 7, a child of 6.
+with Process = FakeProcess.new(),
+  Machine = FakeMachine { processes: Map.of_pairs([(6, process(1, 100)), (7, process(6, 200))]) }
+
+fn Service.ask(edit self, line: Str) -> Text { @answer(line, 7).encode() }
 
 test "a report shows in the status" {
   var service = Service.new()
   expect service.ask(`{"type":"report","task":"b","parent":"a","weight":2,"total":8,"done":2}`)
     == `{"type":"ok"}`
-  :status(status) = service.answer(`{"type":"status","task":"a/b"}`) else panic("no status")
+  :status(status) = service.answer(`{"type":"status","task":"a/b"}`, 7) else panic("no status")
   expect status.tree.name == "a/b" and status.tree.weight == 2 and status.tree.millionths == 250_000
 }
 
@@ -22,7 +33,7 @@ table BadRequest | line: Str                                | reason: Str {
 test "a bad request is refused with its reason, and changes nothing" {
   var service = Service.new()
   bad = each(BadRequest.all)
-  expect service.answer(bad.line) is :refused(refusal) and refusal.reason.contains(bad.reason)
+  expect service.answer(bad.line, 7) is :refused(refusal) and refusal.reason.contains(bad.reason)
   expect service.board.root.children.is_empty()
 }
 
@@ -36,5 +47,43 @@ test "a damaged request is answered" (position: u8, byte: u8) {
   var service = Service.new()
   var line = copy `{"type":"report","task":"b","parent":"a","weight":2,"total":8,"done":2}`.bytes
   line[Int(position) % line.size] = byte
-  expect (service.answer(line) is :ok) == (service.board.root.children.size == 1)
+  expect (service.answer(line, 7) is :ok) == (service.board.root.children.size == 1)
+}
+
+fn Service.tree(edit self) -> Summary {
+  :status(status) = @answer(`{"type":"status"}`, 7) else panic("no status")
+  status.tree
+}
+
+test "a report speaks for its sender, the sender's parent or a named process" {
+  var service = Service.new()
+  _ = service.ask(`{"type":"report","task":"a"}`)
+  _ = service.ask(`{"type":"report","task":"b","process":"senders_parent"}`)
+  _ = service.ask(`{"type":"report","task":"c","process":{"pid":6}}`)
+  _ = service.ask(`{"type":"report","task":"d","process":{"pid":99}}`)
+  expect service.tree().children.map(child => child.pid) == [7, 6, 6, none]
+
+  _ = Machine.processes.swap_remove(7)
+  expect service.tree().children.map(child => child.state)
+    == [:abandoned, :running, :running, :abandoned]
+}
+
+test "a new process with the same ID doesn't keep a task alive" {
+  var service = Service.new()
+  _ = service.ask(`{"type":"report","task":"a"}`)
+  Machine.processes[7] = process(6, 201)
+  expect service.tree().state == :blocked
+}
+
+test "a process that can't be checked isn't taken for dead" {
+  var service = Service.new()
+  _ = service.ask(`{"type":"report","task":"a"}`)
+  Machine.process.answer_next(:failed(:too_many))
+  expect service.ask(`{"type":"status"}`).contains("can't check on process 7")
+  expect service.tree().state == :running
+}
+
+test "a sender in another PID namespace is refused" {
+  var service = Service.new()
+  expect service.answer(`{"type":"report","task":"a"}`, none) is :refused(_)
 }

@@ -1,6 +1,7 @@
 // Works out how each branch of the board stands.
 import json { Json }
 import ./board { Node }
+import ./processes { Pid, ProcessId }
 import ./task { Task, Units, Weight }
 
 pub const whole = 1_000_000
@@ -8,12 +9,23 @@ pub const whole = 1_000_000
 // The share of a branch that's done, always rounded down.
 pub type Millionths = Int where 0 <= it <= whole
 
-pub type State = planned | running | complete
+pub type State =
+  | planned
+  | running
+  | abandoned  // Its process died before it finished.
+  | blocked    // Something below it is abandoned.
+  | complete
+
+pub fn State.cannot_finish(self) -> Bool { self is :abandoned | :blocked }
+
+// What a summary needs to know besides the reports.
+pub data Conditions { alive: Set<ProcessId> }
 
 // How a task stands, together with everything below it.
 pub type Summary {
   pub readonly name: Text,
   pub readonly state: State,
+  pub readonly pid: Pid?,
   pub readonly weight: Weight,
   pub readonly millionths: Millionths,
   pub readonly done: Units,
@@ -35,17 +47,29 @@ spec fn is_all_finished(node: Node) -> Bool {
     and every _, child in node.children { is_all_finished(child) }
 }
 
-pub fn summarize(name: Str, node: Node) -> Summary {
+spec fn has_lost_process(task: Task, alive: Set<ProcessId>) -> Bool {
+  task.stage is :planned | :started and not (task.process is some(process) and alive.has(process))
+}
+
+spec fn has_lost_any_process(node: Node, alive: Set<ProcessId>) -> Bool {
+  has_lost_process(node.task, alive)
+    or any _, child in node.children { has_lost_any_process(child, alive) }
+}
+
+pub fn summarize(name: Str, node: Node, conditions: Conditions) -> Summary {
   claim (result.state is :complete) == is_all_finished(node)
+  claim (result.state is :abandoned) == has_lost_process(node.task, conditions.alive)
+  claim (result.state is :abandoned | :blocked) == has_lost_any_process(node, conditions.alive)
 
   var children = List<Summary>()
-  for child_name, child in node.children { children.push(summarize(child_name, child)) }
+  for child_name, child in node.children { children.push(summarize(child_name, child, conditions)) }
 
   task = node.task
-  state = state_of(task, children)
+  state = state_of(task, children, conditions)
   Summary {
     name,
     state,
+    pid: task.process?.pid,
     weight: task.weight else 1,
     millionths: if state is :complete { whole } else { min(progress(task, children), whole - 1) },
     done: task.done,
@@ -54,7 +78,11 @@ pub fn summarize(name: Str, node: Node) -> Summary {
   }
 }
 
-fn state_of(task: Task, children: [Summary]) -> State {
+fn state_of(task: Task, children: [Summary], conditions: Conditions) -> State {
+  is_alive = task.process is some(process) and conditions.alive.has(process)
+  if task.is_open() and not is_alive { return :abandoned }
+  if children.any(child => child.state.cannot_finish()) { return :blocked }
+
   has_no_work_left = task.stage is :finished or (task.stage is :implied and children.size > 0)
   if has_no_work_left and children.all(child => child.state is :complete) { return :complete }
   has_begun =

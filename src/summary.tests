@@ -72,3 +72,29 @@ test "the largest figures don't overflow" {
 
   expect bench.overall().millionths == 500_000
 }
+
+test "a death abandons its task and blocks all above it, until a retry" {
+  var bench = Bench.new()
+  bench.report("a/other")
+  bench.finish("a")
+  bench.switch_to(2)
+  bench.report("a/b/c", 4, 10)
+  bench.finish("a/earlier")
+  bench.kill(2)
+  expect ["a/b/c", "a/b", "a", "a/other", "a/earlier"].map(path => bench.at(path).state)
+    == [:abandoned, :blocked, :blocked, :running, :complete]
+
+  bench.switch_to(3)
+  bench.report("a/b/c", 1, 10)
+  expect bench.overall().state == :running and bench.at("a/b/c").done == 4
+}
+
+test "a plan dies with its planner, unless a worker has taken it up" {
+  var bench = Bench.new()
+  bench.plan("a")
+  bench.plan("b")
+  bench.switch_to(2)
+  bench.report("b")
+  bench.kill(1)
+  expect bench.at("a").state == :abandoned and bench.at("b").state == :running
+}

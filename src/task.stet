@@ -2,6 +2,7 @@
 //
 // Every figure in a report is a running total, and merging keeps the largest. That's what makes a
 // repeated or late report harmless.
+import ./processes { ProcessId }
 
 pub type Units = Int where 0 <= it, "can't be negative"
 pub type Weight = Int where 1 <= it, "has to be at least 1"
@@ -13,10 +14,17 @@ pub type Stage =
   | started
   | finished
 
-pub data Report { stage: Stage, weight: Weight? = none, total: Units? = none, done: Units = 0 }
+pub data Report {
+  stage: Stage,
+  process: ProcessId? = none,  // none if it had already ended when its report was read
+  weight: Weight? = none,
+  total: Units? = none,
+  done: Units = 0,
+}
 
 pub type Task {
   pub readonly stage: Stage = :implied,
+  pub readonly process: ProcessId? = none,
   pub readonly weight: Weight? = none,
   pub readonly total: Units? = none,
   pub readonly done: Units = 0,
@@ -26,6 +34,19 @@ pub fn Task.new() -> Task { Task {} }
 
 // False for a task that only starts and finishes, or only groups others.
 pub fn Task.has_units(self) -> Bool { @total is not none or @done > 0 }
+
+// True if the task still needs its process.
+pub fn Task.is_open(self) -> Bool { @stage is :planned | :started }
+
+// A task passes from the script that planned it to the one that works on it, and from there to a
+// retry, which is a younger process. An older one only gets it back by raising the count, so that a
+// late report can't hide the death of the process that came after it.
+fn Task.passes_to_sender(self, report: Report) -> Bool {
+  if report.stage != @stage { return Int(report.stage) > Int(@stage) }
+  sender = report.process else return false
+  holder = @process else return true
+  sender.is_younger_than(holder) or report.done > @done
+}
 
 fn larger(known: Int?, reported: Int?) -> Int? {
   first = known else return reported
@@ -37,6 +58,7 @@ pub fn Task.merge(edit self, report: Report) {
   claim @done == max(old @done, report.done)
   claim (@stage is :finished) == (old @stage is :finished or report.stage is :finished)
 
+  if @passes_to_sender(report) { @process = report.process }
   if Int(report.stage) > Int(@stage) { @stage = report.stage }
   @weight = larger(@weight, report.weight)
   @total = larger(@total, report.total)

@@ -28,3 +28,30 @@ test "reaching the total doesn't finish a task" {
 test "any reports give the same figures backward and twice over" (reports: List<Report>) {
   expect merged(reports).has_same_figures(merged(reports.reversed() + reports))
 }
+
+const script = ProcessId { pid: 900, start_time: 10 }
+const worker = ProcessId { pid: 901, start_time: 10 }
+const retry = ProcessId { pid: 5, start_time: 20 }
+
+fn count_from(process: ProcessId?, done: Units) -> Report {
+  Report { stage: :started, process, done }
+}
+
+test "a task belongs to its youngest worker, whichever report comes first" {
+  plan = Report { stage: :planned, process: script }
+  for reports in [[plan, count_from(worker, 0)], [count_from(script, 0), count_from(worker, 0)]] {
+    expect merged(reports).process == worker and merged(reports.reversed()).process == worker
+  }
+
+  expect merged([count_from(worker, 7), count_from(retry, 1), count_from(worker, 7)]).process
+    == retry
+}
+
+test "a script gets its task back from a subshell by counting on" {
+  expect merged([count_from(worker, 3), count_from(script, 4)]).process == script
+}
+
+test "a report from a dead process takes a task from its planner, but not from a worker" {
+  expect merged([Report { stage: :planned, process: script }, count_from(none, 1)]).process is none
+  expect merged([count_from(retry, 1), count_from(none, 9)]).process == retry
+}
