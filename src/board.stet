@@ -19,13 +19,13 @@ pub type Board { pub readonly root: Node = Node {}, room: Int }
 pub fn Board.new(room: Size = max_tasks) -> Board { Board { room } }
 
 // Adds the task and any missing ancestors, so a child may report before its parent does.
-pub fn Board.record(edit self, path: TaskPath, report: Report) {
+pub fn Board.record(edit self, path: TaskPath, report: Report, now: MonotonicTime) {
   claim if fails { identical(self, old self) }
 
   new_tasks = @root.count_missing(path.names)
   if new_tasks > @room { fail BoardIsFull {} }
   @room -= new_tasks
-  @root.record(path.names, report)
+  @root.record(path.names, report, now)
 }
 
 fn Node.count_missing(self, names: [Text]) -> Size {
@@ -34,11 +34,13 @@ fn Node.count_missing(self, names: [Text]) -> Size {
   child.count_missing(names[1..])
 }
 
-fn Node.record(edit self, names: [Text], report: Report) {
+fn Node.record(edit self, names: [Text], report: Report, now: MonotonicTime) {
   decreases names.size
 
-  [name, ..] = names else return @task.merge(report)
-  @children.get_or_insert(name, Node {}).record(names[1..], report)
+  [name, ..] = names else return @task.merge(report, now)
+
+  // allow(deep-input): a path has at most 32 names.
+  @children.get_or_insert(name, Node {}).record(names[1..], report, now)
 }
 
 pub fn Node.find(self, names: [Text]) -> read Node? {

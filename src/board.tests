@@ -1,5 +1,5 @@
 fn Board.count(edit self, path: Str, done: Size) {
-  @record(TaskPath.parse("", path), Report { stage: :started, done })
+  @record(TaskPath.parse("", path), Report { stage: :started, done }, Clock.monotonic())
 }
 
 fn Board.task(self, path: Str) -> Task? { @root.find(TaskPath.parse("", path).names)?.task }

@@ -5,7 +5,12 @@ import ./processes { Pid, ProcessId }
 import ./summary { Conditions, Summary, summarize }
 import ./task { Report, Units, Weight }
 
-pub type Bench { board: Board = Board.new(), sender: Pid = 1, alive: Set<ProcessId> = Set() }
+pub type Bench {
+  board: Board = Board.new(),
+  sender: Pid = 1,
+  alive: Set<ProcessId> = Set(),
+  now: MonotonicTime = MonotonicTime.distant_past(),
+}
 
 pub fn Bench.new() -> Bench { Bench {} }
 
@@ -18,7 +23,7 @@ pub fn Bench.kill(edit self, pid: Pid) { _ = @alive.swap_remove(process(pid)) }
 
 pub fn Bench.send(edit self, path: Str, report: Report) {
   @alive.add(process(@sender))
-  @board.record(TaskPath.parse("", path), Report { ..report, process: process(@sender) })
+  @board.record(TaskPath.parse("", path), Report { ..report, process: process(@sender) }, @now)
 }
 
 fn Bench.conditions(self) -> Conditions { Conditions { alive: @alive } }

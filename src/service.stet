@@ -38,7 +38,7 @@ fn Service.carry_out(edit self, request: Request, sender: Pid?) -> Reply {
 fn Service.record(edit self, stage: Stage, update: Update, sender: Pid?) -> Reply {
   process = identify(update.process, sender)
   report = Report { stage, process, weight: update.weight, total: update.total, done: update.done }
-  @board.record(TaskPath.parse(update.parent, update.task), report)
+  @board.record(TaskPath.parse(update.parent, update.task), report, Clock.monotonic())
   :ok
 }
 

@@ -2,6 +2,7 @@
 //
 // Every figure in a report is a running total, and merging keeps the largest. That's what makes a
 // repeated or late report harmless.
+import ./pace { Pace, Sample }
 import ./processes { ProcessId }
 
 pub type Units = Int where 0 <= it, "can't be negative"
@@ -28,6 +29,10 @@ pub type Task {
   pub readonly weight: Weight? = none,
   pub readonly total: Units? = none,
   pub readonly done: Units = 0,
+  pub readonly started_at: MonotonicTime? = none,
+  pub readonly changed_at: MonotonicTime? = none,  // when a report last had any news
+  pace: Pace? = none,
+  process_done: Units = 0,  // the count of its present process, which for a retry starts low
 }
 
 pub fn Task.new() -> Task { Task {} }
@@ -53,16 +58,41 @@ fn larger(known: Int?, reported: Int?) -> Int? {
   max(first, reported else first)
 }
 
-pub fn Task.merge(edit self, report: Report) {
+pub fn Task.merge(edit self, report: Report, now: MonotonicTime) {
   // The count is the largest that any one report gave, so it's never a sum.
   claim @done == max(old @done, report.done)
   claim (@stage is :finished) == (old @stage is :finished or report.stage is :finished)
 
-  if @passes_to_sender(report) { @process = report.process }
+  before = copy self
+  if @passes_to_sender(report) {
+    @process = report.process
+    @process_done = 0
+  }
+
+  if report.process == @process { @process_done = max(@process_done, report.done) }
   if Int(report.stage) > Int(@stage) { @stage = report.stage }
   @weight = larger(@weight, report.weight)
   @total = larger(@total, report.total)
   @done = max(@done, report.done)
+
+  has_news = not @has_same_figures(before)
+    or @process_done > before.process_done
+    or @process != before.process
+  if has_news and before.stage is not :finished { @note_time(now) }
+}
+
+fn Task.note_time(edit self, now: MonotonicTime) {
+  @changed_at = now
+  if @stage is :planned { return }
+
+  @started_at = @started_at else now
+  sample = Sample { at: now, done: @done }
+  if edit @pace is some(pace) { pace.add(sample) } else { @pace = Pace.new(sample) }
+}
+
+// How much longer its own units should take, if that can be measured.
+pub fn Task.time_left(self, now: MonotonicTime) -> Duration? {
+  (try @pace).time_left(try @total, now)
 }
 
 fn Task.has_same_figures(self, other: Task) -> Bool {
@@ -73,15 +103,20 @@ fn Task.has_same_figures(self, other: Task) -> Bool {
 }
 
 // Two reports leave the same figures in either order, and however often they come.
-pub fn order_and_repeats_are_harmless(task: Task, first: Report, second: Report) -> Bool {
+pub fn order_and_repeats_are_harmless(
+  task: Task,
+  first: Report,
+  second: Report,
+  now: MonotonicTime,
+) -> Bool {
   claim result
 
   var in_order = copy task, jumbled = copy task
-  in_order.merge(first)
-  in_order.merge(second)
-  jumbled.merge(second)
-  jumbled.merge(first)
-  jumbled.merge(second)
-  jumbled.merge(first)
+  in_order.merge(first, now)
+  in_order.merge(second, now)
+  jumbled.merge(second, now)
+  jumbled.merge(first, now)
+  jumbled.merge(second, now)
+  jumbled.merge(first, now)
   in_order.has_same_figures(jumbled)
 }

@@ -1,6 +1,9 @@
+fn second(number: Int) -> MonotonicTime { MonotonicTime.distant_past() + 1s * number }
+
+// The reports come a second apart.
 fn merged(reports: [Report]) -> Task {
   var task = Task.new()
-  for report in reports { task.merge(report) }
+  for index, report in reports { task.merge(report, second(index)) }
   task
 }
 
@@ -54,4 +57,21 @@ test "a script gets its task back from a subshell by counting on" {
 test "a report from a dead process takes a task from its planner, but not from a worker" {
   expect merged([Report { stage: :planned, process: script }, count_from(none, 1)]).process is none
   expect merged([count_from(retry, 1), count_from(none, 9)]).process == retry
+}
+
+test "counts from before the total was known still give the pace" {
+  expect merged([count(0), count(2)]).time_left(second(1)) is none
+  expect merged([count(0), count(2), Report { stage: :started, total: 12 }]).time_left(second(1))
+    == 5s
+}
+
+test "a repeat isn't news, but a retry that's catching up is" {
+  first_try = [count_from(worker, 7), count_from(worker, 7), count_from(worker, 6)]
+  expect merged(first_try).changed_at == second(0)
+  expect merged(first_try + [count_from(retry, 1), count_from(retry, 2)]).changed_at == second(4)
+}
+
+test "a task's time runs from its start to its finish" {
+  task = merged([Report { stage: :planned }, count(1), Report { stage: :finished }, count(2)])
+  expect task.started_at == second(1) and task.changed_at == second(2)
 }
