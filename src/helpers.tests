@@ -19,6 +19,8 @@ fn process(pid: Pid) -> ProcessId { ProcessId { pid, start_time: pid } }
 // The next reports come from this process. One with a higher ID is younger.
 pub fn Bench.switch_to(edit self, pid: Pid) { @sender = pid }
 
+pub fn Bench.wait(edit self, time: Duration) { @now += time }
+
 pub fn Bench.kill(edit self, pid: Pid) { _ = @alive.swap_remove(process(pid)) }
 
 pub fn Bench.send(edit self, path: Str, report: Report) {
@@ -26,7 +28,7 @@ pub fn Bench.send(edit self, path: Str, report: Report) {
   @board.record(TaskPath.parse("", path), Report { ..report, process: process(@sender) }, @now)
 }
 
-fn Bench.conditions(self) -> Conditions { Conditions { alive: @alive } }
+fn Bench.conditions(self) -> Conditions { Conditions { now: @now, alive: @alive } }
 
 pub fn Bench.plan(edit self, path: Str, weight: Weight? = none) {
   @send(path, Report { stage: :planned, weight })

@@ -33,11 +33,7 @@ pub fn Pace.time_left(self, total: Units, now: MonotonicTime) -> Duration? {
 
   // Time since the last count goes toward the next unit, but no further. So the estimate runs down
   // between counts, and stops running down if the task is stuck.
-  left = try scaled(span, total - @latest.done, counted)
+  micros = try span.micros().mul_div(total - @latest.done, counted, :floor)
+  left = try Duration.checked_from_micros(micros)
   left - min(left, min(now - @latest.at, span / counted))
-}
-
-// Returns none if the result would be tens of thousands of years.
-pub fn scaled(time: Duration, numerator: Int, denominator: Int) -> Duration? {
-  Duration.checked_from_micros(try time.micros().mul_div(numerator, denominator, :floor))
 }

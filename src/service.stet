@@ -51,7 +51,12 @@ fn Service.status(self, query: Query) -> Status {
 
   path = names.join("/")
   node = @board.root.find(names) else fail Refusal { reason: "there's no task {path}" }
-  Status { tree: summarize(path, node, Conditions { alive: living_processes(node) }) }
+  Status {
+    tree: summarize(path, node, Conditions {
+      now: Clock.monotonic(),
+      alive: living_processes(node),
+    }),
+  }
 }
 
 fn identify(reporter: Reporter, sender: Pid?) -> ProcessId? {

@@ -1,6 +1,8 @@
 // Works out how each branch of the board stands.
 import json { Json }
+import time
 import ./board { Node }
+import ./estimate { Estimate, Outlook, Part, combine }
 import ./processes { Pid, ProcessId }
 import ./task { Task, Units, Weight }
 
@@ -19,7 +21,7 @@ pub type State =
 pub fn State.cannot_finish(self) -> Bool { self is :abandoned | :blocked }
 
 // What a summary needs to know besides the reports.
-pub data Conditions { alive: Set<ProcessId> }
+pub data Conditions { now: MonotonicTime, alive: Set<ProcessId> }
 
 // How a task stands, together with everything below it.
 pub type Summary {
@@ -30,6 +32,9 @@ pub type Summary {
   pub readonly millionths: Millionths,
   pub readonly done: Units,
   pub readonly total: Units?,
+  pub readonly since_start: time.Seconds?,   // since work began anywhere in the branch
+  pub readonly since_change: time.Seconds?,  // since there was news from anywhere in it
+  pub readonly estimate: Estimate?,
   pub readonly children: List<Summary>,
 }
   // A parent is never complete while a child isn't, and only what's complete is at 100%.
@@ -37,8 +42,18 @@ pub type Summary {
     every child in @children { child.state is :complete }
   }
   claim (@millionths == whole) == (@state is :complete)
+  // Only running work has a finishing time, and it's never before a child's.
+  claim if @state is :planned | :abandoned | :blocked | :complete { @estimate is none }
+  claim if @estimate is some(own) {
+    every child in @children {
+      if child.estimate is some(below) { below.left <= own.left }
+    }
+  }
 
-pub Summary is Json
+pub Summary is Json {
+  since_start as "seconds_since_start"
+  since_change as "seconds_since_change"
+}
 
 // True if every task in the branch has reported that it's finished. An implied one only groups its
 // children, and so needs no report.
@@ -74,8 +89,24 @@ pub fn summarize(name: Str, node: Node, conditions: Conditions) -> Summary {
     millionths: if state is :complete { whole } else { min(progress(task, children), whole - 1) },
     done: task.done,
     total: task.total,
+    since_start: ages(task.started_at, children, child => child.since_start, conditions.now).max(),
+    since_change: ages(task.changed_at, children, child => child.since_change, conditions.now)
+      .min(),
+    estimate: if state is :running { estimate_for(task, children, conditions.now) } else { none },
     children,
   }
+}
+
+// How long ago something happened, for the task and for each child that it has happened to.
+fn ages(
+  own: MonotonicTime?,
+  children: [Summary],
+  age_of: fn(Summary) -> Duration?,
+  now: MonotonicTime,
+) -> List<Duration> {
+  var found = children.filter_map(age_of)
+  if own is some(moment) { found.push(now - moment) }
+  found
 }
 
 fn state_of(task: Task, children: [Summary], conditions: Conditions) -> State {
@@ -112,4 +143,38 @@ fn own_progress(task: Task) -> Millionths {
   total = task.total else return 0
   if task.done == 0 { return 0 }
   task.done.mul_div(whole, max(total, task.done), :floor) else panic("a share fits in an Int")
+}
+
+fn estimate_for(task: Task, children: [Summary], now: MonotonicTime) -> Estimate? {
+  claim if result is some(own) {
+    every child in children {
+      if child.estimate is some(below) { below.left <= own.left }
+    }
+  }
+
+  var parts = children.map(child => Part { weight: child.weight, outlook: child.outlook() })
+  if task.has_units() {
+    parts.push(Part { weight: 1, outlook: own_outlook(task, now) })
+  }
+
+  combine(parts)
+}
+
+fn own_outlook(task: Task, now: MonotonicTime) -> Outlook {
+  (some(started_at), some(changed_at)) = (task.started_at, task.changed_at) else return :waiting
+  if task.stage is :finished { return :finished(changed_at - started_at) }
+  left = task.time_left(now) else return :unmeasured(now - started_at)
+  :measured(now - started_at, Estimate { left })
+}
+
+fn Summary.outlook(self) -> Outlook {
+  if @state is :planned { return :waiting }
+  (some(elapsed), some(since_change)) =
+    (@since_start, @since_change) else panic("work that has begun has its times")
+  if @estimate is some(estimate) { return :measured(elapsed, estimate) }
+  if @state is :complete { return :finished(elapsed - since_change) }
+
+  // A guess from this task's weight could undercut what's known about the work going on inside it.
+  if @children.any(child => child.state is not :planned | :complete) { return :unknowable }
+  :unmeasured(elapsed)
 }

@@ -1,0 +1,71 @@
+import ./helpers { Bench }
+
+// After ten seconds, release/build is a quarter done. So it will take 40 seconds in all.
+fn building() -> Bench {
+  var bench = Bench.new()
+  bench.report("release")
+  bench.plan("release/build", weight: 2)
+  bench.report("release/build", 0, 100)
+  bench.wait(10s)
+  bench.report("release/build", 25)
+  bench
+}
+
+test "parallel children finish with the slowest, however light it is" {
+  var bench = building()
+  expect bench.overall().estimate == Estimate { left: 30s }
+  bench.report("release/docs", 0, 100)
+  bench.wait(2s)
+  bench.report("release/docs", 1)
+  expect bench.overall().estimate == Estimate { left: 198s }
+}
+
+test "planned children come afterward, and are guessed from their weights" {
+  var bench = building()
+  bench.plan("release/test", weight: 3)
+  bench.plan("release/upload/mirror")
+  expect bench.overall().estimate == Estimate { left: 30s + 60s + 20s, is_rough: true }
+}
+
+test "a child with no total is guessed from its siblings, until it's overdue" {
+  var bench = building()
+  bench.finish("release/build")
+  bench.finish("release/untimed")
+  bench.report("release/sign")
+  bench.wait(2s)
+  expect bench.overall().estimate == Estimate { left: 3s, is_rough: true }
+  bench.wait(4s)
+  expect bench.overall().estimate is none
+}
+
+test "a guess never undercuts what's measured further down" {
+  var bench = building()
+  bench.plan("release/docs/slow", weight: 1000)
+  bench.report("release/docs/slow", 0, 1000)
+  bench.wait(2s)
+  bench.report("release/docs/slow", 1)
+  bench.report("release/docs/uncounted")
+  bench.wait(5s)  // This is overdue now, so release/docs has no estimate.
+  expect bench.at("release/docs/slow").estimate is not none and bench.overall().estimate is none
+}
+
+test "nothing is promised for a parent whose known children are all complete" {
+  var bench = building()
+  bench.finish("release/build")
+  expect bench.overall().estimate is none
+}
+
+test "an abandoned task takes away the estimates above it, and no others" {
+  var bench = building()
+  bench.switch_to(2)
+  bench.report("release/docs", 0, 100)
+  bench.wait(2s)
+  bench.report("release/docs", 50)
+  bench.kill(2)
+  expect bench.at(each("release", "release/docs")).estimate is none
+  expect bench.overall().estimate is none and bench.at("release/build").estimate is not none
+
+  bench.switch_to(3)
+  bench.finish("release/docs")
+  expect bench.overall().estimate is not none
+}
