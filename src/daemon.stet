@@ -13,7 +13,7 @@ import ./service { Service }
 shared port Requests = Service { answer }
 
 // Serves until a signal asks it to stop.
-pub fn serve(folder: Path) {
+pub fn serve(folder: Path, stall_after: Duration) {
   io.make_private_folders(folder)
 
   // The system releases the lock however this process ends, so it's never left stale.
@@ -22,7 +22,7 @@ pub fn serve(folder: Path) {
   }
 
   listener = net.listen_at("{folder}/socket")
-  with Requests = Service.new() {
+  with Requests = Service.new(stall_after) {
     _ = sockets.until_signal([:int, :term], 5s, () => {
       tasks.workers(tasks.unlimited, next: () => listener.next_client(), work: serve_client)
     })

@@ -28,7 +28,9 @@ pub fn Bench.send(edit self, path: Str, report: Report) {
   @board.record(TaskPath.parse("", path), Report { ..report, process: process(@sender) }, @now)
 }
 
-fn Bench.conditions(self) -> Conditions { Conditions { now: @now, alive: @alive } }
+fn Bench.conditions(self) -> Conditions {
+  Conditions { now: @now, alive: @alive, stall_after: 30s }
+}
 
 pub fn Bench.plan(edit self, path: Str, weight: Weight? = none) {
   @send(path, Report { stage: :planned, weight })

@@ -16,11 +16,17 @@ data Options {
 }
 
 type Command =
-  | serve                        // run the daemon
+  | serve(Serve)                 // run the daemon
   | plan(task: Text, Figures)    // announce a task, or its weight or total, without working on it
   | report(task: Text, Figures)  // say that this script is working on a task, and how far it is
   | finish(task: Text, Figures)  // say that a task's own work is finished
   | status(task: Text?)          // show the whole board, or one branch
+
+data Serve {
+  stall_after: Patience = 30s,  // how long a task may go without news before it's shown as stalled
+}
+
+type Patience = Duration where it > 0s, "has to be more than zero"
 
 data Figures {
   weight: Weight?,  // the task's share of its parent, beside its siblings' (1 if never given)
@@ -30,6 +36,7 @@ data Figures {
 }
 
 Options is cli.Cli { parent as "--parent PATH", command as "COMMAND" }
+Serve is cli.Cli {}
 Figures is cli.Cli {}
 
 const exit_refused: u8 = 1
@@ -51,8 +58,8 @@ fn complain(exit_code: u8, message: Str) -> u8 {
   io.report(exit_code, "board: {system.unquoted_line(message)}")
 }
 
-fn run_daemon(folder: Path) -> u8 {
-  daemon.serve(folder) catch e { return complain(exit_refused, "{e}") }
+fn run_daemon(folder: Path, options: Serve) -> u8 {
+  daemon.serve(folder, options.stall_after) catch e { return complain(exit_refused, "{e}") }
   0
 }
 
@@ -75,7 +82,7 @@ fn main() -> u8 {
   folder = board_folder()
   parent: Text = options.parent else "{settings.text("BOARD_PARENT") else ""}"
   match options.command {
-    :serve => run_daemon(folder)
+    :serve(serve) => run_daemon(folder, serve)
     :plan(task, figures) => run_client(folder, :plan(figures.update(task, parent)))
     :report(task, figures) => run_client(folder, :report(figures.update(task, parent)))
     :finish(task, figures) => run_client(folder, :finish(figures.update(task, parent)))

@@ -1,9 +1,15 @@
 // These tests run the daemon and its clients on a simulated machine.
 import json
 import tasks
+import unix { FakeMachine, ProcessInfo }
 import server/scenarios { CommandResult, HostProcess, run_command, start_command }
 import ./protocol { Reply }
 import ./summary { Summary }
+
+// A simulated command has no parent, so one that needs a living script names this one.
+const script = ProcessInfo { name: "sh", parent: 1, memory: none, start_time: 1 }
+
+with Machine = FakeMachine { processes: Map.of_pairs([(77, script)]) }
 
 fn with_machine(scene: fn()) {
   scenarios.run(main, autostart: false, settings: ["BOARD_DIR=run"], scene: scene)
@@ -68,5 +74,17 @@ test "a second daemon refuses to start, until the first has gone" with scenarios
     run_ok("plan a")
     second.signal(:term)
     expect second.wait_for_exit(1s) == 0
+  })
+}
+
+test "the daemon is told how long a silence makes a stall" with scenarios {
+  with_machine(() => {
+    _ = start_command("serve --stall-after 5m")
+    _ = tasks.sleep(1s)
+    run_ok("report a --pid 77")
+    _ = tasks.sleep(4m)
+    expect tree("a").state == :running
+    _ = tasks.sleep(1m)
+    expect tree("a").state == :stalled
   })
 }

@@ -7,9 +7,9 @@ import ./protocol { Query, Refusal, Reply, Reporter, Request, Status, Update }
 import ./summary { Conditions, summarize }
 import ./task { Report, Stage }
 
-pub type Service { board: Board }
+pub type Service { board: Board, stall_after: Duration }
 
-pub fn Service.new() -> Service { Service { board: Board.new() } }
+pub fn Service.new(stall_after: Duration) -> Service { Service { board: Board.new(), stall_after } }
 
 // Returns the reply to one line from a client. A request that's refused changes nothing.
 pub fn Service.answer(edit self, line: [u8], sender: Pid?) -> Reply {
@@ -51,12 +51,13 @@ fn Service.status(self, query: Query) -> Status {
 
   path = names.join("/")
   node = @board.root.find(names) else fail Refusal { reason: "there's no task {path}" }
-  Status {
-    tree: summarize(path, node, Conditions {
-      now: Clock.monotonic(),
-      alive: living_processes(node),
-    }),
+  conditions = Conditions {
+    now: Clock.monotonic(),
+    alive: living_processes(node),
+    stall_after: @stall_after,
   }
+
+  Status { tree: summarize(path, node, conditions) }
 }
 
 fn identify(reporter: Reporter, sender: Pid?) -> ProcessId? {

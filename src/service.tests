@@ -12,7 +12,7 @@ with Process = FakeProcess.new(),
 fn Service.ask(edit self, line: Str) -> Text { @answer(line, 7).encode() }
 
 test "a report shows in the status" {
-  var service = Service.new()
+  var service = Service.new(30s)
   expect service.ask(`{"type":"report","task":"b","parent":"a","weight":2,"total":8,"done":2}`)
     == `{"type":"ok"}`
   :status(status) = service.answer(`{"type":"status","task":"a/b"}`, 7) else panic("no status")
@@ -31,20 +31,20 @@ table BadRequest | line: Str                                | reason: Str {
 }
 
 test "a bad request is refused with its reason, and changes nothing" {
-  var service = Service.new()
+  var service = Service.new(30s)
   bad = each(BadRequest.all)
   expect service.answer(bad.line, 7) is :refused(refusal) and refusal.reason.contains(bad.reason)
   expect service.board.root.children.is_empty()
 }
 
 test "the deepest tree can be sent and read back" {
-  var service = Service.new()
+  var service = Service.new(30s)
   expect service.ask(`{"type":"finish","task":"` + "a/".repeat(31) + `a"}`) == `{"type":"ok"}`
   expect json.decode<Reply>(service.ask(`{"type":"status"}`)) is :status(_)
 }
 
 test "a damaged request is answered" (position: u8, byte: u8) {
-  var service = Service.new()
+  var service = Service.new(30s)
   var line = copy `{"type":"report","task":"b","parent":"a","weight":2,"total":8,"done":2}`.bytes
   line[Int(position) % line.size] = byte
   expect (service.answer(line, 7) is :ok) == (service.board.root.children.size == 1)
@@ -56,7 +56,7 @@ fn Service.tree(edit self) -> Summary {
 }
 
 test "a report speaks for its sender, the sender's parent or a named process" {
-  var service = Service.new()
+  var service = Service.new(30s)
   _ = service.ask(`{"type":"report","task":"a"}`)
   _ = service.ask(`{"type":"report","task":"b","process":"senders_parent"}`)
   _ = service.ask(`{"type":"report","task":"c","process":{"pid":6}}`)
@@ -69,14 +69,14 @@ test "a report speaks for its sender, the sender's parent or a named process" {
 }
 
 test "a new process with the same ID doesn't keep a task alive" {
-  var service = Service.new()
+  var service = Service.new(30s)
   _ = service.ask(`{"type":"report","task":"a"}`)
   Machine.processes[7] = process(6, 201)
   expect service.tree().state == :blocked
 }
 
 test "a process that can't be checked isn't taken for dead" {
-  var service = Service.new()
+  var service = Service.new(30s)
   _ = service.ask(`{"type":"report","task":"a"}`)
   Machine.process.answer_next(:failed(:too_many))
   expect service.ask(`{"type":"status"}`).contains("can't check on process 7")
@@ -84,6 +84,6 @@ test "a process that can't be checked isn't taken for dead" {
 }
 
 test "a sender in another PID namespace is refused" {
-  var service = Service.new()
+  var service = Service.new(30s)
   expect service.answer(`{"type":"report","task":"a"}`, none) is :refused(_)
 }

@@ -14,6 +14,7 @@ pub type Millionths = Int where 0 <= it <= whole
 pub type State =
   | planned
   | running
+  | stalled    // There has been no news from anywhere in it for too long.
   | abandoned  // Its process died before it finished.
   | blocked    // Something below it is abandoned.
   | complete
@@ -21,7 +22,7 @@ pub type State =
 pub fn State.cannot_finish(self) -> Bool { self is :abandoned | :blocked }
 
 // What a summary needs to know besides the reports.
-pub data Conditions { now: MonotonicTime, alive: Set<ProcessId> }
+pub data Conditions { now: MonotonicTime, alive: Set<ProcessId>, stall_after: Duration }
 
 // How a task stands, together with everything below it.
 pub type Summary {
@@ -42,7 +43,7 @@ pub type Summary {
     every child in @children { child.state is :complete }
   }
   claim (@millionths == whole) == (@state is :complete)
-  // Only running work has a finishing time, and it's never before a child's.
+  // Only work that's under way has a finishing time, and it's never before a child's.
   claim if @state is :planned | :abandoned | :blocked | :complete { @estimate is none }
   claim if @estimate is some(own) {
     every child in @children {
@@ -80,7 +81,9 @@ pub fn summarize(name: Str, node: Node, conditions: Conditions) -> Summary {
   for child_name, child in node.children { children.push(summarize(child_name, child, conditions)) }
 
   task = node.task
-  state = state_of(task, children, conditions)
+  now = conditions.now
+  since_change = ages(task.changed_at, children, child => child.since_change, now).min()
+  state = state_of(task, children, since_change, conditions)
   Summary {
     name,
     state,
@@ -89,10 +92,9 @@ pub fn summarize(name: Str, node: Node, conditions: Conditions) -> Summary {
     millionths: if state is :complete { whole } else { min(progress(task, children), whole - 1) },
     done: task.done,
     total: task.total,
-    since_start: ages(task.started_at, children, child => child.since_start, conditions.now).max(),
-    since_change: ages(task.changed_at, children, child => child.since_change, conditions.now)
-      .min(),
-    estimate: if state is :running { estimate_for(task, children, conditions.now) } else { none },
+    since_start: ages(task.started_at, children, child => child.since_start, now).max(),
+    since_change,
+    estimate: if state is :running | :stalled { estimate_for(task, children, now) } else { none },
     children,
   }
 }
@@ -109,7 +111,12 @@ fn ages(
   found
 }
 
-fn state_of(task: Task, children: [Summary], conditions: Conditions) -> State {
+fn state_of(
+  task: Task,
+  children: [Summary],
+  since_change: Duration?,
+  conditions: Conditions,
+) -> State {
   is_alive = task.process is some(process) and conditions.alive.has(process)
   if task.is_open() and not is_alive { return :abandoned }
   if children.any(child => child.state.cannot_finish()) { return :blocked }
@@ -118,7 +125,8 @@ fn state_of(task: Task, children: [Summary], conditions: Conditions) -> State {
   if has_no_work_left and children.all(child => child.state is :complete) { return :complete }
   has_begun =
     task.stage is :started | :finished or children.any(child => child.state is not :planned)
-  if has_begun { :running } else { :planned }
+  if not has_begun { return :planned }
+  if since_change is some(quiet) and quiet >= conditions.stall_after { :stalled } else { :running }
 }
 
 // The weighted mean of the children's progress. Units that the task counts itself join them as one

@@ -98,3 +98,24 @@ test "a plan dies with its planner, unless a worker has taken it up" {
   bench.kill(1)
   expect bench.at("a").state == :abandoned and bench.at("b").state == :running
 }
+
+test "a task stalls when it has no news, however often it repeats itself" {
+  var bench = Bench.new()
+  bench.plan("a/later")
+  bench.report("a/b", 1, 10)
+  bench.wait(29s)
+  bench.report("a/b", 1, 10)
+  expect bench.at("a/b").state == :running
+  bench.wait(1s)
+  expect bench.at(each("a", "a/b")).state == :stalled and bench.at("a/later").state == :planned
+  bench.report("a/b", 2, 10)
+  expect bench.at("a/b").state == :running
+}
+
+test "a quiet parent isn't stalled while a child makes progress" {
+  var bench = Bench.new()
+  bench.report("a")
+  bench.wait(1h)
+  bench.report("a/b", 1)
+  expect bench.at("a").state == :running
+}
