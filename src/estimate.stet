@@ -37,27 +37,48 @@ pub fn combine(parts: [Part]) -> Estimate? {
       if earlier.outlook is :measured(_, estimate) { estimate.left <= under_way }
     }
 
-    match part.outlook {
-      :waiting => {
-        to_follow += try evidence.time_for(part.weight)
-        is_rough = true
-      }
-      :unmeasured(elapsed) => {
-        expected = try evidence.time_for(part.weight)
-        if elapsed > expected { return none }  // The guess has already proved wrong.
-        under_way = max(under_way, expected - elapsed)
-        is_rough = true
-      }
-      :measured(_, estimate) => {
-        under_way = max(under_way, estimate.left)
-        is_rough = is_rough or estimate.is_rough
-      }
-      :finished(_) => {}
-      :unknowable => return none
+    own = try part.time_left(evidence)
+    if part.outlook is :waiting {
+      to_follow += own.left
+    } else {
+      under_way = max(under_way, own.left)
     }
+
+    is_rough = is_rough or own.is_rough
   }
 
   Estimate { left: under_way + to_follow, is_rough }
+}
+
+// Returns the position of the part that's under way and will finish last. One that has no estimate
+// could be any length, so it counts as the longest.
+pub fn slowest(parts: [Part]) -> Size? {
+  evidence = Evidence.of(parts)
+  var found: Size? = none, longest = 0s
+  for at, part in parts {
+    if part.outlook is :waiting | :finished(_) { continue }
+    own = part.time_left(evidence) else return at
+    if found is none or own.left > longest {
+      found = at
+      longest = own.left
+    }
+  }
+
+  found
+}
+
+fn Part.time_left(self, evidence: Evidence) -> Estimate? {
+  match @outlook {
+    :waiting => Estimate { left: try evidence.time_for(@weight), is_rough: true }
+    :unmeasured(elapsed) => {
+      expected = try evidence.time_for(@weight)
+      if elapsed > expected { return none }  // The guess has already proved wrong.
+      Estimate { left: expected - elapsed, is_rough: true }
+    }
+    :measured(_, estimate) => estimate
+    :finished(_) => Estimate { left: 0s }
+    :unknowable => none
+  }
 }
 
 // The parts whose whole length is known or measured, added up. The others are guessed from this.

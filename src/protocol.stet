@@ -1,5 +1,6 @@
 // What goes over the socket: a line of JSON for each request, and a line for its reply.
 import json { Json }
+import ./holdup { Holdup }
 import ./processes { Pid }
 import ./summary { Summary }
 import ./task { Units, Weight }
@@ -26,7 +27,7 @@ pub data Query { task: Text? = none, parent: Text = "" }
 
 pub type Reply = ok | status(Status) | refused(Refusal)
 
-pub data Status { tree: Summary }
+pub data Status { holdup: Holdup?, tree: Summary }
 pub data Refusal { reason: Text }
 
 pub Request is Json { tag = :member("type") }

@@ -1,6 +1,7 @@
 // Answers requests from the board.
 import json
 import ./board { Board, BoardIsFull, Node, max_tasks }
+import ./holdup { find_holdup }
 import ./paths { BadPath, TaskPath }
 import ./processes { CannotInspect, Pid, ProcessId }
 import ./protocol { Query, Refusal, Reply, Reporter, Request, Status, Update }
@@ -57,7 +58,8 @@ fn Service.status(self, query: Query) -> Status {
     stall_after: @stall_after,
   }
 
-  Status { tree: summarize(path, node, conditions) }
+  tree = summarize(path, node, conditions)
+  Status { holdup: find_holdup(tree, path), tree }
 }
 
 fn identify(reporter: Reporter, sender: Pid?) -> ProcessId? {

@@ -2,9 +2,9 @@
 import json { Json }
 import time
 import ./board { Node }
-import ./estimate { Estimate, Outlook, Part, combine }
+import ./estimate { Estimate, Outlook, Part, combine, slowest }
 import ./processes { Pid, ProcessId }
-import ./task { Task, Units, Weight }
+import ./task { Stage, Task, Units, Weight }
 
 pub const whole = 1_000_000
 
@@ -28,6 +28,7 @@ pub data Conditions { now: MonotonicTime, alive: Set<ProcessId>, stall_after: Du
 pub type Summary {
   pub readonly name: Text,
   pub readonly state: State,
+  pub readonly stage: Stage,  // what the task has said of its own work
   pub readonly pid: Pid?,
   pub readonly weight: Weight,
   pub readonly millionths: Millionths,
@@ -36,6 +37,7 @@ pub type Summary {
   pub readonly since_start: time.Seconds?,   // since work began anywhere in the branch
   pub readonly since_change: time.Seconds?,  // since there was news from anywhere in it
   pub readonly estimate: Estimate?,
+  pub readonly slowest_child: Text?,  // none if no child is under way, or its own units are slower
   pub readonly children: List<Summary>,
 }
   // A parent is never complete while a child isn't, and only what's complete is at 100%.
@@ -84,9 +86,11 @@ pub fn summarize(name: Str, node: Node, conditions: Conditions) -> Summary {
   now = conditions.now
   since_change = ages(task.changed_at, children, child => child.since_change, now).min()
   state = state_of(task, children, since_change, conditions)
+  parts: List<Part> = if state is :running | :stalled { parts_of(task, children, now) } else { [] }
   Summary {
     name,
     state,
+    stage: task.stage,
     pid: task.process?.pid,
     weight: task.weight else 1,
     millionths: if state is :complete { whole } else { min(progress(task, children), whole - 1) },
@@ -94,7 +98,8 @@ pub fn summarize(name: Str, node: Node, conditions: Conditions) -> Summary {
     total: task.total,
     since_start: ages(task.started_at, children, child => child.since_start, now).max(),
     since_change,
-    estimate: if state is :running | :stalled { estimate_for(task, children, now) } else { none },
+    estimate: combine(parts),
+    slowest_child: if slowest(parts) is some(at) { children.get(at)?.name } else { none },
     children,
   }
 }
@@ -153,10 +158,12 @@ fn own_progress(task: Task) -> Millionths {
   task.done.mul_div(whole, max(total, task.done), :floor) else panic("a share fits in an Int")
 }
 
-fn estimate_for(task: Task, children: [Summary], now: MonotonicTime) -> Estimate? {
-  claim if result is some(own) {
-    every child in children {
-      if child.estimate is some(below) { below.left <= own.left }
+// The children come first, in their order, and then any units of the task's own.
+fn parts_of(task: Task, children: [Summary], now: MonotonicTime) -> List<Part> {
+  claim result.size >= children.size
+  claim every at, child in children {
+    if child.estimate is some(estimate) {
+      result[at].outlook is :measured(_, same) and same == estimate
     }
   }
 
@@ -165,7 +172,7 @@ fn estimate_for(task: Task, children: [Summary], now: MonotonicTime) -> Estimate
     parts.push(Part { weight: 1, outlook: own_outlook(task, now) })
   }
 
-  combine(parts)
+  parts
 }
 
 fn own_outlook(task: Task, now: MonotonicTime) -> Outlook {

@@ -1,0 +1,78 @@
+// Finds the one task that's most to blame for a branch not being complete.
+import json { Json }
+import time
+import ./processes { Pid }
+import ./summary { Summary }
+
+pub type Reason =
+  | abandoned
+  | stalled
+  | unmeasured  // It's running, and its counts don't tell for how long.
+  | slowest
+  | not_started
+
+pub data Holdup { task: Text, reason: Reason, pid: Pid?, since_change: time.Seconds? }
+
+pub Holdup is Json { since_change as "seconds_since_change" }
+
+// Returns none if the branch is complete or empty. `path` is the branch's own.
+pub fn find_holdup(summary: Summary, path: Str) -> Holdup? {
+  match summary.state {
+    :complete => none
+    :abandoned | :blocked => find_death(summary, path)
+    :planned | :running | :stalled => find_stall(summary, path) else find_slowest(summary, path)
+  }
+}
+
+// Takes the deepest, since a script often exits because one of its children died. A task that never
+// started only lost its planner, so it's blamed last.
+fn find_death(summary: Summary, path: Str) -> Holdup? {
+  for child in summary.children {
+    if child.state.cannot_finish() and child.since_start is not none {
+      return find_death(child, below(path, child))
+    }
+  }
+
+  if summary.state is :abandoned { return blame(summary, path, :abandoned) }
+  child = try summary.children.first_where(each => each.state.cannot_finish())
+  find_death(child, below(path, child))
+}
+
+// Takes the longest stall. A parent is only blamed if it isn't just waiting for a stalled child.
+fn find_stall(summary: Summary, path: Str) -> Holdup? {
+  stalls = summary.children.filter_map(child => find_stall(child, below(path, child)))
+  if stalls.max_by(stall => stall.since_change else 0s) is some(longest) { return copy longest }
+  if summary.state is :stalled and summary.stage is :planned | :started {
+    blame(summary, path, :stalled)
+  } else {
+    none
+  }
+}
+
+fn find_slowest(summary: Summary, path: Str) -> Holdup? {
+  if summary.slowest_child is some(name) {
+    child = try summary.children.first_where(each => each.name == name)
+    return find_slowest(child, below(path, child))
+  }
+
+  if summary.stage is :planned and summary.state is :planned {
+    return blame(summary, path, :not_started)
+  }
+
+  if summary.stage is :planned | :started {
+    is_measured = summary.estimate is some(estimate) and not estimate.is_rough
+    return blame(summary, path, if is_measured { :slowest } else { :unmeasured })
+  }
+
+  // It has no work of its own left, and nothing in it is under way.
+  next = try summary.children.first_where(child => child.state is :planned)
+  find_slowest(next, below(path, next))
+}
+
+fn below(path: Str, child: Summary) -> Text {
+  if path.is_empty() { child.name } else { "{path}/{child.name}" }
+}
+
+fn blame(summary: Summary, path: Str, reason: Reason) -> Holdup {
+  Holdup { task: path, reason, pid: summary.pid, since_change: summary.since_change }
+}

@@ -1,0 +1,66 @@
+import ./helpers { Bench }
+
+fn Bench.holdup(self) -> Text {
+  holdup = find_holdup(@overall(), "") else return "nothing"
+  "{holdup.task} {holdup.reason.name}"
+}
+
+// r/b/slow has 90 seconds left, and the others 10.
+fn racing() -> Bench {
+  var bench = Bench.new()
+  bench.report("r")
+  for path in ["r/a", "r/b/slow", "r/b/fast"] { bench.report(path, 0, 100) }
+  bench.wait(10s)
+  for (path, done) in [("r/a", 50), ("r/b/slow", 10), ("r/b/fast", 50)] { bench.report(path, done) }
+  bench
+}
+
+test "the holdup is the branch that will finish last" {
+  expect racing().holdup() == "r/b/slow slowest"
+}
+
+test "a task with no total is the holdup only if it's guessed to take longest" {
+  var bench = racing()
+  bench.report("r/light")
+  expect bench.holdup() == "r/b/slow slowest"
+  bench.plan("r/light", weight: 9)
+  expect bench.holdup() == "r/light unmeasured"
+}
+
+test "a stall comes before slowness, and the longest comes first" {
+  var bench = racing()
+  bench.wait(5s)
+  bench.report("r/a", 51)
+  bench.wait(40s)
+  bench.report("r/b/slow", 11)
+  expect bench.holdup() == "r/b/fast stalled"
+}
+
+test "a death comes before a stall, and a child's before its parent's" {
+  var bench = racing()
+  bench.switch_to(2)
+  bench.plan("r/c/later")
+  bench.report("r/c")
+  bench.switch_to(3)
+  bench.report("r/c/d")
+  bench.wait(1h)
+  bench.kill(2)
+  expect bench.holdup() == "r/c abandoned"
+  bench.kill(3)
+  expect bench.holdup() == "r/c/d abandoned"
+}
+
+test "between steps, the holdup is the parent, or else the step that hasn't started" {
+  var bench = Bench.new()
+  expect bench.holdup() == "nothing"
+  bench.plan("r/a")
+  expect bench.holdup() == "r/a not_started"
+  bench.report("r")
+  expect bench.holdup() == "r unmeasured"
+  bench.wait(1m)
+  expect bench.holdup() == "r stalled"
+  bench.finish("r")
+  expect bench.holdup() == "r/a not_started"
+  bench.finish("r/a")
+  expect bench.holdup() == "nothing"
+}
