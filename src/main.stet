@@ -3,8 +3,10 @@ import cli
 import io
 import settings
 import system
+import zone { Zone }
 import ./client
 import ./daemon
+import ./display
 import ./processes { Pid }
 import ./protocol { Query, Reporter, Request, Update }
 import ./task { Units, Weight }
@@ -20,10 +22,14 @@ type Command =
   | plan(task: Text, Figures)    // announce a task, or its weight or total, without working on it
   | report(task: Text, Figures)  // say that this script is working on a task, and how far it is
   | finish(task: Text, Figures)  // say that a task's own work is finished
-  | status(task: Text?)          // show the whole board, or one branch
+  | status(task: Text?, Output)  // show the whole board, or one branch
 
 data Serve {
   stall_after: Patience = 30s,  // how long a task may go without news before it's shown as stalled
+}
+
+data Output {
+  json: Bool,  // print the daemon's reply as it is
 }
 
 type Patience = Duration where it > 0s, "has to be more than zero"
@@ -36,6 +42,7 @@ data Figures {
 }
 
 Options is cli.Cli { parent as "--parent PATH", command as "COMMAND" }
+Output is cli.Cli {}
 Serve is cli.Cli {}
 Figures is cli.Cli {}
 
@@ -63,14 +70,20 @@ fn run_daemon(folder: Path, options: Serve) -> u8 {
   0
 }
 
-fn run_client(folder: Path, request: Request) -> u8 {
+// A time is always shown with its zone's name, so UTC can't be mistaken for local time.
+fn local_zone() -> Zone {
+  zone.local(system.time_zone()) catch _ { Zone.new_utc() }
+}
+
+fn run_client(folder: Path, request: Request, output: Output = Output { json: false }) -> u8 {
   reply = client.ask(folder, request) catch e {
     return complain(exit_no_answer, "no answer from a daemon in {folder.display()}: {e}")
   }
 
   match reply {
     :ok => {}
-    :status(_) => Console.print(reply.encode())
+    :status(_) if output.json => Console.print(reply.encode())
+    :status(status) => Console.print(display.show(status, Clock.now(), local_zone()).trim_end())
     :refused(refusal) => return complain(exit_refused, refusal.reason)
   }
 
@@ -86,6 +99,6 @@ fn main() -> u8 {
     :plan(task, figures) => run_client(folder, :plan(figures.update(task, parent)))
     :report(task, figures) => run_client(folder, :report(figures.update(task, parent)))
     :finish(task, figures) => run_client(folder, :finish(figures.update(task, parent)))
-    :status(task) => run_client(folder, :status(Query { task, parent }))
+    :status(task, output) => run_client(folder, :status(Query { task, parent }), output)
   }
 }

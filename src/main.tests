@@ -31,7 +31,7 @@ fn with_daemon(scene: fn()) {
 fn run_ok(arguments: Str) { expect run_command(arguments) == CommandResult {} }
 
 fn tree(task: Str) -> Summary {
-  printed = run_command("status {task}").stdout
+  printed = run_command("status --json {task}").stdout
   some(:status(status)) = json.try_decode<Reply>(printed) else panic("not a status: {printed}")
   status.tree
 }
@@ -86,5 +86,14 @@ test "the daemon is told how long a silence makes a stall" with scenarios {
     expect tree("a").state == :running
     _ = tasks.sleep(1m)
     expect tree("a").state == :stalled
+  })
+}
+
+test "a status shows just the branch that was asked for" with scenarios {
+  with_daemon(() => {
+    run_ok("finish a/b")
+    run_ok("plan a/c")
+    expect run_command("status b --parent a").stdout
+      == "100.0% done, all complete.\n\na/b  [####################]  100.0%    complete\n"
   })
 }
