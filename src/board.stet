@@ -7,6 +7,7 @@ import ./task { Report, Task }
 pub const max_tasks = 100_000
 
 pub data BoardIsFull {}
+pub data StillRunning {}
 
 pub type Node {
   pub readonly task: Task = Task.new(),
@@ -41,6 +42,45 @@ fn Node.record(edit self, names: [Text], report: Report, now: MonotonicTime) {
 
   // allow(deep-input): a path has at most 32 names.
   @children.get_or_insert(name, Node {}).record(names[1..], report, now)
+}
+
+// Removes a branch, so that its names can be used afresh. It's refused while a living process is
+// working in it, which would otherwise let a parent pass for complete.
+pub fn Board.forget(edit self, path: TaskPath, alive: Set<ProcessId>) {
+  claim if fails { identical(self, old self) }
+
+  node = @root.find(path.names) else return
+  if node.has_live_work(alive) { fail StillRunning {} }
+  @room += @root.remove(path.names)
+}
+
+fn Node.has_live_work(self, alive: Set<ProcessId>) -> Bool {
+  (@task.stage is :started and @task.process is some(process) and alive.has(process))
+    or @children.any((_, child) => child.has_live_work(alive))
+}
+
+// Also removes the implied parents that are left with nothing in them. Returns how many tasks went.
+fn Node.remove(edit self, names: [Text]) -> Int {
+  decreases names.size
+
+  [name, ..] = names else panic("a path isn't empty")
+  edit child = @children.get(name) else panic("the task was found")
+  var removed = 0
+  if names.size > 1 {
+    // allow(deep-input): a path has at most 32 names.
+    removed = child.remove(names[1..])
+    if child.task.stage is not :implied or not child.children.is_empty() { return removed }
+  }
+
+  removed += child.count_tasks()
+  @children.retain((other, _) => other != name)
+  removed
+}
+
+fn Node.count_tasks(self) -> Int {
+  var count = 1
+  for _, child in @children { count += child.count_tasks() }
+  count
 }
 
 pub fn Node.find(self, names: [Text]) -> read Node? {

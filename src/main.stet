@@ -8,7 +8,7 @@ import ./client
 import ./daemon
 import ./display
 import ./processes { Pid }
-import ./protocol { Query, Reporter, Request, Update }
+import ./protocol { Branch, Query, Reporter, Request, Update }
 import ./task { Units, Weight }
 
 // Combines progress reports from nested, parallel scripts.
@@ -18,11 +18,12 @@ data Options {
 }
 
 type Command =
-  | serve(Serve)                 // run the daemon
-  | plan(task: Text, Figures)    // announce a task, or its weight or total, without working on it
+  | serve(Serve)  // run the daemon
+  | plan(task: Text, Figures)  // announce a task, or its weight or total, without working on it
   | report(task: Text, Figures)  // say that this script is working on a task, and how far it is
   | finish(task: Text, Figures)  // say that a task's own work is finished
   | status(task: Text?, Output)  // show the whole board, or one branch
+  | forget(task: Text)  // remove a branch that nobody is working on, so that it can run again
 
 data Serve {
   stall_after: Patience = 30s,  // how long a task may go without news before it's shown as stalled
@@ -82,6 +83,8 @@ fn run_client(folder: Path, request: Request, output: Output = Output { json: fa
 
   match reply {
     :ok => {}
+    :already_finished =>
+      return complain(0, "that task has already finished. To run it again, forget it first")
     :status(_) if output.json => Console.print(reply.encode())
     :status(status) => Console.print(display.show(status, Clock.now(), local_zone()).trim_end())
     :refused(refusal) => return complain(exit_refused, refusal.reason)
@@ -100,5 +103,6 @@ fn main() -> u8 {
     :report(task, figures) => run_client(folder, :report(figures.update(task, parent)))
     :finish(task, figures) => run_client(folder, :finish(figures.update(task, parent)))
     :status(task, output) => run_client(folder, :status(Query { task, parent }), output)
+    :forget(task) => run_client(folder, :forget(Branch { task, parent }))
   }
 }

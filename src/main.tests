@@ -97,3 +97,19 @@ test "a status shows just the branch that was asked for" with scenarios {
       == "100.0% done, all complete.\n\na/b  [####################]  100.0%    complete\n"
   })
 }
+
+test "a task is run again by forgetting it, and a script that doesn't is warned" with scenarios {
+  with_daemon(() => {
+    run_ok("forget a")
+    run_ok("report a --done 9 --pid 77")
+    expect run_command("forget a").exit_code == 1
+    run_ok("finish a")
+    run_ok("finish a")
+    again = run_command("report a --done 1 --pid 77")
+    expect again.exit_code == 0 and again.stderr.contains("already finished")
+
+    run_ok("forget a")
+    run_ok("report a --done 1 --pid 77")
+    expect tree("a").state == :running and tree("a").done == 1
+  })
+}

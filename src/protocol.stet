@@ -8,7 +8,7 @@ import ./task { Units, Weight }
 // This has room for the longest path, even if all of it is escaped.
 pub const max_request_bytes = 64 << 10
 
-pub type Request = plan(Update) | report(Update) | finish(Update) | status(Query)
+pub type Request = plan(Update) | report(Update) | finish(Update) | status(Query) | forget(Branch)
 
 pub data Update {
   task: Text,
@@ -25,7 +25,14 @@ pub type Reporter = sender | senders_parent | pid(Pid)
 // With no task, a query is about the whole board.
 pub data Query { task: Text? = none, parent: Text = "" }
 
-pub type Reply = ok | status(Status) | refused(Refusal)
+pub data Branch { task: Text, parent: Text = "" }
+
+pub type Reply =
+  | ok
+  // The update was taken, but it's late, or else its task is from an earlier run.
+  | already_finished
+  | status(Status)
+  | refused(Refusal)
 
 pub data Status { holdup: Holdup?, tree: Summary }
 pub data Refusal { reason: Text }

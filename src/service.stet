@@ -1,10 +1,10 @@
 // Answers requests from the board.
 import json
-import ./board { Board, BoardIsFull, Node, max_tasks }
+import ./board { Board, BoardIsFull, Node, StillRunning, max_tasks }
 import ./holdup { find_holdup }
 import ./paths { BadPath, TaskPath }
 import ./processes { CannotInspect, Pid, ProcessId }
-import ./protocol { Query, Refusal, Reply, Reporter, Request, Status, Update }
+import ./protocol { Branch, Query, Refusal, Reply, Reporter, Request, Status, Update }
 import ./summary { Conditions, summarize }
 import ./task { Report, Stage }
 
@@ -19,6 +19,7 @@ pub fn Service.answer(edit self, line: [u8], sender: Pid?) -> Reply {
       json.Error(e) => "bad request: {e}"
       BadPath(problem) => copy problem.message
       BoardIsFull(_) => "the board is full, at {max_tasks} tasks"
+      StillRunning(_) => "a living process is still working on that"
       CannotInspect(e) => "can't check on process {e.pid}: {e.reason}"
       Refusal(refusal) => copy refusal.reason
     }
@@ -33,13 +34,23 @@ fn Service.carry_out(edit self, request: Request, sender: Pid?) -> Reply {
     :report(update) => @record(:started, update, sender)
     :finish(update) => @record(:finished, update, sender)
     :status(query) => :status(@status(query))
+    :forget(branch) => @forget(branch)
   }
 }
 
 fn Service.record(edit self, stage: Stage, update: Update, sender: Pid?) -> Reply {
   process = identify(update.process, sender)
   report = Report { stage, process, weight: update.weight, total: update.total, done: update.done }
-  @board.record(TaskPath.parse(update.parent, update.task), report, Clock.monotonic())
+  path = TaskPath.parse(update.parent, update.task)
+  @board.record(path, report, Clock.monotonic())
+  is_finished = @board.root.find(path.names)?.task.stage is some(:finished)
+  if is_finished and stage is not :finished { :already_finished } else { :ok }
+}
+
+fn Service.forget(edit self, branch: Branch) -> Reply {
+  path = TaskPath.parse(branch.parent, branch.task)
+  node = @board.root.find(path.names) else return :ok
+  @board.forget(path, living_processes(node))
   :ok
 }
 
