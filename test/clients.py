@@ -1,0 +1,114 @@
+#!/usr/bin/env python3
+"""Tries the built daemon with rude clients, many at once, and the largest board that it allows."""
+import json
+import os
+import random
+import socket
+import subprocess
+import threading
+import time
+from concurrent.futures import ThreadPoolExecutor
+
+PROGRAM = os.environ["PROGRAM"]
+os.environ["BOARD_DIR"] = "run"
+os.environ.pop("BOARD_PARENT", None)
+OK = {"type": "ok"}
+
+
+def connect():
+    client = socket.socket(socket.AF_UNIX)
+    client.connect("run/socket")
+    client.settimeout(60)
+    return client
+
+
+def encode(requests):
+    return "".join(json.dumps(request) + "\n" for request in requests).encode()
+
+
+def ask_all(requests):
+    with connect() as client, client.makefile() as replies:
+        writer = threading.Thread(target=client.sendall, args=(encode(requests),))
+        writer.start()
+        answers = [json.loads(replies.readline()) for _ in requests]
+        writer.join()
+        return answers
+
+
+def ask(**request):
+    return ask_all([request])[0]
+
+
+def report(task, **figures):
+    return {"type": "report", "task": task, **figures}
+
+
+def eventually(condition):
+    deadline = time.monotonic() + 20
+    while not condition():
+        assert time.monotonic() < deadline
+        time.sleep(0.05)
+
+
+def count_tasks(tree):
+    return sum(1 + count_tasks(child) for child in tree["children"])
+
+
+def shuffled_and_repeated_reports_count_once():
+    reports = [report(f"mix/{task}", done=n, total=100) for task in range(10) for n in range(51)]
+    batches = [random.Random(seed).sample(reports, len(reports)) for seed in range(16)]
+    with ThreadPoolExecutor(len(batches)) as pool:
+        assert all(reply == OK for replies in pool.map(ask_all, batches) for reply in replies)
+    tree = ask(type="status", task="mix")["tree"]
+    assert [child["done"] for child in tree["children"]] == [50] * 10
+    assert tree["millionths"] == 500_000 and tree["children"][0]["pid"] == os.getpid()
+
+
+def a_client_may_leave_without_its_replies():
+    with connect() as client:
+        client.sendall(encode(report("hasty", done=n) for n in range(1001)))
+        client.sendall(b'{"type":"report","task":"hasty","done":5000}')  # It's cut short.
+    eventually(lambda: ask(type="status", task="hasty").get("tree", {}).get("done") == 1000)
+
+
+def rude_clients_hold_nobody_up():
+    idle = [connect() for _ in range(500)]
+    with connect() as deaf, connect() as endless, connect() as garbled:
+        deaf.sendall(encode([{"type": "status"}] * 2000))
+        endless.sendall(b"x" * 70_000)
+        assert "can't be over" in json.loads(endless.makefile().readline())["reason"]
+        garbled.sendall(b"\xff\x00\n" + b"[" * 60_000 + b"\n" + encode([report("polite")]))
+        replies = garbled.makefile()
+        assert [json.loads(replies.readline())["type"] for _ in range(3)] == ["refused"] * 2 + ["ok"]
+        assert ask(**report("polite", done=1)) == OK
+    assert ask(type="status", task="hasty")["tree"]["done"] == 1000
+    for client in idle:
+        client.close()
+
+
+def the_largest_board_can_be_shown():
+    room = 100_000 - count_tasks(ask(type="status")["tree"])
+    deepest = "/".join(["é" * 127] * 31)
+    reports = [report(f"{deepest}/{n}", done=1, total=2) for n in range(100)]
+    room -= 31 + 100 + 1  # The last is the parent of the rest.
+    reports += [report(f"wide/{n}", done=1, total=2) for n in range(room)]
+    assert all(reply == OK for reply in ask_all(reports))
+    assert "full" in ask(**report("one more"))["reason"]
+    shown = subprocess.run([PROGRAM, "status"], capture_output=True, check=True).stdout
+    assert shown.count(b"\n") == 3 + 100_000
+
+
+def is_listening():
+    return subprocess.run([PROGRAM, "status"], capture_output=True).returncode == 0
+
+
+daemon = subprocess.Popen([PROGRAM, "serve"])
+try:
+    eventually(is_listening)
+    shuffled_and_repeated_reports_count_once()
+    a_client_may_leave_without_its_replies()
+    rude_clients_hold_nobody_up()
+    the_largest_board_can_be_shown()
+finally:
+    daemon.terminate()
+    assert daemon.wait(20) == 0
