@@ -34,7 +34,7 @@ fn serve_client(client: net.Conn) {
 
   if not peers.is_trusted_client(client) { return refuse(client, "this board is another user's") }
 
-  sender = peers.pid_of(client)
+  sender = peers.find_sender(client) catch e { return refuse(client, e.message()) }
   var lines = streams.LineReader.new_fail_fast(max_request_bytes)
   loop {
     // A line that was cut short, as when its sender dies, is a failure here and is never read.

@@ -1,8 +1,8 @@
-// Who may be at the other end of the socket.
+// Who is at the other end of the socket.
 import net
 import sockets
 import unix
-import ./processes { Pid }
+import ./processes { Sighting }
 
 const root_user = 0
 
@@ -19,10 +19,13 @@ pub fn is_trusted_daemon(connection: net.Conn) -> Bool {
   Sockets.peer_credentials(connection) is :known(peer) and may_use(Process.user(), peer.user)
 }
 
-// Returns none if the peer is outside this process's PID namespace.
-pub fn pid_of(connection: net.Conn) -> Pid? {
-  :known(peer) = Sockets.peer_credentials(connection) else return none
-  Pid.of(peer.process)
+// The process that opened a connection, and the one that ran it.
+pub data Sender { own: Sighting, parent: Sighting }
+
+pub fn find_sender(connection: net.Conn) -> Sender {
+  :known(peer) = Sockets.peer_credentials(connection) else panic("a trusted peer is known")
+  own = Sighting.of(peer.process)
+  Sender { own, parent: if own is :seen(pid) { processes.find_parent(pid) } else { own } }
 }
 
 test "a board is for its own user and root" {

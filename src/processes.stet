@@ -1,4 +1,5 @@
 // Asks the kernel which processes are reporting, and whether they're still alive.
+import io
 import system
 import unix
 
@@ -8,6 +9,8 @@ pub type Pid = Int where 1 <= it, "has to be at least 1"
 pub data ProcessId { pid: Pid, start_time: Int }
 
 pub data CannotInspect { pid: Pid, reason: system.FsError }
+
+pub fn CannotInspect.message(self) -> Text { "can't check on process {@pid}: {@reason}" }
 
 pub fn ProcessId.is_younger_than(self, other: ProcessId) -> Bool {
   (@start_time, @pid) > (other.start_time, other.pid)
@@ -31,9 +34,39 @@ pub fn identify(pid: Pid) -> ProcessId? {
   }
 }
 
-pub fn identify_parent(pid: Pid) -> ProcessId? {
-  info = try inspect(pid)
-  identify(Pid.of(info.parent) else fail CannotInspect { pid, reason: :denied })
+pub fn is_alive(process: ProcessId) -> Bool { identify(process.pid) == process }
+
+// A process that a report may speak for. It's hidden if it's outside this PID namespace.
+pub type Sighting = seen(Pid) | gone | hidden
+
+pub fn Sighting.of(number: Int) -> Sighting {
+  if Pid.of(number) is some(pid) { :seen(pid) } else { :hidden }
 }
 
-pub fn is_alive(process: ProcessId) -> Bool { identify(process.pid) == process }
+data Lineage { parent: Int, session: Int }
+
+// Reads /proc/PID/stat, in which the program's name may itself hold spaces and parentheses.
+fn Lineage.parse(stat: [u8]) -> Lineage? {
+  fields = (try stat.cut_last(')').1).words().list()
+  [_state, parent, _group, session, ..] = fields else return none
+  Lineage { parent: try parent.to_int(), session: try session.to_int() }
+}
+
+fn read_lineage(pid: Pid) -> Lineage? {
+  stat = io.read("/proc/{pid}/stat") catch e {
+    if inspect(pid) is none { return none }
+    fail CannotInspect { pid, reason: e.reason }
+  }
+
+  Lineage.parse(stat) else fail CannotInspect { pid, reason: :invalid }
+}
+
+// Finds the process that ran `child`. If a script is killed while its report is on the way, the
+// kernel gives the reporting command to init or a service manager, which mustn't pass for the
+// script. A true parent shares its child's session, unless the child has begun one of its own.
+pub fn find_parent(child: Pid) -> Sighting {
+  own = read_lineage(child) else return :gone
+  parent = Pid.of(own.parent) else return :hidden
+  parents = read_lineage(parent) else return :gone
+  if own.session == parents.session or own.session == child { :seen(parent) } else { :gone }
+}

@@ -3,7 +3,8 @@ import json
 import ./board { Board, BoardIsFull, Node, StillRunning, max_tasks }
 import ./holdup { find_holdup }
 import ./paths { BadPath, TaskPath }
-import ./processes { CannotInspect, Pid, ProcessId }
+import ./peers { Sender }
+import ./processes { CannotInspect, ProcessId, Sighting }
 import ./protocol { Branch, Query, Refusal, Reply, Reporter, Request, Status, Update }
 import ./summary { Conditions, summarize }
 import ./task { Report, Stage }
@@ -13,14 +14,14 @@ pub type Service { board: Board, stall_after: Duration }
 pub fn Service.new(stall_after: Duration) -> Service { Service { board: Board.new(), stall_after } }
 
 // Returns the reply to one line from a client. A request that's refused changes nothing.
-pub fn Service.answer(edit self, line: [u8], sender: Pid?) -> Reply {
+pub fn Service.answer(edit self, line: [u8], sender: Sender) -> Reply {
   @carry_out(json.decode_strict<Request>(line), sender) catch failure {
     reason = match failure {
       json.Error(e) => "bad request: {e}"
       BadPath(problem) => copy problem.message
       BoardIsFull(_) => "the board is full, at {max_tasks} tasks"
       StillRunning(_) => "a living process is still working on that"
-      CannotInspect(e) => "can't check on process {e.pid}: {e.reason}"
+      CannotInspect(e) => e.message()
       Refusal(refusal) => copy refusal.reason
     }
 
@@ -28,7 +29,7 @@ pub fn Service.answer(edit self, line: [u8], sender: Pid?) -> Reply {
   }
 }
 
-fn Service.carry_out(edit self, request: Request, sender: Pid?) -> Reply {
+fn Service.carry_out(edit self, request: Request, sender: Sender) -> Reply {
   match request {
     :plan(update) => @record(:planned, update, sender)
     :report(update) => @record(:started, update, sender)
@@ -38,7 +39,7 @@ fn Service.carry_out(edit self, request: Request, sender: Pid?) -> Reply {
   }
 }
 
-fn Service.record(edit self, stage: Stage, update: Update, sender: Pid?) -> Reply {
+fn Service.record(edit self, stage: Stage, update: Update, sender: Sender) -> Reply {
   process = identify(update.process, sender)
   report = Report { stage, process, weight: update.weight, total: update.total, done: update.done }
   path = TaskPath.parse(update.parent, update.task)
@@ -73,11 +74,17 @@ fn Service.status(self, query: Query) -> Status {
   Status { holdup: find_holdup(tree, path), tree }
 }
 
-fn identify(reporter: Reporter, sender: Pid?) -> ProcessId? {
-  match (reporter, sender) {
-    (:pid(pid), _) | (:sender, some(pid)) => processes.identify(pid)
-    (:senders_parent, some(pid)) => processes.identify_parent(pid)
-    (_, none) => fail Refusal { reason: "the daemon can't see processes in your PID namespace" }
+fn identify(reporter: Reporter, sender: Sender) -> ProcessId? {
+  sighting: Sighting = match reporter {
+    :sender => sender.own
+    :senders_parent => sender.parent
+    :pid(pid) => :seen(pid)
+  }
+
+  match sighting {
+    :seen(pid) => processes.identify(pid)
+    :gone => none
+    :hidden => fail Refusal { reason: "your process is outside the daemon's PID namespace" }
   }
 }
 

@@ -5,17 +5,18 @@ fn process(parent: Int, start_time: Int) -> ProcessInfo {
   ProcessInfo { name: "sh", parent, memory: none, start_time }
 }
 
-// Requests come from process 7, a child of 6.
+const sender = Sender { own: :seen(7), parent: :seen(6) }
+
 with Process = FakeProcess.new(),
   Machine = FakeMachine { processes: Map.of_pairs([(6, process(1, 100)), (7, process(6, 200))]) }
 
-fn Service.ask(edit self, line: Str) -> Text { @answer(line, 7).encode() }
+fn Service.ask(edit self, line: Str) -> Text { @answer(line, sender).encode() }
 
 test "a report shows in the status" {
   var service = Service.new(30s)
   expect service.ask(`{"type":"report","task":"b","parent":"a","weight":2,"total":8,"done":2}`)
     == `{"type":"ok"}`
-  :status(status) = service.answer(`{"type":"status","task":"a/b"}`, 7) else panic("no status")
+  :status(status) = service.answer(`{"type":"status","task":"a/b"}`, sender) else panic("no status")
   expect status.tree.name == "a/b" and status.tree.weight == 2 and status.tree.millionths == 250_000
 }
 
@@ -33,7 +34,8 @@ table BadRequest | line: Str                                | reason: Str {
 test "a bad request is refused with its reason, and changes nothing" {
   var service = Service.new(30s)
   bad = each(BadRequest.all)
-  expect service.answer(bad.line, 7) is :refused(refusal) and refusal.reason.contains(bad.reason)
+  expect service.answer(bad.line, sender) is :refused(refusal)
+    and refusal.reason.contains(bad.reason)
   expect service.board.root.children.is_empty()
 }
 
@@ -47,11 +49,11 @@ test "a damaged request is answered" (position: u8, byte: u8) {
   var service = Service.new(30s)
   var line = copy `{"type":"report","task":"b","parent":"a","weight":2,"total":8,"done":2}`.bytes
   line[Int(position) % line.size] = byte
-  expect (service.answer(line, 7) is :ok) == (service.board.root.children.size == 1)
+  expect (service.answer(line, sender) is :ok) == (service.board.root.children.size == 1)
 }
 
 fn Service.tree(edit self) -> Summary {
-  :status(status) = @answer(`{"type":"status"}`, 7) else panic("no status")
+  :status(status) = @answer(`{"type":"status"}`, sender) else panic("no status")
   status.tree
 }
 
@@ -85,5 +87,6 @@ test "a process that can't be checked isn't taken for dead" {
 
 test "a sender in another PID namespace is refused" {
   var service = Service.new(30s)
-  expect service.answer(`{"type":"report","task":"a"}`, none) is :refused(_)
+  expect service.answer(`{"type":"report","task":"a"}`, Sender { own: :hidden, parent: :hidden })
+    is :refused(_)
 }

@@ -32,7 +32,8 @@ pub type Task {
   pub readonly started_at: MonotonicTime? = none,
   pub readonly changed_at: MonotonicTime? = none,  // when a report last had any news
   pace: Pace? = none,
-  process_done: Units = 0,  // the count of its present process, which for a retry starts low
+  standby: ProcessId? = none,  // the process that would get the task by raising its count
+  process_done: Units = 0,     // the count of its present process, which for a retry starts low
 }
 
 pub fn Task.new() -> Task { Task {} }
@@ -44,13 +45,25 @@ pub fn Task.has_units(self) -> Bool { @total is not none or @done > 0 }
 pub fn Task.is_open(self) -> Bool { @stage is :planned | :started }
 
 // A task passes from the script that planned it to the one that works on it, and from there to a
-// retry, which is a younger process. An older one only gets it back by raising the count, so that a
-// late report can't hide the death of the process that came after it.
-fn Task.passes_to_sender(self, report: Report) -> Bool {
-  if report.stage != @stage { return Int(report.stage) > Int(@stage) }
-  sender = report.process else return false
-  holder = @process else return true
-  sender.is_younger_than(holder) or report.done > @done
+// retry, which is a younger process. An older one has to raise the count, so that a late report
+// can't hide the death of the process that came after it.
+//
+// Even that isn't enough from a stranger, which has to raise it twice. A supervisor that adopts a
+// killed script's last report can pass for its sender, but only once.
+fn Task.choose_process(edit self, report: Report) {
+  if Int(report.stage) < Int(@stage) { return }
+  if report.stage != @stage { return @pass_to(report.process) }
+  sender = report.process else return
+  holder = @process else return @pass_to(sender)
+  if sender.is_younger_than(holder) { return @pass_to(sender) }
+  if sender == holder or report.done <= @done { return }
+  if sender == @standby { @pass_to(sender) } else { @standby = sender }
+}
+
+fn Task.pass_to(edit self, process: ProcessId?) {
+  @standby = @process
+  @process = process
+  @process_done = 0
 }
 
 fn larger(known: Int?, reported: Int?) -> Int? {
@@ -64,11 +77,7 @@ pub fn Task.merge(edit self, report: Report, now: MonotonicTime) {
   claim (@stage is :finished) == (old @stage is :finished or report.stage is :finished)
 
   before = copy self
-  if @passes_to_sender(report) {
-    @process = report.process
-    @process_done = 0
-  }
-
+  @choose_process(report)
   if report.process == @process { @process_done = max(@process_done, report.done) }
   if Int(report.stage) > Int(@stage) { @stage = report.stage }
   @weight = larger(@weight, report.weight)

@@ -51,7 +51,13 @@ test "a task belongs to its youngest worker, whichever report comes first" {
 }
 
 test "a script gets its task back from a subshell by counting on" {
-  expect merged([count_from(worker, 3), count_from(script, 4)]).process == script
+  expect merged([count_from(script, 0), count_from(worker, 3), count_from(script, 4)]).process
+    == script
+
+  // If the task has never been the script's, that takes two counts.
+  expect merged([count_from(worker, 3), count_from(script, 4)]).process == worker
+  expect merged([count_from(worker, 3), count_from(script, 4), count_from(script, 5)]).process
+    == script
 }
 
 test "a report from a dead process takes a task from its planner, but not from a worker" {
@@ -74,4 +80,11 @@ test "a repeat isn't news, but a retry that's catching up is" {
 test "a task's time runs from its start to its finish" {
   task = merged([Report { stage: :planned }, count(1), Report { stage: :finished }, count(2)])
   expect task.started_at == second(1) and task.changed_at == second(2)
+}
+
+test "a supervisor doesn't inherit a task along with a dead script's last report" {
+  supervisor = ProcessId { pid: 1, start_time: 0 }
+  first_try = [count_from(worker, 3), count_from(supervisor, 4)]
+  expect merged(first_try).process == worker and merged(first_try).done == 4
+  expect merged(first_try + [count_from(retry, 5), count_from(supervisor, 6)]).process == retry
 }

@@ -82,11 +82,22 @@ await '100.0% done, all complete'
 board forget release
 await 'No tasks'
 
+# A script that does little but report is mostly killed with a report on its way.
+for round in $(seq 10); do
+  sh -c 'for n in $(seq 9999); do "$PROGRAM" report busy$0 --done $n; done' $round &
+  busy=$!
+  children="$children $busy"
+  await "busy$round .*/?"
+  kill -KILL $busy
+  sleep 0.2
+  await "busy$round .*ABANDONED"
+done
+
 # A zombie is dead. This one's parent becomes a sleep, which never waits for it.
 sh -c '( "$PROGRAM" report zombie; sleep 0.5; exit ) & exec sleep 60' &
 children="$children $!"
-await 'Held up by zombie: abandoned.*pid'
-zombie=$(sed -n 's/.*(pid \([0-9]*\)).*/\1/p' shown)
+await 'zombie .*ABANDONED'
+zombie=$(board status zombie | sed -n 's/.*(pid \([0-9]*\)).*/\1/p')
 grep -q 'State:.Z' "/proc/$zombie/status"
 
 kill -TERM $daemon
