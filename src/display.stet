@@ -49,7 +49,7 @@ fn clock_time(now: Moment, left: Duration, local: Zone) -> Text {
 fn explain(holdup: Holdup) -> Text {
   reason: Text = match holdup.reason {
     :abandoned => "abandoned, its process died"
-    :stalled => "stalled for {length(holdup.since_change else panic("a stall has a length"))}"
+    :stalled => "stalled for {length(holdup.since_change)}"
     :unmeasured => "still running, with no pace to go by"
     :slowest => "it will finish last"
     :not_started => return "not started"

@@ -11,7 +11,7 @@ pub type Reason =
   | slowest
   | not_started
 
-pub data Holdup { task: Text, reason: Reason, pid: Pid?, since_change: time.Seconds? }
+pub data Holdup { task: Text, reason: Reason, pid: Pid?, since_change: time.Seconds }
 
 pub Holdup is Json { since_change as "seconds_since_change" }
 
@@ -40,8 +40,14 @@ fn find_death(summary: Summary, path: Str) -> Holdup? {
 
 // Takes the longest stall. A parent is only blamed if it isn't just waiting for a stalled child.
 fn find_stall(summary: Summary, path: Str) -> Holdup? {
-  stalls = summary.children.filter_map(child => find_stall(child, below(path, child)))
-  if stalls.max_by(stall => stall.since_change else 0s) is some(longest) { return copy longest }
+  var longest: Holdup? = none
+  for child in summary.children {
+    stall = find_stall(child, below(path, child)) else continue
+    if longest is some(other) and other.since_change >= stall.since_change { continue }
+    longest = stall
+  }
+
+  if longest is not none { return longest }
   if summary.state is :stalled and summary.stage is :planned | :started {
     blame(summary, path, :stalled)
   } else {
@@ -74,5 +80,6 @@ fn below(path: Str, child: Summary) -> Text {
 }
 
 fn blame(summary: Summary, path: Str, reason: Reason) -> Holdup {
-  Holdup { task: path, reason, pid: summary.pid, since_change: summary.since_change }
+  since_change = summary.since_change else panic("only a task that has reported is blamed")
+  Holdup { task: path, reason, pid: summary.pid, since_change }
 }
