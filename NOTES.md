@@ -14,3 +14,41 @@
 4. No finishing time is offered for anything that an abandoned task blocks.
 5. A parent is never expected to finish before one of its children.
 6. A bad or slow client can't spoil the board or hold up the others, and other users can't use it.
+
+## Other rules
+**Progress**
+- The largest count, total and weight that a task was given stand. A retry's count only shows once it
+  passes the earlier one, unless the task was forgotten first.
+- Progress can fall when a total grows or a child appears, and a late child reopens a complete parent.
+- A task with no total is at 0% until it finishes. A count at or past its total shows as 99.9%.
+- Units that a parent counts itself weigh as much as one more child of weight 1.
+- A parent that never reported only groups its children, and is complete when they all are.
+- `plan` or `report` on a finished task doesn't reopen it. It prints a warning, and exits with 0.
+- `forget` leaves no trace, so a report that comes after it starts the task afresh.
+
+**Processes**
+- A planned task belongs to its planner until someone reports on it, and is abandoned if the planner
+  dies first. `plan` never takes a task from a process that's working on it.
+- A younger process takes a task over by reporting on it. An older one has to raise the count: once if
+  it was the last to hold the task, and otherwise twice.
+- An abandoned task stops blocking when it's taken over, finished by anyone, or forgotten.
+- A zombie is dead, and a stopped process is alive. A reused process ID doesn't revive a task.
+- A `board` command whose script has died speaks for a dead process. There's one gap: if that's the
+  script's first report on the task, and a supervisor in the same session adopts the command, the
+  task stalls and isn't abandoned. `--pid $$` closes it.
+- `--pid` is an ID in the daemon's PID namespace. Without it, a report from outside that is refused.
+
+**Estimates and stalls**
+- A task's pace comes from its last one to two minutes of counts, and needs a second's worth. A count
+  past the total gives no estimate.
+- An estimate covers only the tasks that are known. Running children are taken to run side by side,
+  and planned ones to follow one at a time.
+- A child with no pace is guessed from its weight and its siblings' times, and shown as "very
+  roughly". With nothing to guess from, or once it outlasts the guess, there's no estimate.
+- A branch is stalled when nothing in it has had news for `--stall-after`. A repeated report isn't
+  news. A stalled branch keeps its estimate, which is shown as "if the stall ends now".
+- The holdup is an abandoned task, or else the longest stall, or else the one that will finish last.
+
+**Limits**
+- The board holds 100,000 tasks, nested up to 32 deep. A name has up to 255 bytes and no control
+  characters, and a request up to 64 KiB. A line that has no newline is dropped.
