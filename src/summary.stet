@@ -78,6 +78,10 @@ pub fn summarize(name: Str, node: Node, conditions: Conditions) -> Summary {
   claim (result.state is :complete) == is_all_finished(node)
   claim (result.state is :abandoned) == has_lost_process(node.task, conditions.alive)
   claim (result.state is :abandoned | :blocked) == has_lost_any_process(node, conditions.alive)
+  claim result.name == name and result.done == node.task.done
+
+  // No child is left out, so the claims on Summary cover the whole branch.
+  claim result.children.map(child => child.name) == node.children.keys()
 
   var children = List<Summary>()
   for child_name, child in node.children { children.push(summarize(child_name, child, conditions)) }
