@@ -33,6 +33,8 @@ pub fn combine(parts: [Part]) -> Estimate? {
   var under_way = 0s, to_follow = 0s, is_rough = false
   for at, part in parts {
     invariant to_follow >= 0s
+
+    // `under_way` covers every measured part so far, and `to_follow` can only add to it.
     invariant every earlier in parts[..at] {
       if earlier.outlook is :measured(_, estimate) { estimate.left <= under_way }
     }

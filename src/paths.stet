@@ -34,11 +34,9 @@ fn check_name(name: Str) {
   if name.chars.any(char => char.is_unsafe_to_print()) { fail BadPath.unprintable }
 }
 
-pub fn TaskPath.text(self) -> Text { @names.join("/") }
-
 test "a task's path continues its parent's" {
   expect TaskPath.parse("", "release").names == ["release"]
-  expect TaskPath.parse("release/build", "linux/arm").text() == "release/build/linux/arm"
+  expect TaskPath.parse("release/build", "linux/arm").names == ["release", "build", "linux", "arm"]
   expect TaskPath.parse("/build", "größe 1").names == ["build", "größe 1"]
 }
 
