@@ -97,3 +97,6 @@ whether it's alive, the check of a user itself, the weighted percentage, the siz
 stalls, the holdup, and the text that's printed. src/rules.tests compares generated histories with a
 plain model. The scripts in test/ use real processes that are stopped, killed or left as zombies, rude
 and concurrent clients, and a board of 100,000 tasks.
+
+Arithmetic and indexes that aren't proved safe are checked at run time. If a bug made such a check fail,
+the daemon would exit, and the board would be lost, since it's only kept in memory.
