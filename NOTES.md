@@ -30,7 +30,7 @@
 - A planned task belongs to its planner until someone reports on it, and is abandoned if the planner
   dies first. `plan` never takes a task from a process that's working on it.
 - A younger process takes a task over by reporting on it. An older one has to raise the count: once if
-  it was the last to hold the task, and otherwise twice.
+  it was the last to hold the task, and otherwise twice since the task last changed hands.
 - An abandoned task stops blocking when it's taken over, finished by anyone, or forgotten.
 - A zombie is dead, and a stopped process is alive. A reused process ID doesn't revive a task.
 - A `board` command whose script has died speaks for a dead process. There's one gap: if that's the

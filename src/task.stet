@@ -32,8 +32,8 @@ pub type Task {
   pub readonly started_at: MonotonicTime? = none,
   pub readonly changed_at: MonotonicTime? = none,  // when a report last had any news
   pace: Pace? = none,
-  standby: ProcessId? = none,  // the process that would get the task by raising its count
-  process_done: Units = 0,     // the count of its present process, which for a retry starts low
+  standbys: List<ProcessId> = [],  // the processes that would get the task by raising its count
+  process_done: Units = 0,         // the count of its present process, which for a retry starts low
 }
 
 pub fn Task.new() -> Task { Task {} }
@@ -57,11 +57,11 @@ fn Task.choose_process(edit self, report: Report) {
   holder = @process else return @pass_to(sender)
   if sender.is_younger_than(holder) { return @pass_to(sender) }
   if sender == holder or report.done <= @done { return }
-  if sender == @standby { @pass_to(sender) } else { @standby = sender }
+  if @standbys.has(sender) { @pass_to(sender) } else { @standbys.push(sender) }
 }
 
 fn Task.pass_to(edit self, process: ProcessId?) {
-  @standby = @process
+  @standbys = if @process is some(holder) { [holder] } else { [] }
   @process = process
   @process_done = 0
 }

@@ -88,3 +88,10 @@ test "a supervisor doesn't inherit a task along with a dead script's last report
   expect merged(first_try).process == worker and merged(first_try).done == 4
   expect merged(first_try + [count_from(retry, 5), count_from(supervisor, 6)]).process == retry
 }
+
+test "a stranger's count doesn't cost another process its turn" {
+  supervisor = ProcessId { pid: 1, start_time: 0 }
+  interrupted = [count_from(worker, 3), count_from(supervisor, 4), count_from(script, 5)]
+  expect merged([count_from(script, 0)] + interrupted).process == script
+  expect merged(interrupted + [count_from(supervisor, 6)]).process == supervisor
+}
