@@ -7,7 +7,7 @@ import ./peers { Sender }
 import ./processes { CannotInspect, ProcessId, Sighting }
 import ./protocol { Branch, Query, Refusal, Reply, Reporter, Request, Status, Update }
 import ./summary { Conditions, summarize }
-import ./task { Report, Stage }
+import ./task { Report, ReportedStage }
 
 pub type Service { board: Board, stall_after: Duration }
 
@@ -39,7 +39,7 @@ fn Service.carry_out(edit self, request: Request, sender: Sender) -> Reply {
   }
 }
 
-fn Service.record(edit self, stage: Stage, update: Update, sender: Sender) -> Reply {
+fn Service.record(edit self, stage: ReportedStage, update: Update, sender: Sender) -> Reply {
   process = identify(update.process, sender)
   report = Report { stage, process, weight: update.weight, total: update.total, done: update.done }
   path = TaskPath.parse(update.parent, update.task)

@@ -15,8 +15,10 @@ pub type Stage =
   | started
   | finished
 
+pub type ReportedStage = Stage where it is not :implied
+
 pub data Report {
-  stage: Stage,
+  stage: ReportedStage,
   process: ProcessId? = none,  // none if it had already ended when its report was read
   weight: Weight? = none,
   total: Units? = none,
@@ -35,6 +37,9 @@ pub type Task {
   standbys: List<ProcessId> = [],  // the processes that would get the task by raising its count
   process_done: Units = 0,         // the count of its present process, which for a retry starts low
 }
+  // A task that has reported has the time of its last news, and one that has begun has its start.
+  claim (@changed_at is none) == (@stage is :implied)
+  claim (@started_at is none) == (@stage is :implied | :planned)
 
 pub fn Task.new() -> Task { Task {} }
 
@@ -71,26 +76,84 @@ fn larger(known: Int?, reported: Int?) -> Int? {
   max(first, reported else first)
 }
 
+// True if `merged` is the largest figure that was given, or none if none was.
+spec fn is_largest(merged: Int?, known: Int?, reported: Int?) -> Bool {
+  figure = merged else return known is none and reported is none
+  (merged == known or merged == reported)
+    and (known else figure) <= figure
+    and (reported else figure) <= figure
+}
+
+// True if the report is from another living process that's at the same stage as the holder.
+spec fn is_from_rival(report: Report, task: Task) -> Bool {
+  report.stage == task.stage and report.process is not none and report.process != task.process
+}
+
+spec fn takes_over(report: Report, task: Task) -> Bool {
+  if not is_from_rival(report, task) { return Int(report.stage) > Int(task.stage) }
+  (some(sender), some(holder)) = (report.process, task.process) else return true
+  sender.start_time > holder.start_time
+    or (sender.start_time == holder.start_time and sender.pid > holder.pid)
+    or (report.done > task.done and task.standbys.has(sender))
+}
+
+spec fn is_news(report: Report, task: Task) -> Bool {
+  takes_over(report, task)
+    or report.done > task.done
+    or (report.total else -1) > (task.total else -1)
+    or (report.weight else 0) > (task.weight else 0)
+    or (report.process == task.process and report.done > task.process_done)
+}
+
 pub fn Task.merge(edit self, report: Report, now: MonotonicTime) {
   // The count is the largest that any one report gave, so it's never a sum.
   claim @done == max(old @done, report.done)
   claim (@stage is :finished) == (old @stage is :finished or report.stage is :finished)
+  claim Int(@stage) == max(Int(old @stage), Int(report.stage))
+  claim is_largest(@total, old @total, report.total)
+  claim is_largest(@weight, old @weight, report.weight)
 
-  before = copy self
+  // The task changes hands just when NOTES.md says, and then goes to the report's own process.
+  claim @process == if takes_over(report, old self) { report.process } else { old @process }
+
+  // The standbys are the last holder, and the rivals that have raised the count since it left.
+  claim every other: ProcessId {
+    @standbys.has(other)
+      == if takes_over(report, old self) {
+        other == old @process
+      } else {
+        (old @standbys).has(other)
+          or (other == report.process
+            and is_from_rival(report, old self)
+            and report.done > old @done)
+      }
+  }
+
+  // Neither a plan nor a dead process's report can take a task from a process that's working on it.
+  claim if old @stage is :started and @stage is :started and @process != old @process {
+    report.stage is :started and @process is not none
+  }
+
+  // Stalls are timed from the last news.
+  claim @changed_at
+    == if is_news(report, old self) and old @stage is not :finished { now } else { old @changed_at }
+  claim @started_at
+    == if report.stage is :planned { old @started_at } else { (old @started_at) else now }
+
+  (stage, process, process_done) = (@stage, @process, @process_done)
   @choose_process(report)
   if report.process == @process { @process_done = max(@process_done, report.done) }
+
+  figures = (@weight, @total, @done)
   if Int(report.stage) > Int(@stage) { @stage = report.stage }
   @weight = larger(@weight, report.weight)
   @total = larger(@total, report.total)
   @done = max(@done, report.done)
 
-  has_news = not @has_same_figures(before)
-    or @process_done > before.process_done
-    or @process != before.process
-  if has_news and before.stage is not :finished { @note_time(now) }
-}
+  has_news = (@weight, @total, @done) != figures
+    or (@stage, @process, @process_done) != (stage, process, process_done)
+  if not has_news or stage is :finished { return }
 
-fn Task.note_time(edit self, now: MonotonicTime) {
   @changed_at = now
   if @stage is :planned { return }
 
@@ -128,4 +191,20 @@ pub fn order_and_repeats_are_harmless(
   jumbled.merge(second, now)
   jumbled.merge(first, now)
   in_order.has_same_figures(jumbled)
+}
+
+// A stuck script that keeps sending its last report can't hide its stall, or take a task over.
+pub fn a_repeat_changes_nothing(
+  task: Task,
+  report: Report,
+  now: MonotonicTime,
+  later: MonotonicTime,
+) -> Bool {
+  claim result
+
+  var once = copy task
+  once.merge(report, now)
+  var twice = copy once
+  twice.merge(report, later)
+  twice == once
 }
