@@ -19,9 +19,43 @@ pub type Board { pub readonly root: Node = Node {}, room: Int }
 
 pub fn Board.new(room: Size = max_tasks) -> Board { Board { room } }
 
+pub spec fn node_at(node: Node, names: [Text]) -> Node? {
+  decreases names.size
+
+  if names.size == 0 { return node }
+  child = node.children.get(names[0]) else return none
+  node_at(child, names[1..])
+}
+
+pub spec fn task_at(node: Node, names: [Text]) -> Task? { node_at(node, names)?.task }
+
+// True if the task at `other` is what a report to `names` should leave there. The report is merged
+// into the task that it names, missing ancestors appear blank, and nothing else changes.
+spec fn is_recorded_at(
+  other: [Text],
+  was: Node,
+  node: Node,
+  names: [Text],
+  report: Report,
+  now: MonotonicTime,
+) -> Bool {
+  if other == names {
+    task_at(node, other) == (task_at(was, other) else Task.new()).merged(report, now)
+  } else if other.is_prefix_of(names) {
+    task_at(node, other) == (task_at(was, other) else Task.new())
+  } else {
+    task_at(node, other) == task_at(was, other)
+  }
+}
+
 // Adds the task and any missing ancestors, so a child may report before its parent does.
 pub fn Board.record(edit self, path: TaskPath, report: Report, now: MonotonicTime) {
   claim if fails { identical(self, old self) }
+  claim if succeeds {
+    every other: List<Text> {
+      is_recorded_at(other, old @root, @root, path.names, report, now)
+    }
+  }
 
   new_tasks = @root.count_missing(path.names)
   if new_tasks > @room { fail BoardIsFull {} }
@@ -37,6 +71,7 @@ fn Node.count_missing(self, names: [Text]) -> Size {
 
 fn Node.record(edit self, names: [Text], report: Report, now: MonotonicTime) {
   decreases names.size
+  claim every other: List<Text> { is_recorded_at(other, old self, self, names, report, now) }
 
   [name, ..] = names else return @task.merge(report, now)
 
@@ -84,6 +119,8 @@ fn Node.count_tasks(self) -> Int {
 }
 
 pub fn Node.find(self, names: [Text]) -> read Node? {
+  claim identical(result, node_at(self, names))
+
   [name, ..] = names else return self
   (try @children.get(name)).find(names[1..])
 }

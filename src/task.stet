@@ -41,7 +41,12 @@ pub type Task {
   claim (@changed_at is none) == (@stage is :implied)
   claim (@started_at is none) == (@stage is :implied | :planned)
 
-pub fn Task.new() -> Task { Task {} }
+pub fn Task.new() -> Task {
+  claim result.stage is :implied and result.process is none
+  claim result.done == 0 and result.total is none and result.weight is none
+
+  Task {}
+}
 
 // False for a task that only starts and finishes, or only groups others.
 pub fn Task.has_units(self) -> Bool { @total is not none or @done > 0 }
@@ -160,6 +165,13 @@ pub fn Task.merge(edit self, report: Report, now: MonotonicTime) {
   @started_at = @started_at else now
   sample = Sample { at: now, done: @done }
   if edit @pace is some(pace) { pace.add(sample) } else { @pace = Pace.new(sample) }
+}
+
+// A claim can't call `merge`, which edits its task.
+pub fn Task.merged(self, report: Report, now: MonotonicTime) -> Task {
+  var task = copy self
+  task.merge(report, now)
+  task
 }
 
 // How much longer its own units should take, if that can be measured.
