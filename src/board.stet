@@ -13,6 +13,8 @@ pub type Node {
   pub readonly task: Task = Task.new(),
   pub readonly children: Map<Text, Node> = Map(),
 }
+  // An implied task is never left empty, since nothing would then complete it.
+  claim every _, child in @children { child.task.stage is not :implied or child.children.size > 0 }
 
 // The root has no name and takes no reports. It's the implied parent of the top-level tasks.
 pub type Board { pub readonly root: Node = Node {}, room: Int }
@@ -79,17 +81,70 @@ fn Node.record(edit self, names: [Text], report: Report, now: MonotonicTime) {
   @children.get_or_insert(name, Node {}).record(names[1..], report, now)
 }
 
+pub spec fn is_live_work(task: Task, alive: Set<ProcessId>) -> Bool {
+  task.stage is :started and task.process is some(process) and alive.has(process)
+}
+
+spec fn holds_live_work(node: Node, alive: Set<ProcessId>) -> Bool {
+  is_live_work(node.task, alive) or any _, child in node.children { holds_live_work(child, alive) }
+}
+
+// True if the task at `other` is what forgetting `names` should leave there. All of the branch
+// goes, and all else stays as it was, but for implied ancestors, which have no work of their own.
+spec fn is_forgotten_at(other: [Text], was: Node, node: Node, names: [Text]) -> Bool {
+  if names.is_prefix_of(other) { return task_at(node, other) is none }
+  may_go =
+    other.is_prefix_of(names) and task_at(was, other) is some(task) and task.stage is :implied
+  task_at(node, other) == task_at(was, other) or (may_go and task_at(node, other) is none)
+}
+
 // Removes a branch, so that its names can be used afresh. It's refused while a living process is
 // working in it, which would otherwise let a parent pass for complete.
 pub fn Board.forget(edit self, path: TaskPath, alive: Set<ProcessId>) {
   claim if fails { identical(self, old self) }
+  claim fails == (node_at(old @root, path.names) is some(branch) and holds_live_work(branch, alive))
+  claim if succeeds {
+    every other: List<Text> { is_forgotten_at(other, old @root, @root, path.names) }
+  }
+
+  // Whatever is forgotten, a living process loses none of the work that it has started.
+  claim every other: List<Text> {
+    if task_at(old @root, other) is some(task) and is_live_work(task, alive) {
+      task_at(@root, other) == task
+    }
+  }
+
+  prove every other: List<Text> {
+    if path.names.is_prefix_of(other) and task_at(@root, other) is some(task) {
+      node_at(@root, path.names) is some(branch)
+        and (not is_live_work(task, alive) or holds_live_work(branch, alive))
+    }
+  } by {
+    is_inside_branch(@root, path.names, other, alive)
+  }
 
   node = @root.find(path.names) else return
   if node.has_live_work(alive) { fail StillRunning {} }
   @room += @root.remove(path.names)
 }
 
+// A task's ancestors all exist, and if it's live work, they hold live work.
+proof fn is_inside_branch(node: Node, names: [Text], other: [Text], alive: Set<ProcessId>) {
+  require names.is_prefix_of(other)
+  decreases other.size
+  claim if task_at(node, other) is some(task) {
+    node_at(node, names) is some(branch)
+      and (not is_live_work(task, alive) or holds_live_work(branch, alive))
+  }
+
+  if other.size > 0 and node.children.get(other[0]) is some(child) {
+    is_inside_branch(child, if names.size > 0 { names[1..] } else { names }, other[1..], alive)
+  }
+}
+
 fn Node.has_live_work(self, alive: Set<ProcessId>) -> Bool {
+  claim result == holds_live_work(self, alive)
+
   (@task.stage is :started and @task.process is some(process) and alive.has(process))
     or @children.any((_, child) => child.has_live_work(alive))
 }
@@ -97,6 +152,14 @@ fn Node.has_live_work(self, alive: Set<ProcessId>) -> Bool {
 // Also removes the implied parents that are left with nothing in them. Returns how many tasks went.
 fn Node.remove(edit self, names: [Text]) -> Int {
   decreases names.size
+  claim every other: List<Text> { is_forgotten_at(other, old self, self, names) } by {
+    if other.size > 0 and other[0] == names[0] {
+      prove names.is_prefix_of(other) == names[1..].is_prefix_of(other[1..])
+      prove other.is_prefix_of(names) == other[1..].is_prefix_of(names[1..])
+    } else if other.size > 0 {
+      prove identical(@children.get(other[0]), (old @children).get(other[0]))
+    }
+  }
 
   [name, ..] = names else panic("a path isn't empty")
   edit child = @children.get(name) else panic("the task was found")
@@ -104,6 +167,12 @@ fn Node.remove(edit self, names: [Text]) -> Int {
   if names.size > 1 {
     // allow(deep-input): a path has at most 32 names.
     removed = child.remove(names[1..])
+    prove every other: List<Text> {
+      if other.size > 0 {
+        is_forgotten_at(other[1..], (old @children)[name], child, names[1..])
+      }
+    }
+
     if child.task.stage is not :implied or not child.children.is_empty() { return removed }
   }
 
