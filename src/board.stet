@@ -1,4 +1,6 @@
 // The tree of tasks.
+part proofs/board
+
 import ./paths { TaskPath }
 import ./processes { ProcessId }
 import ./task { Report, Task }
@@ -17,9 +19,25 @@ pub type Node {
   claim every _, child in @children { child.task.stage is not :implied or child.children.size > 0 }
 
 // The root has no name and takes no reports. It's the implied parent of the top-level tasks.
-pub type Board { pub readonly root: Node = Node {}, room: Int }
+pub type Board { pub readonly root: Node = Node {}, room: Int, capacity: ProofOnly<Size> }
+  // The board is never overfull, and no room is lost however often tasks come and go.
+  claim @room >= 0 and @room + tasks_below(@root) == @capacity
 
-pub fn Board.new(room: Size = max_tasks) -> Board { Board { room } }
+pub fn Board.new(room: Size = max_tasks) -> Board { Board { room, capacity: proof_only(room) } }
+
+spec fn tasks_below(node: Node) -> Int {
+  claim result >= 0
+
+  tasks_in_first(node, node.children.size)
+}
+
+spec fn tasks_in_first(node: Node, branches: Int) -> Int {
+  claim result >= 0
+
+  if not (0 < branches <= node.children.size) { return 0 }
+  last = node.children.entry_list()[branches - 1].value
+  tasks_in_first(node, branches - 1) + 1 + tasks_below(last)
+}
 
 pub spec fn node_at(node: Node, names: [Text]) -> Node? {
   decreases names.size
@@ -30,6 +48,14 @@ pub spec fn node_at(node: Node, names: [Text]) -> Node? {
 }
 
 pub spec fn task_at(node: Node, names: [Text]) -> Task? { node_at(node, names)?.task }
+
+spec fn tasks_missing(node: Node, names: [Text]) -> Int {
+  decreases names.size
+
+  if names.size == 0 { return 0 }
+  child = node.children.get(names[0]) else return names.size
+  tasks_missing(child, names[1..])
+}
 
 // True if the task at `other` is what a report to `names` should leave there. The report is merged
 // into the task that it names, missing ancestors appear blank, and nothing else changes.
@@ -53,6 +79,7 @@ spec fn is_recorded_at(
 // Adds the task and any missing ancestors, so a child may report before its parent does.
 pub fn Board.record(edit self, path: TaskPath, report: Report, now: MonotonicTime) {
   claim if fails { identical(self, old self) }
+  claim fails == (tasks_missing(old @root, path.names) > old @room)
   claim if succeeds {
     every other: List<Text> {
       is_recorded_at(other, old @root, @root, path.names, report, now)
@@ -66,6 +93,8 @@ pub fn Board.record(edit self, path: TaskPath, report: Report, now: MonotonicTim
 }
 
 fn Node.count_missing(self, names: [Text]) -> Size {
+  claim result == tasks_missing(self, names)
+
   [name, ..] = names else return 0
   child = @children.get(name) else return names.size
   child.count_missing(names[1..])
@@ -73,6 +102,7 @@ fn Node.count_missing(self, names: [Text]) -> Size {
 
 fn Node.record(edit self, names: [Text], report: Report, now: MonotonicTime) {
   decreases names.size
+  claim tasks_below(self) == tasks_below(old self) + tasks_missing(old self, names)
   claim every other: List<Text> { is_recorded_at(other, old self, self, names, report, now) }
 
   [name, ..] = names else return @task.merge(report, now)
@@ -128,20 +158,6 @@ pub fn Board.forget(edit self, path: TaskPath, alive: Set<ProcessId>) {
   @room += @root.remove(path.names)
 }
 
-// A task's ancestors all exist, and if it's live work, they hold live work.
-proof fn is_inside_branch(node: Node, names: [Text], other: [Text], alive: Set<ProcessId>) {
-  require names.is_prefix_of(other)
-  decreases other.size
-  claim if task_at(node, other) is some(task) {
-    node_at(node, names) is some(branch)
-      and (not is_live_work(task, alive) or holds_live_work(branch, alive))
-  }
-
-  if other.size > 0 and node.children.get(other[0]) is some(child) {
-    is_inside_branch(child, if names.size > 0 { names[1..] } else { names }, other[1..], alive)
-  }
-}
-
 fn Node.has_live_work(self, alive: Set<ProcessId>) -> Bool {
   claim result == holds_live_work(self, alive)
 
@@ -152,6 +168,7 @@ fn Node.has_live_work(self, alive: Set<ProcessId>) -> Bool {
 // Also removes the implied parents that are left with nothing in them. Returns how many tasks went.
 fn Node.remove(edit self, names: [Text]) -> Int {
   decreases names.size
+  claim result == tasks_below(old self) - tasks_below(self) and result > 0
   claim every other: List<Text> { is_forgotten_at(other, old self, self, names) } by {
     if other.size > 0 and other[0] == names[0] {
       prove names.is_prefix_of(other) == names[1..].is_prefix_of(other[1..])
@@ -182,6 +199,8 @@ fn Node.remove(edit self, names: [Text]) -> Int {
 }
 
 fn Node.count_tasks(self) -> Int {
+  claim result == 1 + tasks_below(self)
+
   var count = 1
   for _, child in @children { count += child.count_tasks() }
   count
