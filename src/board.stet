@@ -213,8 +213,27 @@ pub fn Node.find(self, names: [Text]) -> read Node? {
   (try @children.get(name)).find(names[1..])
 }
 
+pub spec fn depends_on(node: Node, process: ProcessId) -> Bool {
+  (node.task.stage is :planned | :started and node.task.process == process)
+    or any _, child in node.children { depends_on(child, process) }
+}
+
 // Adds the processes that this branch's unfinished tasks depend on.
 pub fn Node.collect_processes(self, edit found: Set<ProcessId>) {
+  claim every process: ProcessId {
+    found.has(process) == ((old found).has(process) or depends_on(self, process))
+  }
+
   if @task.is_open() and @task.process is some(process) { found.add(process) }
-  for _, child in @children { child.collect_processes(edit found) }
+  spec own = found
+  for _, child in @children {
+    invariant every process: ProcessId {
+      found.has(process)
+        == (own.has(process) or any name, visited in @children {
+          not _rest.has(name) and depends_on(visited, process)
+        })
+    }
+
+    child.collect_processes(edit found)
+  }
 }

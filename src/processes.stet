@@ -34,7 +34,19 @@ pub fn identify(pid: Pid) -> ProcessId? {
   }
 }
 
-pub fn is_alive(process: ProcessId) -> Bool { identify(process.pid) == process }
+pub fn is_alive(process: ProcessId) -> Bool {
+  // It's only dead if the kernel says that its ID is unused, or is now another process's.
+  claim if succeeds {
+    any Machine.process(pid) returned answer {
+      pid == process.pid and match answer {
+        :ok(info) => info.start_time is some(start) and result == (start == process.start_time)
+        :failed(reason) => reason is :missing and not result
+      }
+    }
+  }
+
+  identify(process.pid) == process
+}
 
 // A process that a report may speak for. It's hidden if it's outside this PID namespace.
 pub type Sighting = seen(Pid) | gone | hidden

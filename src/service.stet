@@ -1,12 +1,12 @@
 // Answers requests from the board.
 import json
-import ./board { Board, BoardIsFull, Node, StillRunning, max_tasks }
+import ./board { Board, BoardIsFull, Node, StillRunning, max_tasks, node_at, task_at }
 import ./holdup { find_holdup }
 import ./paths { BadPath, TaskPath }
 import ./peers { Sender }
 import ./processes { CannotInspect, ProcessId, Sighting }
 import ./protocol { Branch, Query, Refusal, Reply, Reporter, Request, Status, Update }
-import ./summary { Conditions, summarize }
+import ./summary { Conditions, shows, summarize }
 import ./task { Report, ReportedStage }
 
 pub type Service { board: Board, stall_after: Duration }
@@ -15,6 +15,8 @@ pub fn Service.new(stall_after: Duration) -> Service { Service { board: Board.ne
 
 // Returns the reply to one line from a client. A request that's refused changes nothing.
 pub fn Service.answer(edit self, line: [u8], sender: Sender) -> Reply {
+  claim if result is :refused(_) | :status(_) { identical(self, old self) }
+
   @carry_out(json.decode_strict<Request>(line), sender) catch failure {
     reason = match failure {
       json.Error(e) => "bad request: {e}"
@@ -40,6 +42,15 @@ fn Service.carry_out(edit self, request: Request, sender: Sender) -> Reply {
 }
 
 fn Service.record(edit self, stage: ReportedStage, update: Update, sender: Sender) -> Reply {
+  // An update that's accepted goes on the board once, with its own path, figures and process.
+  claim if succeeds { Board.record.calls.size == 1 and Board.record returned _ }
+  claim before Board.record(_, path, report, _) {
+    TaskPath.parse(update.parent, update.task) returned path
+      and identify(update.process, sender) returned report.process
+      and (report.stage, report.weight, report.total, report.done)
+        == (stage, update.weight, update.total, update.done)
+  }
+
   process = identify(update.process, sender)
   report = Report { stage, process, weight: update.weight, total: update.total, done: update.done }
   path = TaskPath.parse(update.parent, update.task)
@@ -49,6 +60,15 @@ fn Service.record(edit self, stage: ReportedStage, update: Update, sender: Sende
 }
 
 fn Service.forget(edit self, branch: Branch) -> Reply {
+  // The processes that are checked are those of the branch that's to go.
+  claim before Board.forget(board, path, alive) {
+    TaskPath.parse(branch.parent, branch.task) returned path
+      and last living_processes(node) returned found
+      and identical(found, alive)
+      and node_at(board.root, path.names) is some(named)
+      and identical(named, node)
+  }
+
   path = TaskPath.parse(branch.parent, branch.task)
   node = @board.root.find(path.names) else return :ok
   @board.forget(path, living_processes(node))
@@ -56,6 +76,11 @@ fn Service.forget(edit self, branch: Branch) -> Reply {
 }
 
 fn Service.status(self, query: Query) -> Status {
+  // The processes that are checked are those of the branch that's shown.
+  claim if succeeds {
+    last living_processes(node) returned alive and shows(result.tree, node, alive)
+  }
+
   names: List<Text> = if query.task is some(task) {
     TaskPath.parse(query.parent, task).names
   } else {
@@ -90,6 +115,24 @@ fn identify(reporter: Reporter, sender: Sender) -> ProcessId? {
 
 // Processes are checked for each question, and not on a timer, so an answer is never out of date.
 fn living_processes(node: Node) -> Set<ProcessId> {
+  claim if succeeds {
+    every process: ProcessId {
+      result.has(process) == (processes.is_alive(process) returned true)
+    }
+  }
+
+  // No unfinished task's process is missed, and so taken for dead without being asked about.
+  claim every names: List<Text> {
+    if succeeds
+        and task_at(node, names) is some(task)
+        and task.stage is :planned | :started
+        and task.process is some(process) {
+      processes.is_alive(process) returned _
+    }
+  } by {
+    board.depends_on_each_open_task(node, names)
+  }
+
   var needed = Set<ProcessId>(), alive = Set<ProcessId>()
   node.collect_processes(edit needed)
   for process in needed {

@@ -74,6 +74,24 @@ spec fn has_lost_any_process(node: Node, alive: Set<ProcessId>) -> Bool {
     or any _, child in node.children { has_lost_any_process(child, alive) }
 }
 
+// True if each task in the branch is shown in its place, with its own figures and the right state.
+pub spec fn shows(summary: Summary, node: Node, alive: Set<ProcessId>) -> Bool {
+  task = node.task
+  summary.stage == task.stage
+    and summary.pid == task.process?.pid
+    and summary.done == task.done
+    and summary.total == task.total
+    and summary.weight == (task.weight else 1)
+    and (summary.state is :complete) == is_all_finished(node)
+    and (summary.state is :abandoned) == has_lost_process(task, alive)
+    and (summary.state is :abandoned | :blocked) == has_lost_any_process(node, alive)
+    and summary.children.size == node.children.size
+    and every at, child in summary.children {
+      child.name == node.children.entry_list()[at].key
+        and shows(child, node.children.entry_list()[at].value, alive)
+    }
+}
+
 pub fn summarize(name: Str, node: Node, conditions: Conditions) -> Summary {
   claim (result.state is :complete) == is_all_finished(node)
   claim (result.state is :abandoned) == has_lost_process(node.task, conditions.alive)
@@ -82,6 +100,7 @@ pub fn summarize(name: Str, node: Node, conditions: Conditions) -> Summary {
 
   // No child is left out, so the claims on Summary cover the whole branch.
   claim result.children.map(child => child.name) == node.children.keys()
+  claim shows(result, node, conditions.alive)
 
   var children = List<Summary>()
   for child_name, child in node.children { children.push(summarize(child_name, child, conditions)) }

@@ -28,3 +28,16 @@ proof fn is_inside_branch(node: Node, names: [Text], other: [Text], alive: Set<P
     is_inside_branch(child, if names.size > 0 { names[1..] } else { names }, other[1..], alive)
   }
 }
+
+pub proof fn depends_on_each_open_task(node: Node, names: [Text]) {
+  decreases names.size
+  claim if task_at(node, names) is some(task)
+      and task.stage is :planned | :started
+      and task.process is some(process) {
+    depends_on(node, process)
+  }
+
+  if names.size > 0 and node.children.get(names[0]) is some(child) {
+    depends_on_each_open_task(child, names[1..])
+  }
+}
