@@ -74,6 +74,20 @@ spec fn has_lost_any_process(node: Node, alive: Set<ProcessId>) -> Bool {
     or any _, child in node.children { has_lost_any_process(child, alive) }
 }
 
+// The weighted mean of the children's progress, and of any units of the task's own.
+spec fn weighted_mean(task: Task, children: [Summary]) -> Int {
+  own_weight = if task.total is not none or task.done > 0 { 1 } else { 0 }
+  weights = own_weight + children.sum(child => child.weight)
+  weighted = own_weight * own_share(task) + children.sum(child => child.weight * child.millionths)
+  if weights == 0 { 0 } else { weighted / weights }
+}
+
+spec fn own_share(task: Task) -> Int {
+  if task.stage is :finished { return whole }
+  total = task.total else return 0
+  if task.done == 0 { 0 } else if task.done >= total { whole } else { task.done * whole / total }
+}
+
 // True if each task in the branch is shown in its place, with its own figures and the right state.
 pub spec fn shows(summary: Summary, node: Node, alive: Set<ProcessId>) -> Bool {
   task = node.task
@@ -85,6 +99,8 @@ pub spec fn shows(summary: Summary, node: Node, alive: Set<ProcessId>) -> Bool {
     and (summary.state is :complete) == is_all_finished(node)
     and (summary.state is :abandoned) == has_lost_process(task, alive)
     and (summary.state is :abandoned | :blocked) == has_lost_any_process(node, alive)
+    and (summary.state is :complete
+      or summary.millionths == min(weighted_mean(task, summary.children), whole - 1))
     and summary.children.size == node.children.size
     and every at, child in summary.children {
       child.name == node.children.entry_list()[at].key
@@ -160,6 +176,23 @@ fn state_of(
 // The weighted mean of the children's progress. Units that the task counts itself join them as one
 // more part, of weight 1.
 fn progress(task: Task, children: [Summary]) -> Millionths {
+  claim result == weighted_mean(task, children)
+
+  // No weights can put a parent ahead of all its parts, or behind them all.
+  claim every mark: Millionths {
+    if own_share(task) <= mark and children.all(child => child.millionths <= mark) {
+      result <= mark
+    }
+  }
+
+  claim every mark: Millionths {
+    if (not task.has_units() or own_share(task) >= mark)
+        and children.size > 0
+        and children.all(child => child.millionths >= mark) {
+      result >= mark
+    }
+  }
+
   var weights: i128 = 0, weighted: i128 = 0
   if task.has_units() {
     weights = 1
@@ -175,6 +208,8 @@ fn progress(task: Task, children: [Summary]) -> Millionths {
 }
 
 fn own_progress(task: Task) -> Millionths {
+  claim result == own_share(task)
+
   if task.stage is :finished { return whole }
   total = task.total else return 0
   if task.done == 0 { return 0 }
