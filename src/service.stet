@@ -78,7 +78,14 @@ fn Service.forget(edit self, branch: Branch) -> Reply {
 fn Service.status(self, query: Query) -> Status {
   // The processes that are checked are those of the branch that's shown.
   claim if succeeds {
-    last living_processes(node) returned alive and shows(result.tree, node, alive)
+    any summarize(_, node, used) returned _ {
+      shows(result.tree, node, used)
+        and used.stall_after == @stall_after
+        and Clock.monotonic returned used.now
+        and last living_processes(checked) returned alive
+        and identical(checked, node)
+        and identical(alive, used.alive)
+    }
   }
 
   names: List<Text> = if query.task is some(task) {

@@ -45,6 +45,10 @@ pub type Summary {
     every child in @children { child.state is :complete }
   }
   claim (@millionths == whole) == (@state is :complete)
+  // Work that has begun has its times, and so does a task that has reported.
+  claim if @state is :running | :stalled | :complete { @since_start is not none }
+  claim if @state is :planned { @since_start is none }
+  claim if @since_start is not none or @stage is not :implied { @since_change is not none }
   // Only work that's under way has a finishing time, and it's never before a child's.
   claim if @state is :planned | :abandoned | :blocked | :complete { @estimate is none }
   claim if @estimate is some(own) {
@@ -74,6 +78,17 @@ spec fn has_lost_any_process(node: Node, alive: Set<ProcessId>) -> Bool {
     or any _, child in node.children { has_lost_any_process(child, alive) }
 }
 
+spec fn has_any_begun(node: Node) -> Bool {
+  node.task.stage is :started | :finished or any _, child in node.children { has_any_begun(child) }
+}
+
+spec fn has_news_within(node: Node, now: MonotonicTime, span: Duration) -> Bool {
+  (node.task.changed_at is some(moment) and now - moment < span)
+    or any _, child in node.children { has_news_within(child, now, span) }
+}
+
+spec fn is_within(age: Duration?, span: Duration) -> Bool { age is some(known) and known < span }
+
 // The weighted mean of the children's progress, and of any units of the task's own.
 spec fn weighted_mean(task: Task, children: [Summary]) -> Int {
   own_weight = if task.total is not none or task.done > 0 { 1 } else { 0 }
@@ -88,23 +103,32 @@ spec fn own_share(task: Task) -> Int {
   if task.done == 0 { 0 } else if task.done >= total { whole } else { task.done * whole / total }
 }
 
-// True if each task in the branch is shown in its place, with its own figures and the right state.
-pub spec fn shows(summary: Summary, node: Node, alive: Set<ProcessId>) -> Bool {
-  task = node.task
+spec fn true_state(node: Node, conditions: Conditions) -> State {
+  if has_lost_process(node.task, conditions.alive) { return :abandoned }
+  if has_lost_any_process(node, conditions.alive) { return :blocked }
+  if is_all_finished(node) { return :complete }
+  if not has_any_begun(node) { return :planned }
+  if has_news_within(node, conditions.now, conditions.stall_after) { :running } else { :stalled }
+}
+
+spec fn has_figures_of(summary: Summary, task: Task) -> Bool {
   summary.stage == task.stage
     and summary.pid == task.process?.pid
     and summary.done == task.done
     and summary.total == task.total
     and summary.weight == (task.weight else 1)
-    and (summary.state is :complete) == is_all_finished(node)
-    and (summary.state is :abandoned) == has_lost_process(task, alive)
-    and (summary.state is :abandoned | :blocked) == has_lost_any_process(node, alive)
     and (summary.state is :complete
       or summary.millionths == min(weighted_mean(task, summary.children), whole - 1))
-    and summary.children.size == node.children.size
+}
+
+// True if each task in the branch is shown in its place, with its own figures and the right state.
+pub spec fn shows(summary: Summary, node: Node, conditions: Conditions) -> Bool {
+  entries = node.children.entry_list()
+  has_figures_of(summary, node.task)
+    and summary.state == true_state(node, conditions)
+    and summary.children.size == entries.size
     and every at, child in summary.children {
-      child.name == node.children.entry_list()[at].key
-        and shows(child, node.children.entry_list()[at].value, alive)
+      child.name == entries[at].key and shows(child, entries[at].value, conditions)
     }
 }
 
@@ -116,14 +140,30 @@ pub fn summarize(name: Str, node: Node, conditions: Conditions) -> Summary {
 
   // No child is left out, so the claims on Summary cover the whole branch.
   claim result.children.map(child => child.name) == node.children.keys()
-  claim shows(result, node, conditions.alive)
+
+  // A silence is measured from the latest news anywhere in the branch.
+  claim every span: Duration {
+    is_within(result.since_change, span) == has_news_within(node, conditions.now, span)
+  }
+
+  claim (result.since_start is not none) == has_any_begun(node)
+  claim result.state == true_state(node, conditions)
+  claim has_figures_of(result, node.task)
+  claim shows(result, node, conditions)
 
   var children = List<Summary>()
   for child_name, child in node.children { children.push(summarize(child_name, child, conditions)) }
 
   task = node.task
   now = conditions.now
-  since_change = ages(task.changed_at, children, child => child.since_change, now).min()
+  prove children.any(child => child.since_start is not none)
+    == any _, child in node.children { has_any_begun(child) }
+  prove every span: Duration {
+    children.any(child => is_within(child.since_change, span))
+      == any _, child in node.children { has_news_within(child, now, span) }
+  }
+
+  since_change = time_since_news(task, children, now)
   state = state_of(task, children, since_change, conditions)
   parts: List<Part> = if state is :running | :stalled { parts_of(task, children, now) } else { [] }
   Summary {
@@ -135,12 +175,31 @@ pub fn summarize(name: Str, node: Node, conditions: Conditions) -> Summary {
     millionths: if state is :complete { whole } else { min(progress(task, children), whole - 1) },
     done: task.done,
     total: task.total,
-    since_start: ages(task.started_at, children, child => child.since_start, now).max(),
+    since_start: time_since_start(task, children, now),
     since_change,
     estimate: combine(parts),
     slowest_child: if slowest(parts) is some(at) { children.get(at)?.name } else { none },
     children,
   }
+}
+
+fn time_since_news(task: Task, children: [Summary], now: MonotonicTime) -> Duration? {
+  claim (result is none)
+    == (task.changed_at is none and children.all(child => child.since_change is none))
+  claim every span: Duration {
+    is_within(result, span)
+      == ((task.changed_at is some(moment) and now - moment < span)
+        or children.any(child => is_within(child.since_change, span)))
+  }
+
+  ages(task.changed_at, children, child => child.since_change, now).min()
+}
+
+fn time_since_start(task: Task, children: [Summary], now: MonotonicTime) -> Duration? {
+  claim (result is none)
+    == (task.started_at is none and children.all(child => child.since_start is none))
+
+  ages(task.started_at, children, child => child.since_start, now).max()
 }
 
 // How long ago something happened, for the task and for each child that it has happened to.
