@@ -40,6 +40,8 @@ pub type Task {
   // A task that has reported has the time of its last news, and one that has begun has its start.
   claim (@changed_at is none) == (@stage is :implied)
   claim (@started_at is none) == (@stage is :implied | :planned)
+  claim (@pace is none) == (@started_at is none)
+  claim if @stage is :started and @pace is some(pace) { pace.latest.done == @done }
 
 pub fn Task.new() -> Task {
   claim result.stage is :implied and result.process is none
@@ -145,6 +147,16 @@ pub fn Task.merge(edit self, report: Report, now: MonotonicTime) {
   claim @started_at
     == if report.stage is :planned { old @started_at } else { (old @started_at) else now }
 
+  // The pace is measured from when work starts, and hears of every count.
+  claim if @stage is :started {
+    @pace is some(pace)
+      and if old @pace is some(was) {
+        pace.follows(was, Sample { at: now, done: @done })
+      } else {
+        pace == Pace.new(Sample { at: now, done: @done })
+      }
+  }
+
   (stage, process, process_done) = (@stage, @process, @process_done)
   @choose_process(report)
   if report.process == @process { @process_done = max(@process_done, report.done) }
@@ -176,6 +188,9 @@ pub fn Task.merged(self, report: Report, now: MonotonicTime) -> Task {
 
 // How much longer its own units should take, if that can be measured.
 pub fn Task.time_left(self, now: MonotonicTime) -> Duration? {
+  claim result
+    == if (@pace, @total) is (some(pace), some(total)) { pace.time_left(total, now) } else { none }
+
   (try @pace).time_left(try @total, now)
 }
 
