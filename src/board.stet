@@ -103,7 +103,24 @@ fn Node.count_missing(self, names: [Text]) -> Size {
 fn Node.record(edit self, names: [Text], report: Report, now: MonotonicTime) {
   decreases names.size
   claim tasks_below(self) == tasks_below(old self) + tasks_missing(old self, names)
-  claim every other: List<Text> { is_recorded_at(other, old self, self, names, report, now) }
+  claim every other: List<Text> { is_recorded_at(other, old self, self, names, report, now) } by {
+    // These steps only make the proof quicker.
+    if other.size > 0 and names.size > 0 and other[0] == names[0] {
+      prove (other == names) == (other[1..] == names[1..])
+      prove other.is_prefix_of(names) == other[1..].is_prefix_of(names[1..])
+      prove @children.get(names[0]) is some(child)
+        and is_recorded_at(
+          other[1..],
+          (old @children).get(names[0]) else Node {},
+          child,
+          names[1..],
+          report,
+          now,
+        )
+    } else if other.size > 0 {
+      prove identical(@children.get(other[0]), (old @children).get(other[0]))
+    }
+  }
 
   [name, ..] = names else return @task.merge(report, now)
 

@@ -1,6 +1,7 @@
 // Estimates how much longer a task will take from how its parts are going.
 import json { Json }
 import time
+import ./pace { max_micros }
 import ./task { Weight }
 
 // An estimate is rough if some of it is guessed from weights, and not measured from counts.
@@ -18,12 +19,79 @@ pub type Outlook =
 // A child of the task, or the units that the task counts itself.
 pub data Part { weight: Weight, outlook: Outlook }
 
+// How long the part takes from start to finish, or 0 if that isn't known.
+spec fn whole_micros(part: Part) -> Int {
+  match part.outlook {
+    :measured(elapsed, estimate) => max((elapsed + estimate.left).micros(), 0)
+    :finished(took) => max(took.micros(), 0)
+    :waiting | :unmeasured(_) | :unknowable => 0
+  }
+}
+
+spec fn timed_weight(part: Part) -> Int {
+  if whole_micros(part) > 0 { part.weight } else { 0 }
+}
+
+// A part is guessed to take as long for its weight as the timed ones do for theirs.
+spec fn guessed_micros(weight: Weight, parts: [Part]) -> Int? {
+  weights = parts.sum(timed_weight)
+  if weights <= 0 { return none }
+  guess = min(parts.sum(whole_micros), max_micros) * weight / weights
+  if guess <= max_micros { guess } else { none }
+}
+
+pub spec fn micros_left(part: Part, parts: [Part]) -> Int? {
+  match part.outlook {
+    :waiting => guessed_micros(part.weight, parts)
+    :unmeasured(elapsed) => {
+      guess = try guessed_micros(part.weight, parts)
+      if elapsed.micros() <= guess { min(guess - elapsed.micros(), max_micros) } else { none }
+    }
+    :measured(_, estimate) => estimate.left.micros()
+    :finished(_) => 0
+    :unknowable => none
+  }
+}
+
+spec fn longest_under_way(some_parts: [Part], parts: [Part]) -> Int {
+  last = some_parts.last() else return 0
+  others = longest_under_way(some_parts[..some_parts.size - 1], parts)
+  if last.outlook is :waiting { others } else { max(others, micros_left(last, parts) else 0) }
+}
+
+spec fn micros_to_follow(part: Part, parts: [Part]) -> Int {
+  if part.outlook is :waiting { micros_left(part, parts) else 0 } else { 0 }
+}
+
+spec fn is_guessed(part: Part) -> Bool {
+  part.outlook is :waiting | :unmeasured(_)
+    or (part.outlook is :measured(_, estimate) and estimate.is_rough)
+}
+
 // Parts that are under way are taken to run side by side, and those that are waiting to follow them
 // one at a time. Returns none if no part is left, or if one can be neither measured nor guessed.
 pub fn combine(parts: [Part]) -> Estimate? {
   claim if result is some(overall) {
     every part in parts {
       if part.outlook is :measured(_, estimate) { estimate.left <= overall.left }
+    }
+  }
+
+  claim (result is not none)
+    == (parts.any(part => part.outlook is not :finished(_))
+      and parts.all(part => micros_left(part, parts) is not none))
+  claim if result is some(overall) {
+    overall.left.micros() == min(
+      longest_under_way(parts, parts) + parts.sum(part => micros_to_follow(part, parts)),
+      max_micros,
+    ) and overall.is_rough == parts.any(is_guessed)
+  }
+
+  // With nothing to guess, there's always an estimate, and it's no later than the slowest part's.
+  claim if parts.all(part => part.outlook is :measured(..) | :finished(_))
+      and parts.any(part => part.outlook is :measured(..)) {
+    result is some(overall) and any part in parts {
+      part.outlook is :measured(_, estimate) and overall.left <= max(estimate.left, 0s)
     }
   }
 
@@ -39,6 +107,19 @@ pub fn combine(parts: [Part]) -> Estimate? {
       if earlier.outlook is :measured(_, estimate) { estimate.left <= under_way }
     }
 
+    invariant every earlier in parts[..at] { micros_left(earlier, parts) is not none }
+    invariant under_way.micros() == longest_under_way(parts[..at], parts) and under_way >= 0s
+    invariant to_follow.micros()
+      == min(parts[..at].sum(earlier => micros_to_follow(earlier, parts)), max_micros)
+    invariant is_rough == parts[..at].any(is_guessed)
+    invariant if parts.all(each => each.outlook is :measured(..) | :finished(_)) {
+      to_follow == 0s
+        and (under_way == 0s or any each in parts {
+          each.outlook is :measured(_, estimate) and under_way == estimate.left
+        })
+    }
+
+    proof part_agrees(part, parts, evidence)
     own = try part.time_left(evidence)
     if part.outlook is :waiting {
       to_follow += own.left
@@ -86,9 +167,22 @@ fn Part.time_left(self, evidence: Evidence) -> Estimate? {
 // The parts whose whole length is known or measured, added up. The others are guessed from this.
 data Evidence { time: Duration, weight: i128 } where time >= 0s, weight >= 0
 
+spec fn Evidence.sums_up(self, parts: [Part]) -> Bool {
+  @time.micros() == min(parts.sum(whole_micros), max_micros) and @weight == parts.sum(timed_weight)
+}
+
+proof fn part_agrees(part: Part, parts: [Part], evidence: Evidence) {
+  require evidence.sums_up(parts)
+  claim part.time_left(evidence)?.left.micros() == micros_left(part, parts)
+}
+
 fn Evidence.of(parts: [Part]) -> Evidence {
+  claim result.sums_up(parts)
+
   var evidence = Evidence { time: 0s, weight: 0 }
-  for part in parts {
+  for at, part in parts {
+    invariant evidence.sums_up(parts[..at])
+
     length = match part.outlook {
       :measured(elapsed, estimate) => elapsed + estimate.left
       :finished(took) => took

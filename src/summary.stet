@@ -151,6 +151,16 @@ pub fn summarize(name: Str, node: Node, conditions: Conditions) -> Summary {
   claim has_figures_of(result, node.task)
   claim shows(result, node, conditions)
 
+  // Work that's under way gets whatever estimate its parts give. With no children, that's its
+  // pace's.
+  claim if result.state is :running | :stalled {
+    result.estimate == combine(parts_of(node.task, result.children, conditions.now))
+  }
+
+  claim if result.state is :running | :stalled and result.children.is_empty() {
+    result.estimate?.left == node.task.time_left(conditions.now)
+  }
+
   var children = List<Summary>()
   for child_name, child in node.children { children.push(summarize(child_name, child, conditions)) }
 
@@ -277,7 +287,15 @@ fn own_progress(task: Task) -> Millionths {
 
 // The children come first, in their order, and then any units of the task's own.
 fn parts_of(task: Task, children: [Summary], now: MonotonicTime) -> List<Part> {
-  claim result.size >= children.size
+  claim result.size == children.size + if task.total is not none or task.done > 0 { 1 } else { 0 }
+  claim every at, child in children {
+    result[at].weight == child.weight and is_outlook_of(result[at].outlook, child)
+  }
+
+  claim if result.get(children.size) is some(own) {
+    own.weight == 1 and own.outlook == own_outlook(task, now)
+  }
+
   claim every at, child in children {
     if child.estimate is some(estimate) {
       result[at].outlook is :measured(_, same) and same == estimate
@@ -293,13 +311,36 @@ fn parts_of(task: Task, children: [Summary], now: MonotonicTime) -> List<Part> {
 }
 
 fn own_outlook(task: Task, now: MonotonicTime) -> Outlook {
+  claim match result {
+    :waiting => task.stage is :implied | :planned
+    :unmeasured(_) => task.stage is :started and task.time_left(now) is none
+    :measured(_, own) =>
+      task.stage is :started and task.time_left(now) == own.left and not own.is_rough
+    :finished(_) => task.stage is :finished
+    :unknowable => false
+  }
+
   (some(started_at), some(changed_at)) = (task.started_at, task.changed_at) else return :waiting
   if task.stage is :finished { return :finished(changed_at - started_at) }
   left = task.time_left(now) else return :unmeasured(now - started_at)
   :measured(now - started_at, Estimate { left })
 }
 
+spec fn is_outlook_of(outlook: Outlook, summary: Summary) -> Bool {
+  lacks_estimate = summary.estimate is none and summary.state is not :planned | :complete
+  is_idle_inside = every child in summary.children { child.state is :planned | :complete }
+  match outlook {
+    :waiting => summary.state is :planned
+    :unmeasured(elapsed) => lacks_estimate and is_idle_inside and summary.since_start == elapsed
+    :measured(elapsed, estimate) => summary.estimate == estimate and summary.since_start == elapsed
+    :finished(_) => summary.state is :complete
+    :unknowable => lacks_estimate and not is_idle_inside
+  }
+}
+
 fn Summary.outlook(self) -> Outlook {
+  claim is_outlook_of(result, self)
+
   if @state is :planned { return :waiting }
   (some(elapsed), some(since_change)) =
     (@since_start, @since_change) else panic("work that has begun has its times")
