@@ -1,7 +1,7 @@
 // The tree of tasks.
 part proofs/board
 
-import ./paths { TaskPath }
+import ./paths { TaskPath, max_depth }
 import ./processes { ProcessId }
 import ./task { Report, Task }
 
@@ -22,6 +22,8 @@ pub type Node {
 pub type Board { pub readonly root: Node = Node {}, room: Int, capacity: ProofOnly<Size> }
   // The board is never overfull, and no room is lost however often tasks come and go.
   claim @room >= 0 and @room + tasks_below(@root) == @capacity
+  // This is what bounds each recursion over the tree.
+  claim every names: List<Text> { task_at(@root, names) is none or names.size <= max_depth }
 
 pub fn Board.new(room: Size = max_tasks) -> Board { Board { room, capacity: proof_only(room) } }
 
@@ -93,6 +95,7 @@ pub fn Board.record(edit self, path: TaskPath, report: Report, now: MonotonicTim
 }
 
 fn Node.count_missing(self, names: [Text]) -> Size {
+  claim never panics except ["deep recursion"]
   claim result == tasks_missing(self, names)
 
   [name, ..] = names else return 0
@@ -102,6 +105,7 @@ fn Node.count_missing(self, names: [Text]) -> Size {
 
 fn Node.record(edit self, names: [Text], report: Report, now: MonotonicTime) {
   decreases names.size
+  claim never panics except ["deep recursion"]
   claim tasks_below(self) == tasks_below(old self) + tasks_missing(old self, names)
   claim every other: List<Text> { is_recorded_at(other, old self, self, names, report, now) } by {
     // These steps only make the proof quicker.
@@ -176,6 +180,7 @@ pub fn Board.forget(edit self, path: TaskPath, alive: Set<ProcessId>) {
 }
 
 fn Node.has_live_work(self, alive: Set<ProcessId>) -> Bool {
+  claim never panics except ["deep recursion"]
   claim result == holds_live_work(self, alive)
 
   (@task.stage is :started and @task.process is some(process) and alive.has(process))
@@ -185,6 +190,9 @@ fn Node.has_live_work(self, alive: Set<ProcessId>) -> Bool {
 // Also removes the implied parents that are left with nothing in them. Returns how many tasks went.
 fn Node.remove(edit self, names: [Text]) -> Int {
   decreases names.size
+  proved require names.size > 0 and node_at(self, names) is not none
+  proved require tasks_below(self) < Int.max_value()
+  claim never panics except ["deep recursion"]
   claim result == tasks_below(old self) - tasks_below(self) and result > 0
   claim every other: List<Text> { is_forgotten_at(other, old self, self, names) } by {
     if other.size > 0 and other[0] == names[0] {
@@ -216,14 +224,23 @@ fn Node.remove(edit self, names: [Text]) -> Int {
 }
 
 fn Node.count_tasks(self) -> Int {
+  proved require tasks_below(self) < Int.max_value()
+  claim never panics except ["deep recursion"]
   claim result == 1 + tasks_below(self)
 
   var count = 1
-  for _, child in @children { count += child.count_tasks() }
+  for _, child in @children {
+    invariant count + _rest.entry_list().sum(entry => 1 + tasks_below(entry.value))
+      == 1 + tasks_below(self)
+
+    count += child.count_tasks()
+  }
+
   count
 }
 
 pub fn Node.find(self, names: [Text]) -> read Node? {
+  claim never panics except ["deep recursion"]
   claim identical(result, node_at(self, names))
 
   [name, ..] = names else return self
@@ -237,6 +254,7 @@ pub spec fn depends_on(node: Node, process: ProcessId) -> Bool {
 
 // Adds the processes that this branch's unfinished tasks depend on.
 pub fn Node.collect_processes(self, edit found: Set<ProcessId>) {
+  claim never panics except ["deep recursion"]
   claim every process: ProcessId {
     found.has(process) == ((old found).has(process) or depends_on(self, process))
   }

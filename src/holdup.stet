@@ -27,6 +27,8 @@ pub fn find_holdup(summary: Summary, path: Str) -> Holdup? {
 // Takes the deepest, since a script often exits because one of its children died. A task that never
 // started only lost its planner, so it's blamed last.
 fn find_death(summary: Summary, path: Str) -> Holdup? {
+  claim never panics except ["deep recursion"]
+
   for child in summary.children {
     if child.state.cannot_finish() and child.since_start is not none {
       return find_death(child, below(path, child))
@@ -40,6 +42,8 @@ fn find_death(summary: Summary, path: Str) -> Holdup? {
 
 // Takes the longest stall. A parent is only blamed if it isn't just waiting for a stalled child.
 fn find_stall(summary: Summary, path: Str) -> Holdup? {
+  claim never panics except ["deep recursion"]
+
   var longest: Holdup? = none
   for child in summary.children {
     stall = find_stall(child, below(path, child)) else continue
@@ -56,6 +60,8 @@ fn find_stall(summary: Summary, path: Str) -> Holdup? {
 }
 
 fn find_slowest(summary: Summary, path: Str) -> Holdup? {
+  claim never panics except ["deep recursion"]
+
   if summary.slowest_child is some(name) {
     child = try summary.children.first_where(each => each.name == name)
     return find_slowest(child, below(path, child))

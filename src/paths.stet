@@ -12,6 +12,7 @@ pub table BadPath | message: Str {
 }
 
 pub type TaskPath { pub readonly names: List<Text> } where not names.is_empty()
+  claim @names.size <= max_depth
 
 // Returns the path of `task` below `parent`, which is empty at the top of the board. Either may
 // have several names. Slashes before `parent` are ignored, so that a script can pass on

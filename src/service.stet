@@ -15,6 +15,8 @@ pub fn Service.new(stall_after: Duration) -> Service { Service { board: Board.ne
 
 // Returns the reply to one line from a client. A request that's refused changes nothing.
 pub fn Service.answer(edit self, line: [u8], sender: Sender) -> Reply {
+  // A panic here would end the daemon, and lose every script's board.
+  claim never panics except ["deep recursion"]
   claim if result is :refused(_) | :status(_) { identical(self, old self) }
 
   @carry_out(json.decode_strict<Request>(line), sender) catch failure {

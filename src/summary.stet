@@ -47,6 +47,7 @@ pub type Summary {
   claim (@millionths == whole) == (@state is :complete)
   // Work that has begun has its times, and so does a task that has reported.
   claim if @state is :running | :stalled | :complete { @since_start is not none }
+  claim if @state is :abandoned { @stage is :planned | :started }
   claim if @state is :planned { @since_start is none }
   claim if @since_start is not none or @stage is not :implied { @since_change is not none }
   // Only work that's under way has a finishing time, and it's never before a child's.
@@ -133,6 +134,7 @@ pub spec fn shows(summary: Summary, node: Node, conditions: Conditions) -> Bool 
 }
 
 pub fn summarize(name: Str, node: Node, conditions: Conditions) -> Summary {
+  claim never panics except ["deep recursion"]
   claim (result.state is :complete) == is_all_finished(node)
   claim (result.state is :abandoned) == has_lost_process(node.task, conditions.alive)
   claim (result.state is :abandoned | :blocked) == has_lost_any_process(node, conditions.alive)
@@ -245,6 +247,8 @@ fn state_of(
 // The weighted mean of the children's progress. Units that the task counts itself join them as one
 // more part, of weight 1.
 fn progress(task: Task, children: [Summary]) -> Millionths {
+  proved require children.size <= 1 << 32  // A Map holds no more.
+  claim never panics
   claim result == weighted_mean(task, children)
 
   // No weights can put a parent ahead of all its parts, or behind them all.
@@ -268,7 +272,9 @@ fn progress(task: Task, children: [Summary]) -> Millionths {
     weighted = own_progress(task)
   }
 
-  for child in children {
+  for at, child in children {
+    invariant 0 <= weights <= 1 + at * Int.max_value() and 0 <= weighted <= weights * whole
+
     weights += child.weight
     weighted += i128(child.weight) * child.millionths
   }
