@@ -3,6 +3,8 @@
 import ./processes { ProcessId }
 import ./task { Units, Weight }
 
+const longest = 1us * (1 << 60)
+
 // Some names are used twice, so that a task can be mistaken for another.
 pub table Place | path: Str {
   a             | "a"
@@ -18,12 +20,17 @@ pub type Kind = plan | report | finish
 // `process` is none if it was already dead.
 pub data Message { kind: Kind, process: ProcessId?, weight: Weight?, total: Units?, done: Units }
 
+// Times are counted from the start of the history.
+pub data News { at: Duration, done: Int, has_begun: Bool }
+
 // All that one task has been told since it was last forgotten.
 pub data History {
   messages: List<Message> = [],
   holder: ProcessId? = none,
   last_holder: ProcessId? = none,
   raisers: List<ProcessId> = [],  // who has raised the count since it changed hands, with repeats
+  holders_count: Int = 0,
+  news: List<News> = [],
 }
 
 pub fn History.has(self, kind: Kind) -> Bool { @messages.any(message => message.kind == kind) }
@@ -32,7 +39,8 @@ pub fn History.total(self) -> Int? { @messages.filter_map(message => message.tot
 pub fn History.weight(self) -> Int? { @messages.filter_map(message => message.weight).max() }
 fn History.furthest(self) -> Int { @messages.map(message => Int(message.kind)).max() else -1 }
 
-fn History.add(edit self, message: Message) {
+fn History.add(edit self, message: Message, now: Duration) {
+  before = copy self
   is_level = Int(message.kind) == @furthest()
   var takes_over = Int(message.kind) > @furthest()
   if is_level and message.process is some(sender) and sender != @holder {
@@ -49,10 +57,42 @@ fn History.add(edit self, message: Message) {
     @last_holder = @holder
     @holder = message.process
     @raisers.clear()
+    @holders_count = 0
+  }
+
+  if message.process == @holder { @holders_count = max(@holders_count, message.done) }
+  if not before.has(:finish) and (takes_over or @figures() != before.figures()) {
+    @news.push(News { at: now, done: @done(), has_begun: @has(:report) or @has(:finish) })
   }
 }
 
-pub data Model { tasks: Map<Text, History> = Map(), alive: List<ProcessId> = [] }
+fn History.figures(self) -> List<Int?> { [@done(), @total(), @weight(), @holders_count] }
+
+pub fn History.has_units(self) -> Bool { @total() is not none or @done() > 0 }
+
+// The seconds that its own units have left, at its recent pace.
+pub fn History.seconds_left(self, now: Duration) -> F64? {
+  var counts = @news.filter(news => news.has_begun)
+  counts.dedup_by(news => news.done)
+  var marks: List<News> = [try counts.first()]  // counts that are at least a minute apart
+  for count in counts {
+    if count.at - marks[marks.size - 1].at >= 1m { marks.push(count) }
+  }
+
+  (first, last) = (marks.last_items(2)[0], counts[counts.size - 1])
+  units_left = (try @total()) - last.done
+  if last.at - first.at < 1s or units_left < 0 { return none }
+  unit = (last.at - first.at).float_seconds() / F64(last.done - first.done)
+  seconds = unit * F64(units_left)
+  if seconds > longest.float_seconds() { return none }
+  max(seconds - min(unit, (now - last.at).float_seconds()), 0.0)
+}
+
+pub data Model {
+  tasks: Map<Text, History> = Map(),
+  alive: List<ProcessId> = [],
+  now: Duration = 0s,
+}
 
 fn is_inside(path: Str, branch: Str) -> Bool {
   branch.is_empty() or "{path}/".starts_with("{branch}/")
@@ -69,12 +109,63 @@ pub fn Model.unfinished(self, branch: Str) -> List<Text> {
   @inside(branch).filter(path => not @tasks[path].has(:finish))
 }
 
+pub fn below(path: Str, name: Str) -> Text { "{path}/{name}".trim_prefix("/") }
+
+// A child is there just if it has reported, or something below it has.
+pub fn Model.children(self, path: Str) -> Set<Text> {
+  var names = Set<Text>()
+  for each in @inside(path) {
+    if each != path { names.add(each[path.size..].trim_prefix("/").cut('/').0) }
+  }
+
+  names
+}
+
+// The share of the branch that's done, from 0 to 1.
+pub fn Model.progress(self, path: Str) -> F64 {
+  if @unfinished(path).is_empty() {
+    return if @tasks.is_empty() { 0.0 } else { 1.0 }
+  }
+
+  var parts = List<(F64, F64)>()
+  for name in @children(path) {
+    child = below(path, name)
+    parts.push((F64(@history(child).weight() else 1), @progress(child)))
+  }
+
+  own = @history(path)
+  if own.has_units() {
+    counted = if own.total() is some(total) and own.done() > 0 {
+      F64(own.done()) / F64(total)
+    } else {
+      0.0
+    }
+
+    parts.push((1.0, if own.has(:finish) { 1.0 } else { min(counted, 1.0) }))
+  }
+
+  if parts.is_empty() { return 0.0 }
+  parts.sum(((weight, share)) => weight * share) / parts.sum(((weight, _)) => weight)
+}
+
+fn Model.news(self, branch: Str) -> List<News> {
+  @inside(branch).flat_map(path => copy @tasks[path].news)
+}
+
+pub fn Model.silence(self, branch: Str) -> Duration? {
+  @news(branch).map(news => @now - news.at).min()
+}
+
+pub fn Model.age(self, branch: Str) -> Duration? {
+  @news(branch).filter(news => news.has_begun).map(news => @now - news.at).max()
+}
+
 pub fn Model.is_held(self, path: Str) -> Bool {
   @tasks[path].holder is some(holder) and @alive.has(holder)
 }
 
 pub fn Model.send(edit self, path: Str, message: Message) {
-  @tasks.get_or_insert(path, History {}).add(message)
+  @tasks.get_or_insert(path, History {}).add(message, @now)
 }
 
 // Returns false if it's refused.

@@ -1,10 +1,9 @@
 // Sends generated histories of requests to the service and to a plain model, and checks the rules
 // in NOTES.md on every branch after each step.
-import clock { FakeClock }
 import json
 import random
 import unix { FakeMachine, FakeProcess, ProcessInfo }
-import ./model { Kind, Message, Model, Place }
+import ./model { History, Kind, Message, Model, Place, below }
 import ./peers { Sender }
 import ./processes { ProcessId }
 import ./protocol { Branch, Query, Reply, Request, Update }
@@ -26,7 +25,17 @@ type Step =
   | restart(Worker)  // A new process gets its ID.
   | forget(Place)
 
-with Process = FakeProcess.new(), Machine = FakeMachine.new(), Clock = FakeClock { frozen: true }
+// FakeClock ticks by itself in a long history, even if it's frozen. This only moves when it's told
+// to.
+shared type ManualClock { elapsed: Duration = 0s }
+
+ManualClock is Clock {
+  fn now(self) -> Moment { Moment.epoch() + @elapsed }
+  fn monotonic(self) -> MonotonicTime { MonotonicTime.distant_past() + @elapsed }
+  fn monotonic_micros(self) -> Int { @elapsed.micros() }
+}
+
+with Process = FakeProcess.new(), Machine = FakeMachine.new(), Clock = ManualClock {}
 
 type Trial {
   service: Service = Service.new(stall_after),
@@ -57,7 +66,10 @@ fn Trial.send(edit self, sent: Sent) {
   expect if is_late { reply is :already_finished } else { reply is :ok }
 }
 
-fn Trial.wait(edit self, time: Duration) { Clock.ms += time.ms() }
+fn Trial.wait(edit self, time: Duration) {
+  Clock.elapsed += time
+  @model.now += time
+}
 
 fn Trial.kill(edit self, pid: Worker) {
   Machine.processes.swap_remove(pid)
@@ -98,7 +110,28 @@ fn longest_estimate(summary: Summary) -> Duration {
   longest
 }
 
-fn below(path: Str, name: Str) -> Text { "{path}/{name}".trim_prefix("/") }
+fn is_stalled(path: Str, model: Model) -> Bool {
+  model.age(path) is not none and model.silence(path) is some(quiet) and quiet >= stall_after
+}
+
+// estimate.tests has the estimates that are guessed from weights.
+fn check_estimate(summary: Summary, history: History, now: Duration) {
+  open = summary.children.filter(child => child.state is not :complete)
+  var parts = open.map(child => child.estimate?.left.float_seconds())
+  if history.has_units() and not history.has(:finish) { parts.push(history.seconds_left(now)) }
+  measured = parts.filter_map(seconds => seconds)
+  if measured.size == parts.size and measured.max() is some(slowest) {
+    // The program counts whole microseconds, and the model's floats have about 15 digits.
+    expect summary.estimate is some(estimate)
+      and (estimate.left.float_seconds() - slowest).abs() <= 1e-6 + slowest * 1e-14
+  } else if measured.is_empty()
+      and open.size == summary.children.size
+      and not history.has(:finish) {
+    expect summary.estimate is none
+  } else {
+    expect summary.estimate?.is_rough != false
+  }
+}
 
 fn check(summary: Summary, path: Str, model: Model) {
   history = model.history(path)
@@ -115,10 +148,18 @@ fn check(summary: Summary, path: Str, model: Model) {
     expect abandoned.is_empty() and estimate.left == longest_estimate(summary)
   }
 
-  // A child is there just if it has reported, or something below it has.
-  descendants = model.inside(path).filter(each => each != path)
-  names: List<Text> = descendants.map(each => copy each[path.size..].trim_prefix("/").cut('/').0)
-  expect Set.of(summary.children.map(child => child.name)) == Set.of(names)
+  // Each of the four levels rounds down, by up to a millionth. The rest is for the model's floats.
+  shortfall = model.progress(path) * 1e6 - F64(summary.millionths)
+  expect -0.001 < shortfall < 4.001
+
+  expect summary.since_change == model.silence(path) and summary.since_start == model.age(path)
+  if abandoned.is_empty() and not is_complete {
+    expect (summary.state is :planned) == (model.age(path) is none)
+    expect (summary.state is :stalled) == is_stalled(path, model)
+    check_estimate(summary, history, model.now)
+  }
+
+  expect Set.of(summary.children.map(child => child.name)) == model.children(path)
   for child in summary.children { check(child, below(path, child.name), model) }
 }
 
@@ -133,6 +174,16 @@ fn Trial.check_status(edit self, path: Str) {
   abandoned = unfinished.filter(each => not @model.is_held(each))
   suspects = if abandoned.is_empty() { unfinished } else { abandoned }
   expect if status.holdup is some(found) { suspects.has(found.task) } else { suspects.is_empty() }
+
+  // Otherwise it's the longest stall, if there is one.
+  stalls =
+    unfinished.filter(each => is_stalled(each, @model)).filter_map(each => @model.silence(each))
+  if status.holdup is some(found) {
+    expect found.since_change == @model.silence(found.task)
+    expect (found.reason is :abandoned) == (abandoned.size > 0)
+    expect (found.reason is :stalled) == (abandoned.is_empty() and stalls.size > 0)
+    if found.reason is :stalled { expect found.since_change == stalls.max() }
+  }
 }
 
 fn run(steps: [Step]) {
