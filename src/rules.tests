@@ -3,24 +3,51 @@
 import json
 import random
 import unix { FakeMachine, FakeProcess, ProcessInfo }
+import zone { Zone }
+import ./display
 import ./model { History, Kind, Message, Model, Place, below }
 import ./peers { Sender }
 import ./processes { ProcessId }
-import ./protocol { Branch, Query, Reply, Request, Update }
+import ./protocol { Branch, Query, Reply, Request, Status, Update }
 import ./service { Service }
 import ./summary { Summary, whole }
+import ./task { Units, Weight }
 
 const stall_after = 30s
 
 type Small = Int where 1 <= it <= 9
+type Milliseconds = Int where 0 <= it <= 1_000_000_000
 type Worker = Int where 101 <= it <= 104  // a process ID
-data Sent { place: Place, kind: Kind, worker: Worker, weight: Small?, total: Small?, done: Small? }
+
+// Small figures meet each other often. The rest reach the limits of a count and of a time.
+type Figure = small(Small) | zero | power_of_ten(Exponent) | largest | other(Units)
+type Exponent = Int where 1 <= it <= 18
+
+fn Figure.units(self) -> Units {
+  match self {
+    :small(units) => units
+    :zero => 0
+    :power_of_ten(exponent) => Int(10).pow(exponent)
+    :largest => Int.max_value()
+    :other(units) => units
+  }
+}
+
+data Sent {
+  place: Place,
+  kind: Kind,
+  worker: Worker,
+  weight: Figure?,
+  total: Figure?,
+  done: Figure?,
+}
 
 type Step =
   | send(Sent)
   | count(Place, Worker)
   | resend(u8)
   | wait(Small)
+  | wait_ms(Milliseconds)
   | kill(Worker)
   | restart(Worker)  // A new process gets its ID.
   | forget(Place)
@@ -49,8 +76,10 @@ fn Trial.ask(edit self, request: Request) -> Reply {
 }
 
 fn Trial.send(edit self, sent: Sent) {
-  Sent { place, kind, worker, weight, total, .. } = sent
-  done = sent.done else 0
+  Sent { place, kind, worker, .. } = sent
+  weight = Weight.of(sent.weight?.units() else 0)
+  total = sent.total?.units()
+  done = sent.done?.units() else 0
   process = @model.alive.filter(each => each.pid == worker).first()
   @model.send(place.path, Message { kind, process, weight, total, done })
   @sent.push(sent)
@@ -89,11 +118,12 @@ fn Trial.take_step(edit self, step: Step) {
     :send(sent) => @send(sent)
     :count(place, worker) => {
       @wait(2s)
-      done = Small.of(@model.history(place.path).done() + 1)
-      @send(Sent { place, kind: :report, worker, weight: none, total: 9, done })
+      done = Figure.other(@model.history(place.path).done().saturating_add(1))
+      @send(Sent { place, kind: :report, worker, weight: none, total: :small(9), done })
     }
     :resend(number) => if @sent.size > 0 { @send(@sent[Int(number) % @sent.size]) }
     :wait(time) => @wait(5s * time)
+    :wait_ms(time) => @wait(1ms * time)
     :kill(worker) => @kill(worker)
     :restart(worker) => @restart(worker)
     :forget(place) => {
@@ -163,11 +193,22 @@ fn check(summary: Summary, path: Str, model: Model) {
   for child in summary.children { check(child, below(path, child.name), model) }
 }
 
+// The client can read the reply, and its first line promises no more than the daemon did.
+fn check_printed(status: Status) {
+  :status(received) = json.decode<Reply>(Reply.status(status).encode()) else panic("not a status")
+  shown = display.show(received, Moment.epoch(), Zone.new_utc())
+  headline = shown.cut('\n').0
+  expect headline.starts_with("100.0%") == (status.tree.state is :complete)
+  expect headline.contains("complete") == (status.tree.state is :complete)
+  expect headline.contains("finishing at") == (status.tree.estimate is not none)
+}
+
 fn Trial.check_status(edit self, path: Str) {
   reply = @ask(:status(Query { task: if path.is_empty() { none } else { path } }))
   expect (reply is :status(_)) == (path.is_empty() or @model.inside(path).size > 0)
   :status(status) = reply else return
   check(status.tree, path, @model)
+  check_printed(status)
 
   // There's always an unfinished task to blame, and it's an abandoned one if there is one.
   unfinished = @model.unfinished(path)
@@ -198,11 +239,15 @@ fn run(steps: [Step]) {
   }
 }
 
-test "the rules hold after any history" (steps: List<Step>) { run(steps) }
+test "the rules hold after any history" (steps: List<Step>) {
+  set_time_limit(120s)
+  run(steps)
+}
 
 // Deaths and finishes soon end the work in most histories, so this one adds counts between its
 // steps.
 test "the rules hold after a busy history" (steps: List<Step>, seed: u32) {
+  set_time_limit(120s)
   var rng = random.new(seed), busy = List<Step>()
   for step in steps {
     place = Place.all[rng.below(Place.all.size)]
@@ -211,4 +256,25 @@ test "the rules hold after a busy history" (steps: List<Step>, seed: u32) {
   }
 
   run(busy)
+}
+
+test "the rules hold at the limits of each figure" {
+  limits: List<Figure> = [:zero, :small(1), :power_of_ten(12), :largest]
+  start = Sent {
+    place: :a_b,
+    kind: :report,
+    worker: 101,
+    weight: each(limits),
+    total: each(limits),
+    done: none,
+  }
+
+  run([
+    :send(start),
+    :send(Sent { ..start, place: :a_c, kind: each(Kind.all), weight: each(limits) }),
+    :wait_ms(1000),
+    :send(Sent { ..start, done: each(limits) }),
+    :wait_ms(1_000_000_000),
+    :send(Sent { ..start, kind: :finish }),
+  ])
 }
