@@ -40,7 +40,7 @@ spec fn guessed_micros(weight: Weight, parts: [Part]) -> Int? {
   if guess <= max_micros { guess } else { none }
 }
 
-pub spec fn micros_left(part: Part, parts: [Part]) -> Int? {
+spec fn micros_left(part: Part, parts: [Part]) -> Int? {
   match part.outlook {
     :waiting => guessed_micros(part.weight, parts)
     :unmeasured(elapsed) => {
@@ -133,12 +133,33 @@ pub fn combine(parts: [Part]) -> Estimate? {
   Estimate { left: under_way + to_follow, is_rough }
 }
 
+// True if `part` is under way, and no rival that's under way is known to take longer.
+spec fn outlasts(part: Part, rivals: [Part], parts: [Part]) -> Bool {
+  if part.outlook is :waiting | :finished(_) { return false }
+  own = micros_left(part, parts) else return true
+  every rival in rivals {
+    rival.outlook is :waiting | :finished(_)
+      or (micros_left(rival, parts) is some(other) and other <= own)
+  }
+}
+
 // Returns the position of the part that's under way and will finish last. One that has no estimate
 // could be any length, so it counts as the longest.
 pub fn slowest(parts: [Part]) -> Size? {
+  claim (result is none) == parts.all(part => part.outlook is :waiting | :finished(_))
+  claim if result is some(at) { at < parts.size and outlasts(parts[at], parts, parts) }
+
   evidence = Evidence.of(parts)
   var found: Size? = none, longest = 0s
   for at, part in parts {
+    invariant (found is none) == parts[..at].all(each => each.outlook is :waiting | :finished(_))
+    invariant if found is some(best) {
+      best < at
+        and outlasts(parts[best], parts[..at], parts)
+        and micros_left(parts[best], parts) == longest.micros()
+    }
+
+    proof part_agrees(part, parts, evidence)
     if part.outlook is :waiting | :finished(_) { continue }
     own = part.time_left(evidence) else return at
     if found is none or own.left > longest {

@@ -12,6 +12,11 @@ fn may_use(client_user: Int, daemon_user: Int) -> Bool {
 }
 
 pub fn is_trusted_client(connection: net.Conn) -> Bool {
+  claim result
+    == any Sockets.peer_credentials(_) returned answer {
+      answer is :known(peer) and (peer.user == 0 or Process.user returned peer.user)
+    }
+
   Sockets.peer_credentials(connection) is :known(peer) and may_use(peer.user, Process.user())
 }
 

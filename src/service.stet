@@ -77,11 +77,25 @@ fn Service.forget(edit self, branch: Branch) -> Reply {
   :ok
 }
 
+spec fn is_asked_for(node: Node, board: Board, query: Query) -> Bool {
+  if query.task is some(task) {
+    any TaskPath.parse(parent, name) returned path {
+      parent == query.parent
+        and name == task
+        and node_at(board.root, path.names) is some(named)
+        and identical(named, node)
+    }
+  } else {
+    identical(node, board.root)
+  }
+}
+
 fn Service.status(self, query: Query) -> Status {
-  // The processes that are checked are those of the branch that's shown.
+  // It shows the branch that was asked for, as it stands now, and checks that branch's processes.
   claim if succeeds {
     any summarize(_, node, used) returned _ {
-      shows(result.tree, node, used)
+      is_asked_for(node, @board, query)
+        and shows(result.tree, node, used)
         and used.stall_after == @stall_after
         and Clock.monotonic returned used.now
         and last living_processes(checked) returned alive

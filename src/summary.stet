@@ -339,7 +339,9 @@ spec fn is_outlook_of(outlook: Outlook, summary: Summary) -> Bool {
     :waiting => summary.state is :planned
     :unmeasured(elapsed) => lacks_estimate and is_idle_inside and summary.since_start == elapsed
     :measured(elapsed, estimate) => summary.estimate == estimate and summary.since_start == elapsed
-    :finished(_) => summary.state is :complete
+    :finished(took) => summary.state is :complete
+      and (summary.since_start, summary.since_change) is (some(age), some(quiet))
+      and took == age - quiet
     :unknowable => lacks_estimate and not is_idle_inside
   }
 }

@@ -141,6 +141,12 @@ pub fn Task.merge(edit self, report: Report, now: MonotonicTime) {
     report.stage is :started and @process is not none
   }
 
+  // A new holder's count starts afresh, so a retry that's catching up has news.
+  claim @process_done == max(
+    if takes_over(report, old self) { 0 } else { old @process_done },
+    if report.process == @process { report.done } else { 0 },
+  )
+
   // Stalls are timed from the last news.
   claim @changed_at
     == if is_news(report, old self) and old @stage is not :finished { now } else { old @changed_at }
