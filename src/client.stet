@@ -12,6 +12,8 @@ import ./protocol { Reply, Request }
 const patience = 10s
 
 pub fn ask(folder: Path, request: Request) -> Reply {
+  claim before net.Conn.add(_, _) { peers.is_trusted_daemon returned true }
+
   tasks.limit_waits(patience, () => {
     daemon = net.connect_at("{folder}/socket")
     if not peers.is_trusted_daemon(daemon) { fail error.other("it's another user's") }

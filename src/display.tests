@@ -8,6 +8,10 @@ fn Bench.shown(self) -> Text {
 
 fn Bench.headline(self) -> Text { @shown().lines()[..2].join(" ") }
 
+fn Bench.remarks(self) -> List<Text> {
+  @shown().lines()[3..].filter_map(row => copy row.split_text("  ").last())
+}
+
 fn releasing() -> Bench {
   var bench = Bench.new()
   bench.plan("release/build", weight: 3)
@@ -67,4 +71,13 @@ test "a far-off finish has its date, however far" {
   expect bench.headline().contains("about 1d 3h left, finishing at 03:46:40 UTC on 1970-01-02.")
   bench.report("a", 1, each(300_000_000_000, 1_152_921_504_607, Int.max_value()))
   expect bench.headline().starts_with("0.0% done")
+}
+
+test "each row says how its own task stands" {
+  var bench = releasing()
+  bench.wait(45s)
+  stalled = "STALLED for 45s"
+  expect bench.remarks() == [stalled, stalled, "complete", stalled, "planned"]
+  bench.kill(2)
+  expect bench.remarks() == ["blocked", "blocked", "complete", "ABANDONED", "planned"]
 }

@@ -69,3 +69,26 @@ test "an abandoned task takes away the estimates above it, and no others" {
   bench.finish("release/docs")
   expect bench.overall().estimate is not none
 }
+
+test "a parent's own units are timed from its start, and stop at its finish" {
+  var bench = Bench.new()
+  bench.report("a", 0, 100)
+  bench.plan("a/later", weight: 2)
+  bench.wait(10s)
+  bench.report("a", 25)
+  expect bench.overall().estimate == Estimate { left: 30s + 80s, is_rough: true }
+  bench.finish("a")
+  bench.wait(5s)
+  expect bench.overall().estimate == Estimate { left: 20s, is_rough: true }
+}
+
+test "a parent's own units are guessed from its children if they have no total" {
+  var bench = building()
+  bench.finish("release/build")
+  bench.report("release/sign")
+  bench.report("release/sign/key")
+  bench.wait(4s)
+  bench.finish("release/sign/key")
+  bench.report("release/sign", 1)
+  expect bench.at("release/sign").estimate == Estimate { left: 0s, is_rough: true }
+}

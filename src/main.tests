@@ -1,5 +1,6 @@
 // These tests run the daemon and its clients on a simulated machine.
 import json
+import sockets { Credentials }
 import tasks
 import unix { FakeMachine, ProcessInfo }
 import server/scenarios { CommandResult, HostProcess, run_command, start_command }
@@ -111,5 +112,44 @@ test "a task is run again by forgetting it, and a script that doesn't is warned"
     run_ok("forget a")
     run_ok("report a --done 1 --pid 77")
     expect tree("a").state == :running and tree("a").done == 1
+  })
+}
+
+test "each command passes on its stage, its weight and its parent" with scenarios {
+  with_daemon(() => {
+    run_ok("plan b --parent a --weight 3 --pid 77")
+    run_ok("finish a/c")
+    expect tree("a/b").state == :planned and tree("a").millionths == 250_000
+    run_ok("forget c --parent a")
+    expect tree("a").children.map(child => child.name) == ["b"]
+  })
+}
+
+test "clients that forget while others report never remove live work" with scenarios {
+  with_daemon(() => {
+    run_ok("finish all/old")
+    _ = tasks.map_index(24, n => match n % 3 {
+      0 => run_ok("report all/t{n} --done 1 --pid 77")
+      1 => run_ok("forget all/old")
+      else => _ = run_command("forget all")  // It's only refused if it comes after a report.
+    })
+
+    expect tree("all").children.map(child => child.done) == [1; 8]
+  })
+}
+
+test "neither the daemon nor a client deals with another user" with scenarios {
+  with_daemon(() => {
+    root = Credentials { process: 77, user: 0, group: 0 }
+
+    // The client checks first, and then the daemon.
+    Sockets.peer_credentials.answer_next(:known(root))
+    Sockets.peer_credentials.answer_next(:known(Credentials { ..root, user: 1000 }))
+    expect run_command("finish a")
+      == CommandResult { exit_code: 1, stderr: "board: this board is another user's\n" }
+
+    Sockets.peer_credentials.answer_next(:unknown)
+    expect run_command("finish a").exit_code == 3
+    expect tree("").children.is_empty()
   })
 }

@@ -71,6 +71,12 @@ fn Service.forget(edit self, branch: Branch) -> Reply {
       and identical(named, node)
   }
 
+  claim if succeeds {
+    any TaskPath.parse(_, _) returned path {
+      node_at(old @board.root, path.names) is none or Board.forget returned _
+    }
+  }
+
   path = TaskPath.parse(branch.parent, branch.task)
   node = @board.root.find(path.names) else return :ok
   @board.forget(path, living_processes(node))

@@ -90,3 +90,11 @@ test "a sender in another PID namespace is refused" {
   expect service.answer(`{"type":"report","task":"a"}`, Sender { own: :hidden, parent: :hidden })
     is :refused(_)
 }
+
+test "a branch isn't forgotten if its process can't be checked" {
+  var service = Service.new(30s)
+  _ = service.ask(`{"type":"report","task":"a"}`)
+  Machine.process.answer_next(:failed(:too_many))
+  expect service.ask(`{"type":"forget","task":"a"}`).contains("can't check on process 7")
+  expect service.tree().state == :running
+}
