@@ -6,6 +6,8 @@
 - **Can a total or a weight be corrected downward?** We say no. Reports carry no sequence number, so
   a smaller figure can't be told from an old one that came late.
 - **Should the board outlive the daemon?** We say no. It's kept in memory only.
+- **Can a planned task be forgotten while its planner lives?** We say yes, so that a script can drop a
+  step. Its parent can then be complete without it. Only work that has started is protected.
 
 ## Rules that must always hold
 1. A parent is never shown as complete, or at 100%, while anything below it is unfinished.
@@ -47,6 +49,9 @@
   roughly". With nothing to guess from, or once it outlasts the guess, there's no estimate.
 - A branch is stalled when nothing in it has had news for `--stall-after`. A repeated report isn't
   news. A stalled branch keeps its estimate, which is shown as "if the stall ends now".
+- News is a later stage, a larger figure, a change of hands, or a retry's own count rising. A finished
+  task has no more news.
+- A pace or a guess that comes to over 36,000 years is treated as unknown, and a sum stops there.
 - The holdup is an abandoned task, or else the longest stall, or else the one that will finish last.
 
 **Limits**

@@ -82,21 +82,69 @@ The types and fields are those of the commands, and src/protocol.stet has them a
 the process that connected, unless the request has `"process":{"pid":123}`.
 
 ## What's proved
+NOTES.md has the rules that these refer to.
+
+**Reports**
+- A report that's accepted is merged once into the task that it names. Its missing ancestors are added,
+  and every other task stays as it was. The board itself only refuses one that it has no room for.
+- A task's count, total and weight are the largest that were reported. Two reports give the same
+  figures and stage in either order, and one that's sent twice in a row changes nothing the second time.
+- A request that's refused leaves the board as it was, and so does a status.
+
+**Forgetting**
+- `forget` removes all of its branch, and nothing else but parents that never reported and are left
+  empty. It frees exactly the room that they took.
+- The board refuses it exactly when a living process has started work there and not finished it, so such
+  work is never removed. A task that's only planned can be.
+
+**Processes**
+- A task changes hands exactly as NOTES.md says, and only to the process that the report speaks for.
+- A status or a `forget` asks the kernel about the process of every unfinished task in its branch. One
+  only counts as dead if the kernel says that its ID is unused, or has another start time.
+- An unfinished task is abandoned exactly when its process is dead, or was when it reported. Neither it
+  nor anything above it then has an estimate.
+
+**Progress and stalls**
+- A status has every task of the branch that was asked for, each with its own figures.
 - A task is complete exactly when it and everything below it have finished, apart from parents that
   never reported and only group others. Nothing else has a progress of 100%.
-- Merging a report into a task leaves its count at the largest that was reported. Two reports give the
-  same count, total, weight and stage in either order, and when they're repeated.
-- Given which processes are alive, an unfinished task is abandoned exactly when its process isn't one
-  of them. Neither it nor anything above it then has an estimate.
-- A parent's estimate is never earlier than a child's.
-- A request that's refused for lack of room leaves the board as it was, and so does a refused `forget`.
-- No request is answered before its connection has passed the check of its user.
+- Any other task's progress is the weighted mean of its parts', rounded down and kept below 100%.
+- A branch is stalled exactly when it has begun, isn't complete, has no abandoned task, and has had no
+  news anywhere in it for the daemon's limit.
 
-The rest is only tested: finding a report's task in the tree, which process a task belongs to and
-whether it's alive, the check of a user itself, the weighted percentage, the size of an estimate,
-stalls, the holdup, and the text that's printed. src/rules.tests compares generated histories with a
-plain model. The scripts in test/ use real processes that are stopped, killed or left as zombies, rude
-and concurrent clients, and a board of 100,000 tasks.
+**Estimates**
+- A running or stalled task with no children has an estimate exactly when it has a second's worth of
+  counts and a total that it hasn't passed, and the time is under about 36,000 years. That's the time
+  that its remaining units take at its pace, less up to one unit's for the time since its last count.
+- A running or stalled parent has one exactly when it has parts left, and each can be measured or
+  guessed. That's the time of the longest that's under way, plus those that are waiting. So it's never
+  earlier than a child's, and if every part is measured, it's no later than the slowest.
 
-Arithmetic and indexes that aren't proved safe are checked at run time. If a bug made such a check fail,
-the daemon would exit, and the board would be lost, since it's only kept in memory.
+**The daemon**
+- No request, however malformed or huge its figures, can fail a run-time check while it's being
+  answered. That's the only time that a client could end the daemon by one. The proof leaves out
+  running out of memory or stack, though the tree is proved to be at most 32 deep.
+- No request is answered unless the kernel says that it's from the daemon's user or root.
+
+The proofs take the kernel's answers, and the claims of Stet's library, as true.
+
+## What's only tested
+- Reading the command line, turning a request's type into a stage, and splitting a path into names.
+- Finding the process that a report speaks for, such as the script that ran `board`, and that a zombie
+  counts as dead.
+- How long a branch, or a task's own units, has been running. Rough estimates are guessed from that.
+- Which task is named as the holdup. Only the choice of the slowest among a task's parts is proved.
+- The JSON and the text that's printed, and the client's test of who the daemon's user is.
+- That a slow or rude client holds nobody up.
+
+src/rules.tests sends generated histories to the service, and compares every status with a plain model
+in src/model.tests. In them, tasks change hands and are forgotten, processes die, their IDs are reused,
+and figures run from 0 to the largest. The scripts in test/ use real processes that are stopped, killed
+or left as zombies, rude and concurrent clients, and a board of 100,000 tasks. Other users and other
+PID namespaces are only simulated.
+
+## What's checked at run time
+Outside the answering of a request, what isn't proved safe is checked at run time. If a bug made such a
+check fail as a connection is read or its reply is written, only that connection would end. In a client,
+only that command would. The board is only kept in memory, so it's lost if the daemon is killed or runs
+out of memory.
