@@ -195,10 +195,7 @@ fn Node.remove(edit self, names: [Text]) -> Int {
   claim never panics except ["deep recursion"]
   claim result == tasks_below(old self) - tasks_below(self) and result > 0
   claim every other: List<Text> { is_forgotten_at(other, old self, self, names) } by {
-    if other.size > 0 and other[0] == names[0] {
-      prove names.is_prefix_of(other) == names[1..].is_prefix_of(other[1..])
-      prove other.is_prefix_of(names) == other[1..].is_prefix_of(names[1..])
-    } else if other.size > 0 {
+    if other.size > 0 and other[0] != names[0] {
       prove identical(@children.get(other[0]), (old @children).get(other[0]))
     }
   }

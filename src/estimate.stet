@@ -159,7 +159,6 @@ pub fn slowest(parts: [Part]) -> Size? {
         and micros_left(parts[best], parts) == longest.micros()
     }
 
-    proof part_agrees(part, parts, evidence)
     if part.outlook is :waiting | :finished(_) { continue }
     own = part.time_left(evidence) else return at
     if found is none or own.left > longest {
@@ -201,9 +200,7 @@ fn Evidence.of(parts: [Part]) -> Evidence {
   claim result.sums_up(parts)
 
   var evidence = Evidence { time: 0s, weight: 0 }
-  for at, part in parts {
-    invariant evidence.sums_up(parts[..at])
-
+  for part in parts {
     length = match part.outlook {
       :measured(elapsed, estimate) => elapsed + estimate.left
       :finished(took) => took

@@ -82,14 +82,12 @@ pub proof fn steady_work_is_timed_exactly(pace: Pace, unit_micros: Units, total:
     and left.micros() == unit_micros * (total - pace.latest.done)
 
   counted = pace.latest.done - pace.baseline.done
-  prove counted > 0
   count_cancels(
     (pace.latest.at - pace.baseline.at).micros(),
     unit_micros,
     counted,
     total - pace.latest.done,
   )
-  prove pace.micros_for(total - pace.latest.done) == unit_micros * (total - pace.latest.done)
 }
 
 proof fn count_cancels(span: Int, each: Int, counted: Int, units: Int) {
