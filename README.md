@@ -122,14 +122,14 @@ NOTES.md has the rules that these refer to.
 
 **The daemon**
 - No request, however malformed or huge its figures, can fail a run-time check while it's being
-  answered. That's the only time that a client could end the daemon by one. The proof leaves out
-  running out of memory or stack, though the tree is proved to be at most 32 deep.
+  answered, which would end the daemon. The proof leaves out running out of memory or stack, though
+  the tree is proved to be at most 32 deep.
 - No request is answered unless the kernel says that it's from the daemon's user or root.
 
 The proofs take the kernel's answers, and the claims of Stet's library, as true.
 
 ## What's only tested
-- Reading the command line, turning a request's type into a stage, and splitting a path into names.
+- Reading the command line, choosing what to do from a request's type, and splitting a path into names.
 - Finding the process that a report speaks for, such as the script that ran `board`, and that a zombie
   counts as dead.
 - How long a branch, or a task's own units, has been running. Rough estimates are guessed from that.

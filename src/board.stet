@@ -61,7 +61,7 @@ spec fn tasks_missing(node: Node, names: [Text]) -> Int {
 
 // True if the task at `other` is what a report to `names` should leave there. The report is merged
 // into the task that it names, missing ancestors appear blank, and nothing else changes.
-spec fn is_recorded_at(
+pub spec fn is_recorded_at(
   other: [Text],
   was: Node,
   node: Node,
@@ -132,7 +132,7 @@ fn Node.record(edit self, names: [Text], report: Report, now: MonotonicTime) {
   @children.get_or_insert(name, Node {}).record(names[1..], report, now)
 }
 
-pub spec fn is_live_work(task: Task, alive: Set<ProcessId>) -> Bool {
+spec fn is_live_work(task: Task, alive: Set<ProcessId>) -> Bool {
   task.stage is :started and task.process is some(process) and alive.has(process)
 }
 
@@ -142,7 +142,7 @@ spec fn holds_live_work(node: Node, alive: Set<ProcessId>) -> Bool {
 
 // True if the task at `other` is what forgetting `names` should leave there. All of the branch
 // goes, and all else stays as it was, but for implied ancestors, which have no work of their own.
-spec fn is_forgotten_at(other: [Text], was: Node, node: Node, names: [Text]) -> Bool {
+pub spec fn is_forgotten_at(other: [Text], was: Node, node: Node, names: [Text]) -> Bool {
   if names.is_prefix_of(other) { return task_at(node, other) is none }
   may_go =
     other.is_prefix_of(names) and task_at(was, other) is some(task) and task.stage is :implied

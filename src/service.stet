@@ -45,7 +45,15 @@ fn Service.carry_out(edit self, request: Request, sender: Sender) -> Reply {
 
 fn Service.record(edit self, stage: ReportedStage, update: Update, sender: Sender) -> Reply {
   // An update that's accepted goes on the board once, with its own path, figures and process.
-  claim if succeeds { Board.record.calls.size == 1 and Board.record returned _ }
+  claim if succeeds { Board.record.calls.size == 1 }
+  claim if succeeds {
+    any Board.record(_, path, report, now) returned _ {
+      every other: List<Text> {
+        board.is_recorded_at(other, old @board.root, @board.root, path.names, report, now)
+      }
+    }
+  }
+
   claim before Board.record(_, path, report, _) {
     TaskPath.parse(update.parent, update.task) returned path
       and identify(update.process, sender) returned report.process
@@ -73,7 +81,10 @@ fn Service.forget(edit self, branch: Branch) -> Reply {
 
   claim if succeeds {
     any TaskPath.parse(_, _) returned path {
-      node_at(old @board.root, path.names) is none or Board.forget returned _
+      (node_at(old @board.root, path.names) is none and identical(self, old self))
+        or (Board.forget returned _ and every other: List<Text> {
+          board.is_forgotten_at(other, old @board.root, @board.root, path.names)
+        })
     }
   }
 
