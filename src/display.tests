@@ -81,3 +81,14 @@ test "each row says how its own task stands" {
   bench.kill(2)
   expect bench.remarks() == ["blocked", "blocked", "complete", "ABANDONED", "planned"]
 }
+
+test "a script that hangs between two steps is shown as stalled" {
+  var bench = Bench.new()
+  bench.plan("upload")
+  bench.report("build")
+  bench.wait(10s)
+  bench.finish("build")
+  bench.wait(45s)
+  expect bench.headline()
+    .ends_with("if the stall ends now. Held up by upload: stalled for 45s (pid 1).")
+}
