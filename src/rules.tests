@@ -144,6 +144,17 @@ fn is_stalled(path: Str, model: Model) -> Bool {
   model.age(path) is not none and model.silence(path) is some(quiet) and quiet >= stall_after
 }
 
+fn stalled_branches(path: Str, model: Model) -> List<Text> {
+  var found =
+    model.children(path).keys().flat_map(name => stalled_branches(below(path, name), model))
+  if is_stalled(path, model) and model.unfinished(path).size > 0 { found.push(path) }
+  found
+}
+
+fn has_stall(summary: Summary) -> Bool {
+  summary.state is :stalled or summary.children.any(child => has_stall(child))
+}
+
 // estimate.tests has the estimates that are guessed from weights.
 fn check_estimate(summary: Summary, history: History, now: Duration) {
   open = summary.children.filter(child => child.state is not :complete)
@@ -201,6 +212,8 @@ fn check_printed(status: Status) {
   expect headline.starts_with("100.0%") == (status.tree.state is :complete)
   expect headline.contains("complete") == (status.tree.state is :complete)
   expect headline.contains("finishing at") == (status.tree.estimate is not none)
+  expect headline.contains("if the stall ends now")
+    == (status.tree.estimate is not none and has_stall(status.tree))
 }
 
 fn Trial.check_status(edit self, path: Str) {
@@ -216,14 +229,21 @@ fn Trial.check_status(edit self, path: Str) {
   suspects = if abandoned.is_empty() { unfinished } else { abandoned }
   expect if status.holdup is some(found) { suspects.has(found.task) } else { suspects.is_empty() }
 
-  // Otherwise it's the longest stall, if there is one.
-  stalls =
-    unfinished.filter(each => is_stalled(each, @model)).filter_map(each => @model.silence(each))
+  // Otherwise it's the longest stall, wherever that is, and whether or not its branch has reported.
+  stalls = stalled_branches(path, @model)
   if status.holdup is some(found) {
-    expect found.since_change == @model.silence(found.task)
     expect (found.reason is :abandoned) == (abandoned.size > 0)
     expect (found.reason is :stalled) == (abandoned.is_empty() and stalls.size > 0)
-    if found.reason is :stalled { expect found.since_change == stalls.max() }
+    if found.reason is :stalled {
+      expect found.since_change == stalls.filter_map(each => @model.silence(each)).max()
+      expect stalls.any(each => {
+        @model.silence(each) == found.since_change and @model.inside(each).has(found.task)
+      })
+    }
+
+    // Only a task that's waiting to start can be blamed for a silence that isn't its own.
+    expect found.since_change == @model.silence(found.task)
+      or (found.reason is :stalled and @model.age(found.task) is none)
   }
 }
 
