@@ -52,11 +52,13 @@ fn find_stall(summary: Summary, path: Str) -> Holdup? {
   }
 
   if longest is not none { return longest }
-  if summary.state is :stalled and summary.stage is :planned | :started {
-    blame(summary, path, :stalled)
-  } else {
-    none
-  }
+  if summary.state is not :stalled { return none }
+  if summary.stage is :planned | :started { return blame(summary, path, :stalled) }
+
+  // It has no work of its own left, so it's stuck before its next step.
+  next = try find_slowest(summary, path)
+  since_change = summary.since_change else panic("a stall has a length")
+  Holdup { ..next, reason: :stalled, since_change }
 }
 
 fn find_slowest(summary: Summary, path: Str) -> Holdup? {

@@ -61,6 +61,8 @@ test "between steps, the holdup is the parent, or else the step that hasn't star
   expect bench.holdup() == "r stalled"
   bench.finish("r")
   expect bench.holdup() == "r/a not_started"
+  bench.wait(1m)
+  expect bench.holdup() == "r/a stalled"
   bench.finish("r/a")
   expect bench.holdup() == "nothing"
 }
