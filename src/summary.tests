@@ -119,3 +119,12 @@ test "a quiet parent isn't stalled while a child makes progress" {
   bench.report("a/b", 1)
   expect bench.at("a").state == :running
 }
+
+test "a helper that gives a planned task its total doesn't abandon it by exiting" {
+  var bench = Bench.new()
+  bench.plan("upload")
+  bench.switch_to(2)
+  bench.send("upload", Report { stage: :planned, total: 12 })
+  bench.kill(2)
+  expect bench.at("upload").state == :planned and bench.at("upload").pid == 1
+}
