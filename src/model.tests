@@ -38,6 +38,11 @@ pub fn History.done(self) -> Int { @messages.map(message => message.done).max() 
 pub fn History.total(self) -> Int? { @messages.filter_map(message => message.total).max() }
 pub fn History.weight(self) -> Int? { @messages.filter_map(message => message.weight).max() }
 fn History.furthest(self) -> Int { @messages.map(message => Int(message.kind)).max() else -1 }
+fn History.is_waiting(self) -> Bool { @messages.all(message => message.kind is :plan) }
+
+fn History.planners(self) -> List<ProcessId> {
+  Set.of(@messages.filter_map(message => message.process)).keys()
+}
 
 fn History.add(edit self, message: Message, now: Duration) {
   before = copy self
@@ -160,8 +165,14 @@ pub fn Model.age(self, branch: Str) -> Duration? {
   @news(branch).filter(news => news.has_begun).map(news => @now - news.at).max()
 }
 
+// A task that hasn't begun could still be run by any process that planned it.
 pub fn Model.is_held(self, path: Str) -> Bool {
-  @tasks[path].holder is some(holder) and @alive.has(holder)
+  history = @tasks[path]
+  if history.is_waiting() {
+    return history.planners().any(planner => @alive.has(planner))
+  }
+
+  history.holder is some(holder) and @alive.has(holder)
 }
 
 pub fn Model.send(edit self, path: Str, message: Message) {
