@@ -29,8 +29,8 @@
 - `forget` leaves no trace, so a report that comes after it starts the task afresh.
 
 **Processes**
-- A planned task belongs to its planner until someone reports on it, and is abandoned if the planner
-  dies first. `plan` never takes a task from a process that's working on it.
+- A planned task belongs to every process that planned it until someone reports on it, and is
+  abandoned if they all die first. `plan` never takes a task from a process that's working on it.
 - A younger process takes a task over by reporting on it. An older one has to raise the count: once if
   it was the last to hold the task, and otherwise twice since the task last changed hands.
 - An abandoned task stops blocking when it's taken over, finished by anyone, or forgotten.
@@ -49,8 +49,8 @@
   roughly". With nothing to guess from, or once it outlasts the guess, there's no estimate.
 - A branch is stalled when nothing in it has had news for `--stall-after`. A repeated report isn't
   news. A stalled branch keeps its estimate, which is shown as "if the stall ends now".
-- News is a later stage, a larger figure, a change of hands, or a retry's own count rising. A finished
-  task has no more news.
+- News is a later stage, a larger figure, a new planner, a change of hands, or a retry's own count
+  rising. A finished task has no more news.
 - A pace or a guess that comes to over 36,000 years is treated as unknown, and a sum stops there.
 - The holdup is an abandoned task, or else the longest stall, or else the one that will finish last.
   If a stalled branch has nothing under way, its next planned task is named.

@@ -101,8 +101,9 @@ NOTES.md has the rules that these refer to.
 - A task changes hands exactly as NOTES.md says, and only to the process that the report speaks for.
 - A status or a `forget` asks the kernel about the process of every unfinished task in its branch. One
   only counts as dead if the kernel says that its ID is unused, or has another start time.
-- An unfinished task is abandoned exactly when its process is dead, or was when it reported. Neither it
-  nor anything above it then has an estimate.
+- A task that has started is abandoned exactly when it's unfinished and its process is dead, or was
+  when it reported. One that's only planned is abandoned exactly when all its planners are dead. Neither
+  it nor anything above it then has an estimate.
 
 **Progress and stalls**
 - A status has every task of the branch that was asked for, each with its own figures.

@@ -245,8 +245,7 @@ pub fn Node.find(self, names: [Text]) -> read Node? {
 }
 
 pub spec fn depends_on(node: Node, process: ProcessId) -> Bool {
-  (node.task.stage is :planned | :started and node.task.process == process)
-    or any _, child in node.children { depends_on(child, process) }
+  node.task.relies_on(process) or any _, child in node.children { depends_on(child, process) }
 }
 
 // Adds the processes that this branch's unfinished tasks depend on.
@@ -256,6 +255,7 @@ pub fn Node.collect_processes(self, edit found: Set<ProcessId>) {
     found.has(process) == ((old found).has(process) or depends_on(self, process))
   }
 
+  found.extend(@task.planners)
   if @task.is_open() and @task.process is some(process) { found.add(process) }
   spec own = found
   for _, child in @children {

@@ -27,7 +27,7 @@ pub data News { at: Duration, done: Int, has_begun: Bool }
 pub data History {
   messages: List<Message> = [],
   holder: ProcessId? = none,
-  last_holder: ProcessId? = none,
+  last_holders: List<ProcessId> = [],
   raisers: List<ProcessId> = [],  // who has raised the count since it changed hands, with repeats
   holders_count: Int = 0,
   news: List<News> = [],
@@ -47,19 +47,25 @@ fn History.planners(self) -> List<ProcessId> {
 fn History.add(edit self, message: Message, now: Duration) {
   before = copy self
   is_level = Int(message.kind) == @furthest()
-  var takes_over = Int(message.kind) > @furthest()
-  if is_level and message.process is some(sender) and sender != @holder {
+  is_work = message.kind is not :plan
+  var takes_over = is_work and Int(message.kind) > @furthest()
+  if is_work and is_level and message.process is some(sender) and sender != @holder {
     takes_over = sender.start_time > (@holder?.start_time else -1)
     if message.done > @done() {
       @raisers.push(sender)
-      needed = if sender == @last_holder { 1 } else { 2 }
+      needed = if @last_holders.has(sender) { 1 } else { 2 }
       takes_over = takes_over or @raisers.count(each => each == sender) >= needed
     }
   }
 
   @messages.push(message)
   if takes_over {
-    @last_holder = @holder
+    @last_holders = if before.is_waiting() {
+      before.planners()
+    } else {
+      [@holder].filter_map(each => each)
+    }
+
     @holder = message.process
     @raisers.clear()
     @holders_count = 0
@@ -71,7 +77,10 @@ fn History.add(edit self, message: Message, now: Duration) {
   }
 }
 
-fn History.figures(self) -> List<Int?> { [@done(), @total(), @weight(), @holders_count] }
+fn History.figures(self) -> List<Int?> {
+  planners = if @is_waiting() { @planners().size } else { 0 }
+  [@furthest(), planners, @done(), @total(), @weight(), @holders_count]
+}
 
 pub fn History.has_units(self) -> Bool { @total() is not none or @done() > 0 }
 
@@ -177,6 +186,13 @@ pub fn Model.is_held(self, path: Str) -> Bool {
 
 pub fn Model.send(edit self, path: Str, message: Message) {
   @tasks.get_or_insert(path, History {}).add(message, @now)
+}
+
+// The process that a status names for the task.
+pub fn Model.process(self, path: Str) -> ProcessId? {
+  history = @history(path)
+  if not history.is_waiting() { return history.holder }
+  history.planners().filter(planner => @alive.has(planner)).first() else history.planners().last()
 }
 
 // Returns false if it's refused.

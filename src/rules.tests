@@ -182,7 +182,7 @@ fn check(summary: Summary, path: Str, model: Model) {
   expect (summary.state is :complete) == is_complete
   expect (summary.millionths == whole) == is_complete
   expect summary.done == history.done() and summary.total == history.total()
-  expect summary.weight == (history.weight() else 1) and summary.pid == history.holder?.pid
+  expect summary.weight == (history.weight() else 1) and summary.pid == model.process(path)?.pid
   expect (summary.state is :abandoned) == abandoned.has(path)
   expect summary.state.cannot_finish() == (abandoned.size > 0)
   if summary.estimate is some(estimate) {

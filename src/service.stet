@@ -162,15 +162,12 @@ fn living_processes(node: Node) -> Set<ProcessId> {
   }
 
   // No unfinished task's process is missed, and so taken for dead without being asked about.
-  claim every names: List<Text> {
-    if succeeds
-        and task_at(node, names) is some(task)
-        and task.stage is :planned | :started
-        and task.process is some(process) {
+  claim every names: List<Text>, process: ProcessId {
+    if succeeds and task_at(node, names) is some(task) and task.relies_on(process) {
       processes.is_alive(process) returned _
     }
   } by {
-    board.depends_on_each_open_task(node, names)
+    board.depends_on_each_open_task(node, names, process)
   }
 
   var needed = Set<ProcessId>(), alive = Set<ProcessId>()

@@ -71,7 +71,11 @@ spec fn is_all_finished(node: Node) -> Bool {
 }
 
 spec fn has_lost_process(task: Task, alive: Set<ProcessId>) -> Bool {
-  task.stage is :planned | :started and not (task.process is some(process) and alive.has(process))
+  match task.stage {
+    :planned => every planner in task.planners { not alive.has(planner) }
+    :started => not (task.process is some(process) and alive.has(process))
+    :implied | :finished => false
+  }
 }
 
 spec fn has_lost_any_process(node: Node, alive: Set<ProcessId>) -> Bool {
@@ -114,7 +118,8 @@ spec fn true_state(node: Node, conditions: Conditions) -> State {
 
 spec fn has_figures_of(summary: Summary, task: Task) -> Bool {
   summary.stage == task.stage
-    and summary.pid == task.process?.pid
+    and (summary.pid == task.process?.pid
+      or any planner in task.planners { summary.pid == planner.pid })
     and summary.done == task.done
     and summary.total == task.total
     and summary.weight == (task.weight else 1)
@@ -182,7 +187,7 @@ pub fn summarize(name: Str, node: Node, conditions: Conditions) -> Summary {
     name,
     state,
     stage: task.stage,
-    pid: task.process?.pid,
+    pid: process_of(task, conditions.alive)?.pid,
     weight: task.weight else 1,
     millionths: if state is :complete { whole } else { min(progress(task, children), whole - 1) },
     done: task.done,
@@ -193,6 +198,11 @@ pub fn summarize(name: Str, node: Node, conditions: Conditions) -> Summary {
     slowest_child: if slowest(parts) is some(at) { children.get(at)?.name } else { none },
     children,
   }
+}
+
+// The task's holder, or else its first planner that's alive, or else its last.
+fn process_of(task: Task, alive: Set<ProcessId>) -> ProcessId? {
+  task.process else task.planners.first_where(each => alive.has(each)) else task.planners.last()
 }
 
 fn time_since_news(task: Task, children: [Summary], now: MonotonicTime) -> Duration? {
@@ -232,7 +242,7 @@ fn state_of(
   since_change: Duration?,
   conditions: Conditions,
 ) -> State {
-  is_alive = task.process is some(process) and conditions.alive.has(process)
+  is_alive = process_of(task, conditions.alive) is some(process) and conditions.alive.has(process)
   if task.is_open() and not is_alive { return :abandoned }
   if children.any(child => child.state.cannot_finish()) { return :blocked }
 

@@ -27,7 +27,8 @@ pub data Report {
 
 pub type Task {
   pub readonly stage: Stage = :implied,
-  pub readonly process: ProcessId? = none,
+  pub readonly planners: List<ProcessId> = [],  // Until it begins, any of these could yet run it.
+  pub readonly process: ProcessId? = none,      // its holder, once it has begun
   pub readonly weight: Weight? = none,
   pub readonly total: Units? = none,
   pub readonly done: Units = 0,
@@ -41,6 +42,8 @@ pub type Task {
   claim (@changed_at is none) == (@stage is :implied)
   claim (@started_at is none) == (@stage is :implied | :planned)
   claim (@pace is none) == (@started_at is none)
+  claim @planners.is_empty() or @stage is :planned
+  claim @process is none or @stage is :started | :finished
   claim if @stage is :started and @pace is some(pace) { pace.latest.done == @done }
 
 pub fn Task.new() -> Task {
@@ -53,29 +56,30 @@ pub fn Task.new() -> Task {
 // False for a task that only starts and finishes, or only groups others.
 pub fn Task.has_units(self) -> Bool { @total is not none or @done > 0 }
 
-// True if the task still needs its process.
+// True if the task still needs a process.
 pub fn Task.is_open(self) -> Bool { @stage is :planned | :started }
 
-// A task passes from the script that planned it to the one that works on it, and from there to a
+// An unfinished task is abandoned once every process that it relies on has died.
+pub spec fn Task.relies_on(self, process: ProcessId) -> Bool {
+  (@stage is :planned and @planners.has(process)) or (@stage is :started and @process == process)
+}
+
+// A task passes from the scripts that planned it to the one that works on it, and from there to a
 // retry, which is a younger process. An older one has to raise the count, so that a late report
 // can't hide the death of the process that came after it.
 //
 // Even that isn't enough from a stranger, which has to raise it twice. A supervisor that adopts a
 // killed script's last report can pass for its sender, but only once.
-fn Task.choose_process(edit self, report: Report) {
-  if Int(report.stage) < Int(@stage) { return }
-  if report.stage != @stage { return @pass_to(report.process) }
-  sender = report.process else return
-  holder = @process else return @pass_to(sender)
-  if sender.is_younger_than(holder) { return @pass_to(sender) }
-  if sender == holder or report.done <= @done { return }
-  if @standbys.has(sender) { @pass_to(sender) } else { @standbys.push(sender) }
-}
-
-fn Task.pass_to(edit self, process: ProcessId?) {
-  @standbys = if @process is some(holder) { [holder] } else { [] }
-  @process = process
-  @process_done = 0
+fn Task.should_pass(edit self, report: Report) -> Bool {
+  if report.stage is :planned or Int(report.stage) < Int(@stage) { return false }
+  if report.stage != @stage { return true }
+  sender = report.process else return false
+  holder = @process else return true
+  if sender.is_younger_than(holder) { return true }
+  if sender == holder or report.done <= @done { return false }
+  if @standbys.has(sender) { return true }
+  @standbys.push(sender)
+  false
 }
 
 fn larger(known: Int?, reported: Int?) -> Int? {
@@ -93,10 +97,14 @@ spec fn is_largest(merged: Int?, known: Int?, reported: Int?) -> Bool {
 
 // True if the report is from another living process that's at the same stage as the holder.
 spec fn is_from_rival(report: Report, task: Task) -> Bool {
-  report.stage == task.stage and report.process is not none and report.process != task.process
+  report.stage is not :planned
+    and report.stage == task.stage
+    and report.process is not none
+    and report.process != task.process
 }
 
 spec fn takes_over(report: Report, task: Task) -> Bool {
+  if report.stage is :planned { return false }
   if not is_from_rival(report, task) { return Int(report.stage) > Int(task.stage) }
   (some(sender), some(holder)) = (report.process, task.process) else return true
   sender.start_time > holder.start_time
@@ -106,6 +114,11 @@ spec fn takes_over(report: Report, task: Task) -> Bool {
 
 spec fn is_news(report: Report, task: Task) -> Bool {
   takes_over(report, task)
+    or Int(report.stage) > Int(task.stage)
+    or (report.stage is :planned
+      and task.stage is :planned
+      and report.process is some(planner)
+      and not task.planners.has(planner))
     or report.done > task.done
     or (report.total else -1) > (task.total else -1)
     or (report.weight else 0) > (task.weight else 0)
@@ -123,11 +136,17 @@ pub fn Task.merge(edit self, report: Report, now: MonotonicTime) {
   // The task changes hands just when NOTES.md says, and then goes to the report's own process.
   claim @process == if takes_over(report, old self) { report.process } else { old @process }
 
-  // The standbys are the last holder, and the rivals that have raised the count since it left.
+  // Until a task begins, it has every process that planned it, so no plan can displace another.
+  claim every other: ProcessId {
+    @planners.has(other)
+      == (@stage is :planned and ((old @planners).has(other) or other == report.process))
+  }
+
+  // The standbys are the last holders, and the rivals that have raised the count since they left.
   claim every other: ProcessId {
     @standbys.has(other)
       == if takes_over(report, old self) {
-        other == old @process
+        other == old @process or (old @planners).has(other)
       } else {
         (old @standbys).has(other)
           or (other == report.process
@@ -163,18 +182,24 @@ pub fn Task.merge(edit self, report: Report, now: MonotonicTime) {
       }
   }
 
-  (stage, process, process_done) = (@stage, @process, @process_done)
-  @choose_process(report)
+  (stage, planners, process, process_done) = (@stage, @planners.size, @process, @process_done)
+  if @should_pass(report) {
+    @standbys = if @process is some(holder) { [holder] } else { replace(edit @planners, []) }
+    @process = report.process
+    @process_done = 0
+  }
+
   if report.process == @process { @process_done = max(@process_done, report.done) }
 
   figures = (@weight, @total, @done)
   if Int(report.stage) > Int(@stage) { @stage = report.stage }
+  if @stage is :planned and report.process is some(planner) { @planners.push_unique(planner) }
   @weight = larger(@weight, report.weight)
   @total = larger(@total, report.total)
   @done = max(@done, report.done)
 
   has_news = (@weight, @total, @done) != figures
-    or (@stage, @process, @process_done) != (stage, process, process_done)
+    or (@stage, @planners.size, @process, @process_done) != (stage, planners, process, process_done)
   if not has_news or stage is :finished { return }
 
   @changed_at = now

@@ -29,15 +29,13 @@ proof fn is_inside_branch(node: Node, names: [Text], other: [Text], alive: Set<P
   }
 }
 
-pub proof fn depends_on_each_open_task(node: Node, names: [Text]) {
+pub proof fn depends_on_each_open_task(node: Node, names: [Text], process: ProcessId) {
   decreases names.size
-  claim if task_at(node, names) is some(task)
-      and task.stage is :planned | :started
-      and task.process is some(process) {
+  claim if task_at(node, names) is some(task) and task.relies_on(process) {
     depends_on(node, process)
   }
 
   if names.size > 0 and node.children.get(names[0]) is some(child) {
-    depends_on_each_open_task(child, names[1..])
+    depends_on_each_open_task(child, names[1..], process)
   }
 }
