@@ -92,3 +92,18 @@ test "a parent's own units are guessed from its children if they have no total" 
   bench.report("release/sign", 1)
   expect bench.at("release/sign").estimate == Estimate { left: 0s, is_rough: true }
 }
+
+test "a retry that starts again isn't promised the dead attempt's finish" {
+  var bench = Bench.new()
+  bench.report("upload", 0, 100)
+  bench.wait(99s)
+  bench.report("upload", 99)
+  bench.kill(1)
+  bench.switch_to(2)
+  for done in 0..=2 {
+    bench.wait(1s)
+    bench.report("upload", done)
+  }
+
+  expect bench.overall().estimate == Estimate { left: 98s }
+}
