@@ -107,3 +107,28 @@ test "a retry that starts again isn't promised the dead attempt's finish" {
 
   expect bench.overall().estimate == Estimate { left: 98s }
 }
+
+type Count = Int where 0 <= it <= 20
+type Milliseconds = Int where 1000 <= it <= 10_000_000
+
+// It starts `redone` units below the highest count so far, and dies after `units` more.
+data Attempt { redone: Count, units: Count, unit: Milliseconds, delay: Milliseconds }
+
+test "each steady attempt is told just what it has left, or nothing" (attempts: List<Attempt>) {
+  var bench = Bench.new(), highest = 0
+  for at, attempt in attempts {
+    bench.switch_to(at + 1)
+    bench.wait(1ms * attempt.delay)
+    first = max(highest - attempt.redone, 0)
+    for done in first..=first + attempt.units {
+      bench.report("a", done, 10_000)
+      estimate = bench.overall().estimate
+      truth = Estimate { left: 1ms * attempt.unit * (10_000 - done) }
+      expect estimate == truth or (estimate is none and done < first + 2)
+      highest = max(highest, done)
+      bench.wait(1ms * attempt.unit)
+    }
+
+    bench.kill(at + 1)
+  }
+}
