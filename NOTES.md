@@ -41,8 +41,11 @@
 - `--pid` is an ID in the daemon's PID namespace. Without it, a report from outside that is refused.
 
 **Estimates and stalls**
-- A task's pace comes from its last one to two minutes of counts, and needs a second's worth. A count
-  past the total gives no estimate.
+- A task's pace comes from its last one to two minutes of counts, and needs a second's worth. A longer
+  gap between counts is part of it until a minute after the gap ends. A count past the total gives no
+  estimate.
+- A process that takes a task over without raising its count is a retry, and gets a pace of its own.
+  Until it catches up, the estimate goes by its own count, starting from the first that's above 0.
 - An estimate covers only the tasks that are known. Running children are taken to run side by side,
   and planned ones to follow one at a time.
 - A child with no pace is guessed from its weight and its siblings' times, and shown as "very

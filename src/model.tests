@@ -21,7 +21,8 @@ pub type Kind = plan | report | finish
 pub data Message { kind: Kind, process: ProcessId?, weight: Weight?, total: Units?, done: Units }
 
 // Times are counted from the start of the history.
-pub data News { at: Duration, done: Int, has_begun: Bool }
+pub data News { at: Duration, has_begun: Bool }
+pub data Count { at: Duration, done: Int }
 
 // All that one task has been told since it was last forgotten.
 pub data History {
@@ -30,7 +31,9 @@ pub data History {
   last_holders: List<ProcessId> = [],
   raisers: List<ProcessId> = [],  // who has raised the count since it changed hands, with repeats
   holders_count: Int = 0,
+  is_behind: Bool = false,  // The holder came after another, and hasn't yet reached its count.
   news: List<News> = [],
+  counts: List<Count> = [],  // those of the latest attempt
 }
 
 pub fn History.has(self, kind: Kind) -> Bool { @messages.any(message => message.kind == kind) }
@@ -69,11 +72,16 @@ fn History.add(edit self, message: Message, now: Duration) {
     @holder = message.process
     @raisers.clear()
     @holders_count = 0
+    if @is_behind or @done() == before.done() { @counts.clear() }
+    @is_behind = before.has(:report)
   }
 
   if message.process == @holder { @holders_count = max(@holders_count, message.done) }
+  @is_behind = @is_behind and @holders_count < @done()
+  if @is_behind and @holders_count > 0 { @counts.push(Count { at: now, done: @holders_count }) }
+  if @has(:report) and not @is_behind { @counts.push(Count { at: now, done: @done() }) }
   if not before.has(:finish) and (takes_over or @figures() != before.figures()) {
-    @news.push(News { at: now, done: @done(), has_begun: @has(:report) or @has(:finish) })
+    @news.push(News { at: now, has_begun: @has(:report) or @has(:finish) })
   }
 }
 
@@ -86,9 +94,9 @@ pub fn History.has_units(self) -> Bool { @total() is not none or @done() > 0 }
 
 // The seconds that its own units have left, at its recent pace.
 pub fn History.seconds_left(self, now: Duration) -> F64? {
-  var counts = @news.filter(news => news.has_begun)
-  counts.dedup_by(news => news.done)
-  var marks: List<News> = [try counts.first()]  // counts that are at least a minute apart
+  var counts = copy @counts
+  counts.dedup_by(count => count.done)
+  var marks: List<Count> = [try counts.first()]  // counts that are at least a minute apart
   for count in counts {
     if count.at - marks[marks.size - 1].at >= 1m { marks.push(count) }
   }

@@ -37,14 +37,19 @@ pub type Task {
   pace: Pace? = none,
   standbys: List<ProcessId> = [],  // the processes that would get the task by raising its count
   process_done: Units = 0,         // the count of its present process, which for a retry starts low
+  is_catching_up: Bool = false,    // A retry is redoing units that were already counted.
 }
   // A task that has reported has the time of its last news, and one that has begun has its start.
   claim (@changed_at is none) == (@stage is :implied)
   claim (@started_at is none) == (@stage is :implied | :planned)
-  claim (@pace is none) == (@started_at is none)
+  claim if @stage is :implied | :planned { @pace is none and not @is_catching_up }
+  claim if @stage is :started { (@pace is none) == (@is_catching_up and @process_done == 0) }
+  claim if @is_catching_up { @process_done < @done } else { @process_done <= @done }
   claim @planners.is_empty() or @stage is :planned
   claim @process is none or @stage is :started | :finished
-  claim if @stage is :started and @pace is some(pace) { pace.latest.done == @done }
+  claim if @stage is :started and @pace is some(pace) {
+    pace.latest.done == if @is_catching_up { @process_done } else { @done }
+  }
 
 pub fn Task.new() -> Task {
   claim result.stage is :implied and result.process is none
@@ -112,6 +117,10 @@ spec fn takes_over(report: Report, task: Task) -> Bool {
     or (report.done > task.done and task.standbys.has(sender))
 }
 
+spec fn is_new_attempt(report: Report, task: Task) -> Bool {
+  takes_over(report, task) and (report.done <= task.done or task.is_catching_up)
+}
+
 spec fn is_news(report: Report, task: Task) -> Bool {
   takes_over(report, task)
     or Int(report.stage) > Int(task.stage)
@@ -172,14 +181,18 @@ pub fn Task.merge(edit self, report: Report, now: MonotonicTime) {
   claim @started_at
     == if report.stage is :planned { old @started_at } else { (old @started_at) else now }
 
-  // The pace is measured from when work starts, and hears of every count.
-  claim if @stage is :started {
-    @pace is some(pace)
-      and if old @pace is some(was) {
-        pace.follows(was, Sample { at: now, done: @done })
-      } else {
-        pace == Pace.new(Sample { at: now, done: @done })
-      }
+  claim @is_catching_up
+    == (@process_done < @done
+      and if takes_over(report, old self) { old @stage is :started } else { old @is_catching_up })
+
+  // The pace is measured from when an attempt starts, and hears of every count.
+  claim if @stage is :started and @pace is some(pace) {
+    sample = Sample { at: now, done: if @is_catching_up { @process_done } else { @done } }
+    if old @pace is some(was) and not is_new_attempt(report, old self) {
+      pace.follows(was, sample)
+    } else {
+      pace == Pace.new(sample)
+    }
   }
 
   (stage, planners, process, process_done) = (@stage, @planners.size, @process, @process_done)
@@ -187,6 +200,10 @@ pub fn Task.merge(edit self, report: Report, now: MonotonicTime) {
     @standbys = if @process is some(holder) { [holder] } else { replace(edit @planners, []) }
     @process = report.process
     @process_done = 0
+
+    // The old pace only says something about a process that carries the same count further.
+    if report.done <= @done or @is_catching_up { @pace = none }
+    @is_catching_up = @stage is :started
   }
 
   if report.process == @process { @process_done = max(@process_done, report.done) }
@@ -197,6 +214,7 @@ pub fn Task.merge(edit self, report: Report, now: MonotonicTime) {
   @weight = larger(@weight, report.weight)
   @total = larger(@total, report.total)
   @done = max(@done, report.done)
+  if @process_done == @done { @is_catching_up = false }
 
   has_news = (@weight, @total, @done) != figures
     or (@stage, @planners.size, @process, @process_done) != (stage, planners, process, process_done)
@@ -206,7 +224,10 @@ pub fn Task.merge(edit self, report: Report, now: MonotonicTime) {
   if @stage is :planned { return }
 
   @started_at = @started_at else now
-  sample = Sample { at: now, done: @done }
+
+  // Until a retry gives a count, there's no telling whether it has resumed or started again.
+  if @is_catching_up and @process_done == 0 { return }
+  sample = Sample { at: now, done: if @is_catching_up { @process_done } else { @done } }
   if edit @pace is some(pace) { pace.add(sample) } else { @pace = Pace.new(sample) }
 }
 
