@@ -66,3 +66,12 @@ test "between steps, the holdup is the parent, or else the step that hasn't star
   bench.finish("r/a")
   expect bench.holdup() == "nothing"
 }
+
+test "a task with a pace isn't called unmeasured because a step follows it" {
+  var bench = Bench.new()
+  bench.report("a", 0, 10)
+  bench.plan("a/later")
+  bench.wait(2s)
+  bench.report("a", 1)
+  expect bench.holdup() == "a slowest"
+}
