@@ -241,6 +241,11 @@ fn Trial.check_status(edit self, path: Str) {
       })
     }
 
+    if found.reason is :slowest | :unmeasured {
+      expect (found.reason is :slowest)
+        == (@model.history(found.task).seconds_left(@model.now) is not none)
+    }
+
     // Only a task that's waiting to start can be blamed for a silence that isn't its own.
     expect found.since_change == @model.silence(found.task)
       or (found.reason is :stalled and @model.age(found.task) is none)
