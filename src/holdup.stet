@@ -74,8 +74,7 @@ fn find_slowest(summary: Summary, path: Str) -> Holdup? {
   }
 
   if summary.stage is :planned | :started {
-    is_measured = summary.estimate is some(estimate) and not estimate.is_rough
-    return blame(summary, path, if is_measured { :slowest } else { :unmeasured })
+    return blame(summary, path, if summary.own_left is none { :unmeasured } else { :slowest })
   }
 
   // It has no work of its own left, and nothing in it is under way.

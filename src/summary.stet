@@ -36,6 +36,7 @@ pub type Summary {
   pub readonly total: Units?,
   pub readonly since_start: time.Seconds?,   // since work began anywhere in the branch
   pub readonly since_change: time.Seconds?,  // since there was news from anywhere in it
+  pub readonly own_left: time.Seconds?,      // what its own units have left, if it has a pace
   pub readonly estimate: Estimate?,
   pub readonly slowest_child: Text?,  // none if no child is under way, or its own units are slower
   pub readonly children: List<Summary>,
@@ -61,6 +62,7 @@ pub type Summary {
 pub Summary is Json {
   since_start as "seconds_since_start"
   since_change as "seconds_since_change"
+  own_left as "own_seconds_left"
 }
 
 // True if every task in the branch has reported that it's finished. An implied one only groups its
@@ -194,6 +196,11 @@ pub fn summarize(name: Str, node: Node, conditions: Conditions) -> Summary {
     total: task.total,
     since_start: time_since_start(task, children, now),
     since_change,
+    own_left: if state is :running | :stalled and task.stage is :started {
+      task.time_left(now)
+    } else {
+      none
+    },
     estimate: combine(parts),
     slowest_child: if slowest(parts) is some(at) { children.get(at)?.name } else { none },
     children,
