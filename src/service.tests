@@ -77,6 +77,14 @@ test "a new process with the same ID doesn't keep a task alive" {
   expect service.tree().state == :blocked
 }
 
+test "a connection that outlives its process doesn't speak for the next one with that ID" {
+  var service = Service.new(30s)
+  _ = service.ask(`{"type":"report","task":"a"}`)
+  Machine.processes[7] = process(1, 201)
+  _ = service.ask(`{"type":"report","task":"a"}`)
+  expect service.tree().state == :blocked
+}
+
 test "a process that can't be checked isn't taken for dead" {
   var service = Service.new(30s)
   _ = service.ask(`{"type":"report","task":"a"}`)
