@@ -30,7 +30,10 @@ pub data Sender { own: Sighting, parent: Sighting }
 pub fn find_sender(connection: net.Conn) -> Sender {
   :known(peer) = Sockets.peer_credentials(connection) else panic("a trusted peer is known")
   own = Sighting.of(peer.process)
-  Sender { own, parent: if own is :seen(pid) { processes.find_parent(pid) } else { own } }
+  Sender {
+    own,
+    parent: if own is :seen(process) { processes.find_parent(process.pid) } else { own },
+  }
 }
 
 test "a board is for its own user and root" {

@@ -49,10 +49,11 @@ pub fn is_alive(process: ProcessId) -> Bool {
 }
 
 // A process that a report may speak for. It's hidden if it's outside this PID namespace.
-pub type Sighting = seen(Pid) | gone | hidden
+pub type Sighting = seen(ProcessId) | gone | hidden
 
 pub fn Sighting.of(number: Int) -> Sighting {
-  if Pid.of(number) is some(pid) { :seen(pid) } else { :hidden }
+  pid = Pid.of(number) else return :hidden
+  if identify(pid) is some(process) { :seen(process) } else { :gone }
 }
 
 data Lineage { parent: Int, session: Int }
@@ -80,5 +81,5 @@ pub fn find_parent(child: Pid) -> Sighting {
   own = read_lineage(child) else return :gone
   parent = Pid.of(own.parent) else return :hidden
   parents = read_lineage(parent) else return :gone
-  if own.session == parents.session or own.session == child { :seen(parent) } else { :gone }
+  if own.session == parents.session or own.session == child { Sighting.of(parent) } else { :gone }
 }

@@ -1,5 +1,5 @@
 import system { FakeDisk }
-import unix { FakeMachine, FakeProcess }
+import unix { FakeMachine, FakeProcess, ProcessInfo }
 
 fn proc_folder() -> FakeDisk {
   var disk = FakeDisk.new()
@@ -17,12 +17,14 @@ fn proc_folder() -> FakeDisk {
   disk
 }
 
+const script = ProcessInfo { name: "sh", parent: 1, memory: none, start_time: 5 }
+
 with Fs, Disk, FileInfo, FileControl = proc_folder(),
   Process = FakeProcess.new(),
-  Machine = FakeMachine.new()
+  Machine = FakeMachine { processes: Map.of_pairs([(20, script)]) }
 
 test "the process that ran a command is found, but not one that adopted it" {
-  expect find_parent(each(21, 23)) == :seen(20)
+  expect find_parent(each(21, 23)) == :seen(ProcessId { pid: 20, start_time: 5 })
   expect find_parent(each(22, 24, 99)) == :gone
   expect find_parent(1) == :hidden
 }

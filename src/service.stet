@@ -140,14 +140,23 @@ fn Service.status(self, query: Query) -> Status {
 }
 
 fn identify(reporter: Reporter, sender: Sender) -> ProcessId? {
+  // A connection speaks for the very process that opened it, or that ran that one, or for nobody.
+  claim if succeeds and result is some(process) {
+    match reporter {
+      :sender => sender.own == :seen(process)
+      :senders_parent => sender.parent == :seen(process)
+      :pid(pid) => process.pid == pid
+    }
+  }
+
   sighting: Sighting = match reporter {
     :sender => sender.own
     :senders_parent => sender.parent
-    :pid(pid) => :seen(pid)
+    :pid(pid) => return processes.identify(pid)
   }
 
   match sighting {
-    :seen(pid) => processes.identify(pid)
+    :seen(process) => processes.identify(process.pid)
     :gone => none
     :hidden => fail Refusal { reason: "your process is outside the daemon's PID namespace" }
   }

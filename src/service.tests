@@ -5,7 +5,10 @@ fn process(parent: Int, start_time: Int) -> ProcessInfo {
   ProcessInfo { name: "sh", parent, memory: none, start_time }
 }
 
-const sender = Sender { own: :seen(7), parent: :seen(6) }
+const sender = Sender {
+  own: :seen(ProcessId { pid: 7, start_time: 200 }),
+  parent: :seen(ProcessId { pid: 6, start_time: 100 }),
+}
 
 with Process = FakeProcess.new(),
   Machine = FakeMachine { processes: Map.of_pairs([(6, process(1, 100)), (7, process(6, 200))]) }
