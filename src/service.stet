@@ -156,7 +156,7 @@ fn identify(reporter: Reporter, sender: Sender) -> ProcessId? {
   }
 
   match sighting {
-    :seen(process) => processes.identify(process.pid)
+    :seen(process) => if processes.is_alive(process) { process } else { none }
     :gone => none
     :hidden => fail Refusal { reason: "your process is outside the daemon's PID namespace" }
   }
