@@ -93,6 +93,17 @@ for round in $(seq 10); do
   await "busy$round .*ABANDONED"
 done
 
+# A command may give up on a slow daemon, and leave its report behind. Its script is still alive.
+kill -STOP $daemon
+"$PROGRAM" report patient &
+command=$!
+sleep 1
+kill $command
+wait $command || true
+kill -CONT $daemon
+await 'patient '
+refute 'patient .*ABANDONED'
+
 # A zombie is dead. This one's parent becomes a sleep, which never waits for it.
 sh -c '( "$PROGRAM" report zombie; sleep 0.5; exit ) & exec sleep 60' &
 children="$children $!"
