@@ -1,8 +1,11 @@
 #!/usr/bin/env python3
 """Tries the built daemon with rude clients, many at once, and the largest board that it allows."""
+import ctypes
+import itertools
 import json
 import os
 import random
+import signal
 import socket
 import subprocess
 import threading
@@ -13,6 +16,7 @@ PROGRAM = os.environ["PROGRAM"]
 os.environ["BOARD_DIR"] = "run"
 os.environ.pop("BOARD_PARENT", None)
 OK = {"type": "ok"}
+PR_SET_CHILD_SUBREAPER = 36
 
 
 def connect():
@@ -86,6 +90,51 @@ def rude_clients_hold_nobody_up():
         client.close()
 
 
+def has_socket(pid):
+    try:
+        files = [os.readlink(entry.path) for entry in os.scandir(f"/proc/{pid}/fd")]
+    except FileNotFoundError:  # It closed one while we looked.
+        return False
+    return any(file.startswith("socket:") for file in files)
+
+
+def has_died(pid):
+    try:
+        with open(f"/proc/{pid}/stat") as stat:
+            return stat.read().rpartition(")")[2].split()[0] == "Z"
+    except (FileNotFoundError, ProcessLookupError):
+        return True
+
+
+def a_report_that_waits_still_speaks_for_its_script():
+    """Whoever dies before the daemon reads a report, its task is abandoned just if the script did."""
+    assert ctypes.CDLL(None).prctl(PR_SET_CHILD_SUBREAPER, 1, 0, 0, 0) == 0  # Adopt orphans.
+    cases = itertools.product(["plan", "report"], ["", "setsid"], [False, True], [False, True])
+    wrong = []
+    for verb, wrapper, script_dies, command_dies in cases:
+        task = f"waits/{verb}-{wrapper}-{script_dies}-{command_dies}"
+        daemon.send_signal(signal.SIGSTOP)
+        line = f'{wrapper} "$PROGRAM" {verb} {task} & echo $!; exec sleep 60'
+        script = subprocess.Popen(["sh", "-c", line], stdout=subprocess.PIPE, stderr=subprocess.STDOUT)
+        try:
+            command = int(script.stdout.readline())
+            eventually(lambda: has_socket(command))
+            time.sleep(0.3)  # It sends as soon as it has connected.
+            for pid, dies in [(script.pid, script_dies), (command, command_dies)]:
+                if dies:
+                    os.kill(pid, signal.SIGKILL)
+                    eventually(lambda: has_died(pid))
+            daemon.send_signal(signal.SIGCONT)
+            eventually(lambda: "tree" in ask(type="status", task=task))
+            if (ask(type="status", task=task)["tree"]["state"] == "abandoned") != script_dies:
+                wrong.append(task)
+        finally:
+            daemon.send_signal(signal.SIGCONT)
+            script.kill()
+            script.communicate()
+    assert not wrong, wrong
+
+
 def the_largest_board_can_be_shown():
     room = 100_000 - count_tasks(ask(type="status")["tree"])
     deepest = "/".join(["é" * 127] * 31)
@@ -108,6 +157,7 @@ try:
     shuffled_and_repeated_reports_count_once()
     a_client_may_leave_without_its_replies()
     rude_clients_hold_nobody_up()
+    a_report_that_waits_still_speaks_for_its_script()
     the_largest_board_can_be_shown()
 finally:
     daemon.terminate()
