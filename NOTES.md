@@ -8,6 +8,12 @@
 - **Should the board outlive the daemon?** We say no. It's kept in memory only.
 - **Can a planned task be forgotten while its planner lives?** We say yes, so that a script can drop a
   step. Its parent can then be complete without it. Only work that has started is protected.
+- **Should `--pid $$` be required?** We say no, which leaves a gap. If a script dies in its command's
+  first few milliseconds, the process that adopts the command can pass for the script. That takes a
+  supervisor in the same session, or `setsid`, and a plan or a first report. The task then stalls and
+  isn't abandoned, and one that has started has to be finished before it can be forgotten. From a PID
+  namespace below the daemon's, the gap lasts until the daemon reads the report, and a command that
+  gives up waiting there passes for a dead script's.
 
 ## Rules that must always hold
 1. A parent is never shown as complete, or at 100%, while anything below it is unfinished.
@@ -35,9 +41,8 @@
   it was the last to hold the task, and otherwise twice since the task last changed hands.
 - An abandoned task stops blocking when it's taken over, finished by anyone, or forgotten.
 - A zombie is dead, and a stopped process is alive. A reused process ID doesn't revive a task.
-- A `board` command whose script has died speaks for a dead process. There's one gap: if that's the
-  script's first report on the task, and a supervisor in the same session adopts the command, the
-  task stalls and isn't abandoned. `--pid $$` closes it.
+- A `board` command speaks for the script that ran it, even if either dies before the daemon reads the
+  report. So a command that gave up waiting may still count. The open questions have the exceptions.
 - `--pid` is an ID in the daemon's PID namespace. Without it, a report from outside that is refused.
 
 **Estimates and stalls**

@@ -57,8 +57,14 @@ fn board_folder() -> Path {
     else fail settings.invalid("BOARD_DIR", "it isn't set, and nor is HOME")
 }
 
+// If this command can't tell what ran it, that's left to the daemon.
+fn own_script() -> Reporter {
+  family = processes.own_family() catch _ { none }
+  if family is some(found) { :family(found) } else { :senders_parent }
+}
+
 fn Figures.update(self, task: Str, parent: Str) -> Update {
-  process: Reporter = if @pid is some(pid) { :pid(pid) } else { :senders_parent }
+  process: Reporter = if @pid is some(pid) { :pid(pid) } else { own_script() }
   Update { task, parent, process, weight: @weight, total: @total, done: @done }
 }
 

@@ -83,3 +83,13 @@ pub fn find_parent(child: Pid) -> Sighting {
   parents = read_lineage(parent) else return :gone
   if own.session == parents.session or own.session == child { Sighting.of(parent) } else { :gone }
 }
+
+// A command and the process that ran it, as they're numbered in the command's PID namespace.
+pub data Family { command: ProcessId, script: ProcessId }
+
+// Returns none if this command's script has died, or is outside its PID namespace.
+pub fn own_family() -> Family? {
+  command = try identify(Process.pid())
+  :seen(script) = find_parent(command.pid) else return none
+  Family { command, script }
+}

@@ -1,7 +1,7 @@
 // What goes over the socket: a line of JSON for each request, and a line for its reply.
 import json { Json }
 import ./holdup { Holdup }
-import ./processes { Pid }
+import ./processes { Family, Pid }
 import ./summary { Summary }
 import ./task { Units, Weight }
 
@@ -20,7 +20,13 @@ pub data Update {
 }
 
 // The process that an update speaks for. The sender is whichever one opened the connection.
-pub type Reporter = sender | senders_parent | pid(Pid)
+pub type Reporter =
+  | sender
+  | senders_parent
+  // The sender's parent, as the sender found it. By the time that the daemon reads a report, its
+  // sender may have given up, or been adopted.
+  | family(Family)
+  | pid(Pid)
 
 // With no task, a query is about the whole board.
 pub data Query { task: Text? = none, parent: Text = "" }

@@ -145,6 +145,8 @@ fn identify(reporter: Reporter, sender: Sender) -> ProcessId? {
     match reporter {
       :sender => sender.own == :seen(process)
       :senders_parent => sender.parent == :seen(process)
+      :family(family) => process == family.script
+        or (sender.parent == :seen(process) and sender.own != :seen(family.command))
       :pid(pid) => process.pid == pid
     }
   }
@@ -152,6 +154,11 @@ fn identify(reporter: Reporter, sender: Sender) -> ProcessId? {
   sighting: Sighting = match reporter {
     :sender => sender.own
     :senders_parent => sender.parent
+    :family(family) => match sender.own {
+      :seen(own) if own != family.command => sender.parent  // Its IDs are another namespace's.
+      :seen(_) | :gone => :seen(family.script)
+      :hidden => :hidden
+    }
     :pid(pid) => return processes.identify(pid)
   }
 

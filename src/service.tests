@@ -102,6 +102,15 @@ test "a sender in another PID namespace is refused" {
     is :refused(_)
 }
 
+test "a command's word on its script is only taken if their IDs mean the same here" {
+  var service = Service.new(30s)
+  report = `{"type":"report","task":"a","process":{"family":{"command":{"pid":2,"start_time":200},`
+    + `"script":{"pid":1,"start_time":100}}}}`
+  expect service.answer(report, Sender { own: :hidden, parent: :hidden }) is :refused(_)
+  expect service.answer(report, sender) is :ok
+  expect service.tree().children.map(child => child.pid) == [6]
+}
+
 test "a branch isn't forgotten if its process can't be checked" {
   var service = Service.new(30s)
   _ = service.ask(`{"type":"report","task":"a"}`)
