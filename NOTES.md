@@ -14,6 +14,12 @@
   isn't abandoned, and one that has started has to be finished before it can be forgotten. From a PID
   namespace below the daemon's, the gap lasts until the daemon reads the report, and a command that
   gives up waiting there passes for a dead script's.
+- **Can an older process retry a dead one's task just by reporting on it?** We say no, since that can't
+  be told from a late report. So if a script redoes a dead child's step itself, the step stays abandoned
+  until it raises the count or finishes. Forgetting the task first avoids that.
+- **Should connections be limited?** We say no, since only the daemon's user and root can make them. But
+  each unread status of a full board holds about 35 MB for up to 30 seconds, and if idle connections use
+  up the hard limit on open files, other requests are refused.
 
 ## Rules that must always hold
 1. A parent is never shown as complete, or at 100%, while anything below it is unfinished.

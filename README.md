@@ -99,8 +99,9 @@ NOTES.md has the rules that these refer to.
 
 **Processes**
 - A task changes hands exactly as NOTES.md says, and only to the process that the report speaks for.
-- A status or a `forget` asks the kernel about the process of every unfinished task in its branch. One
-  only counts as dead if the kernel says that its ID is unused, or has another start time.
+- A status or a `forget` asks the kernel about the holder or the planners of every unfinished task in
+  its branch. One only counts as dead if the kernel says that its ID is unused, or has another start time.
+- A report that speaks for a connection's process never goes to a later one with the same ID.
 - A task that has started is abandoned exactly when it's unfinished and its process is dead, or was
   when it reported. One that's only planned is abandoned exactly when all its planners are dead. Neither
   it nor anything above it then has an estimate.
@@ -117,6 +118,7 @@ NOTES.md has the rules that these refer to.
 - A running or stalled task with no children has an estimate exactly when it has a second's worth of
   counts and a total that it hasn't passed, and the time is under about 36,000 years. That's the time
   that its remaining units take at its pace, less up to one unit's for the time since its last count.
+  For a retry, all of that goes by its own counts.
 - A running or stalled parent has one exactly when it has parts left, and each can be measured or
   guessed. That's the time of the longest that's under way, plus those that are waiting. So it's never
   earlier than a child's, and if every part is measured, it's no later than the slowest.
@@ -135,14 +137,15 @@ The proofs take the kernel's answers, and the claims of Stet's library, as true.
   counts as dead.
 - How long a branch, or a task's own units, has been running. Rough estimates are guessed from that.
 - Which task is named as the holdup. Only the choice of the slowest among a task's parts is proved.
+- That the headline shows a stall, and which of a task's planners is named.
 - The JSON and the text that's printed, and the client's test of who the daemon's user is.
-- That a slow or rude client holds nobody up.
+- That a slow or rude client holds nobody up. NOTES.md says where that ends.
 
 src/rules.tests sends generated histories to the service, and compares every status with a plain model
 in src/model.tests. In them, tasks change hands and are forgotten, processes die, their IDs are reused,
-and figures run from 0 to the largest. The scripts in test/ use real processes that are stopped, killed
-or left as zombies, rude and concurrent clients, and a board of 100,000 tasks. Other users and other
-PID namespaces are only simulated.
+and figures run from 0 to the largest. The scripts in test/ use real processes that are stopped, killed,
+adopted or left as zombies, rude and concurrent clients, and a board of 100,000 tasks. Other users and
+other PID namespaces are only simulated.
 
 ## What's checked at run time
 Outside the answering of a request, what isn't proved safe is checked at run time. If a bug made such a
