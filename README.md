@@ -100,8 +100,9 @@ NOTES.md has the rules that these refer to.
 **Processes**
 - A task changes hands exactly as NOTES.md says, and only to the process that the report speaks for.
 - A status or a `forget` asks the kernel about the holder or the planners of every unfinished task in
-  its branch. One only counts as dead if the kernel says that its ID is unused, or has another start time.
-- A report that speaks for a connection's process never goes to a later one with the same ID.
+  its branch. One only counts as dead if the kernel says that its ID is unused, or has another start
+  time.
+- Once a connection's process has been found, its reports never go to a later one with the same ID.
 - A task that has started is abandoned exactly when it's unfinished and its process is dead, or was
   when it reported. One that's only planned is abandoned exactly when all its planners are dead. Neither
   it nor anything above it then has an estimate.

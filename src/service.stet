@@ -189,6 +189,10 @@ fn living_processes(node: Node) -> Set<ProcessId> {
   var needed = Set<ProcessId>(), alive = Set<ProcessId>()
   node.collect_processes(edit needed)
   for process in needed {
+    invariant every asked: ProcessId {
+      if needed.has(asked) and not _rest.has(asked) { processes.is_alive(asked) returned _ }
+    }
+
     if processes.is_alive(process) { alive.add(process) }
   }
 
