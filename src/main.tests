@@ -1,6 +1,8 @@
 // These tests run the daemon and its clients on a simulated machine.
 import json
+import net
 import sockets { Credentials }
+import streams
 import tasks
 import unix { FakeMachine, ProcessInfo }
 import server/scenarios { CommandResult, HostProcess, run_command, start_command }
@@ -151,5 +153,35 @@ test "neither the daemon nor a client deals with another user" with scenarios {
     Sockets.peer_credentials.answer_next(:unknown)
     expect run_command("finish a").exit_code == 3
     expect tree("").children.is_empty()
+  })
+}
+
+// Reads until the daemon hangs up or has sent `wanted` replies, and fails if it does neither.
+fn read_replies(daemon: net.Conn, wanted: Int) -> List<Reply> {
+  var lines = streams.LineReader.new(1 << 20), replies = List<Reply>()
+  while replies.size < wanted {
+    has_line = tasks.limit_waits(1m, () => daemon.next_line(edit lines)) catch e {
+      if e.cause is not :gone { fail e }
+      false
+    }
+
+    if not has_line { break }
+    replies.push(json.decode<Reply>(lines.line()))
+  }
+
+  replies
+}
+
+test "a client that's slow to read a long status isn't left waiting for the rest" with scenarios {
+  with_daemon(() => {
+    daemon = net.connect_at("run/socket")
+    for n in 0..200 {
+      daemon.add(`{"type":"finish","task":"` + "{n}".pad_start(255, 'x') + `"}` + "\n")
+    }
+
+    expect read_replies(daemon, 200).size == 200
+    daemon.add(`{"type":"status"}` + "\n")
+    _ = tasks.sleep(1m)
+    expect read_replies(daemon, 1).is_empty()
   })
 }
