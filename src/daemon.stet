@@ -29,8 +29,17 @@ pub fn serve(folder: Path, stall_after: Duration) {
   }
 }
 
+spec fn has_lost_reply() -> Bool {
+  any Net.write(_, _) returned outcome { outcome is not :sent }
+}
+
 fn serve_client(client: net.Conn) {
   claim before Requests.answer(_, _) { peers.is_trusted_client(client) returned true }
+
+  // Once a reply is lost, the client is told that no more will come, and none does. A later one
+  // would be taken for the answer to an earlier request.
+  claim before Net.write(_, _) { not has_lost_reply() }
+  claim before net.Conn.next_line(_) { not has_lost_reply() or Net.shutdown called }
 
   if not peers.is_trusted_client(client) { return refuse(client, "this board is another user's") }
 

@@ -6,7 +6,7 @@ import streams
 import tasks
 import unix { FakeMachine, ProcessInfo }
 import server/scenarios { CommandResult, HostProcess, run_command, start_command }
-import ./protocol { Reply }
+import ./protocol { Query, Reply, Request }
 import ./summary { Summary }
 
 // A simulated command has no parent, so one that needs a living script names this one.
@@ -183,5 +183,28 @@ test "a client that's slow to read a long status isn't left waiting for the rest
     daemon.add(`{"type":"status"}` + "\n")
     _ = tasks.sleep(1m)
     expect read_replies(daemon, 1).is_empty()
+  })
+}
+
+type Seconds = Int where 0 <= it <= 200
+
+test "however long a client pauses, its replies come in step or it's hung up on" (pause: Seconds)
+    with scenarios {
+  with_daemon(() => {
+    // Each of these is refused by its name. Together, the refusals are more than the socket holds.
+    names = List.filled_by(300, n => "{n}".pad_start(200, 'x'))
+    daemon = net.connect_at("run/socket")
+    daemon.add(names.map(name => json.encode(Request.status(Query { task: name })) + "\n").join(""))
+    daemon.add(`{"type":"finish","task":"last"}` + "\n")
+    _ = tasks.sleep(1s * pause)
+
+    replies = read_replies(daemon, names.size)
+    for at, reply in replies {
+      expect reply is :refused(why) and why.reason.ends_with(names[at])
+    }
+
+    expect pause >= 30 or replies.size == names.size
+    _ = tasks.sleep(1s)
+    expect tree("last").state == :complete
   })
 }
