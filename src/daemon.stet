@@ -44,11 +44,11 @@ fn serve_client(client: net.Conn) {
   if not peers.is_trusted_client(client) { return refuse(client, "this board is another user's") }
 
   sender = peers.find_sender(client) catch e { return refuse(client, e.message()) }
-  var lines = streams.LineReader.new_fail_fast(max_request_bytes)
+  var lines = streams.LineReader.new_fail_fast(max_request_bytes), is_heard = true
   loop {
     // A line that was cut short, as when its sender dies, is a failure here and is never read.
     has_line = client.next_line(edit lines) catch e {
-      if e.cause is :long_line(..) {
+      if is_heard and e.cause is :long_line(..) {
         refuse(client, "a request can't be over {max_request_bytes} bytes")
       }
 
@@ -56,13 +56,21 @@ fn serve_client(client: net.Conn) {
     }
 
     if not has_line { return }
-    send(client, Requests.answer(lines.line(), sender))
+
+    // A line that was read ahead takes no wait, so this is where other clients get their turn.
+    _ = tasks.yield_now()
+
+    // A client may leave without its replies, or stop reading them. Its reports still count.
+    reply = Requests.answer(lines.line(), sender)
+    if is_heard { is_heard = send(client, reply) }
   }
 }
 
-fn refuse(client: net.Conn, reason: Str) { send(client, :refused(Refusal { reason })) }
+fn refuse(client: net.Conn, reason: Str) { _ = send(client, :refused(Refusal { reason })) }
 
-fn send(client: net.Conn, reply: Reply) {
-  // A client may leave without its replies. The reports that it had sent by then still count.
-  _ = Net.write(client, reply.encode() + "\n")
+// Returns false if the client has gone or is too slow, and then tells it to expect nothing more.
+fn send(client: net.Conn, reply: Reply) -> Bool {
+  if Net.write(client, reply.encode() + "\n") is :sent { return true }
+  Net.shutdown(client)
+  false
 }

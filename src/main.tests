@@ -195,7 +195,6 @@ test "however long a client pauses, its replies come in step or it's hung up on"
     names = List.filled_by(300, n => "{n}".pad_start(200, 'x'))
     daemon = net.connect_at("run/socket")
     daemon.add(names.map(name => json.encode(Request.status(Query { task: name })) + "\n").join(""))
-    daemon.add(`{"type":"finish","task":"last"}` + "\n")
     _ = tasks.sleep(1s * pause)
 
     replies = read_replies(daemon, names.size)
@@ -204,7 +203,5 @@ test "however long a client pauses, its replies come in step or it's hung up on"
     }
 
     expect pause >= 30 or replies.size == names.size
-    _ = tasks.sleep(1s)
-    expect tree("last").state == :complete
   })
 }

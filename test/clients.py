@@ -47,8 +47,8 @@ def report(task, **figures):
     return {"type": "report", "task": task, **figures}
 
 
-def eventually(condition):
-    deadline = time.monotonic() + 20
+def eventually(condition, seconds=20):
+    deadline = time.monotonic() + seconds
     while not condition():
         assert time.monotonic() < deadline
         time.sleep(0.05)
@@ -147,6 +147,28 @@ def the_largest_board_can_be_shown():
     assert shown.count(b"\n") == 3 + 100_000
 
 
+def hasty_count():
+    return ask(type="status", task="hasty")["tree"]["done"]
+
+
+def others_are_answered_during_a_backlog():
+    backlog = [report("hasty", done=1001), *[{"type": "status"}] * 50, report("hasty", done=1002)]
+    with connect() as client:
+        client.sendall(encode(backlog))
+    eventually(lambda: hasty_count() > 1000)
+    assert hasty_count() == 1001
+    eventually(lambda: hasty_count() == 1002, seconds=60)
+
+
+def a_slow_reader_is_hung_up_on_and_its_reports_count():
+    with connect() as client, client.makefile("rb") as replies:
+        client.sendall(encode([{"type": "status"}, report("hasty", done=2000)]))
+        eventually(lambda: hasty_count() == 2000, seconds=60)
+        assert b"\n" not in replies.read()
+        client.sendall(encode([report("hasty", done=3000)]))
+        eventually(lambda: hasty_count() == 3000)
+
+
 def is_listening():
     return subprocess.run([PROGRAM, "status"], capture_output=True).returncode == 0
 
@@ -158,7 +180,9 @@ try:
     a_client_may_leave_without_its_replies()
     rude_clients_hold_nobody_up()
     a_report_that_waits_still_speaks_for_its_script()
-    the_largest_board_can_be_shown()
+    the_largest_board_can_be_shown()  # The rest need a full board, whose status is long and slow.
+    others_are_answered_during_a_backlog()
+    a_slow_reader_is_hung_up_on_and_its_reports_count()
 finally:
     daemon.terminate()
     assert daemon.wait(20) == 0
