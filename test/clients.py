@@ -169,6 +169,14 @@ def a_slow_reader_is_hung_up_on_and_its_reports_count():
         eventually(lambda: hasty_count() == 3000)
 
 
+def a_signal_stops_the_daemon_during_a_backlog():
+    with connect() as client:
+        client.sendall(encode([report("hasty", done=3001), *[{"type": "status"}] * 3000]))
+    eventually(lambda: hasty_count() == 3001)
+    daemon.terminate()
+    assert daemon.wait(20) == 0
+
+
 def is_listening():
     return subprocess.run([PROGRAM, "status"], capture_output=True).returncode == 0
 
@@ -183,6 +191,7 @@ try:
     the_largest_board_can_be_shown()  # The rest need a full board, whose status is long and slow.
     others_are_answered_during_a_backlog()
     a_slow_reader_is_hung_up_on_and_its_reports_count()
+    a_signal_stops_the_daemon_during_a_backlog()
 finally:
     daemon.terminate()
     assert daemon.wait(20) == 0
