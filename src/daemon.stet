@@ -57,8 +57,8 @@ fn serve_client(client: net.Conn) {
 
     if not has_line { return }
 
-    // A line that was read ahead takes no wait, so this is where other clients get their turn.
-    _ = tasks.yield_now()
+    // A line that was read ahead takes no wait, so other clients and signals get their turn here.
+    if not tasks.yield_now() { return }
 
     // A client may leave without its replies, or stop reading them. Its reports still count.
     reply = Requests.answer(lines.line(), sender)
