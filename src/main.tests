@@ -205,3 +205,11 @@ test "however long a client pauses, its replies come in step or it's hung up on"
     expect pause >= 30 or replies.size == names.size
   })
 }
+
+test "a refusal is shown even if the daemon hangs up before the request is all sent"
+    with scenarios {
+  with_daemon(() => {
+    expect run_command("report {"x".repeat(300_000)}")
+      == CommandResult { exit_code: 1, stderr: "board: a request can't be over 65536 bytes\n" }
+  })
+}
