@@ -213,3 +213,19 @@ test "a refusal is shown even if the daemon hangs up before the request is all s
       == CommandResult { exit_code: 1, stderr: "board: a request can't be over 65536 bytes\n" }
   })
 }
+
+test "a command tells why its connection was refused, however much it has sent" with scenarios {
+  with_daemon(() => {
+    user = each(0, 1000)
+    name = "x".repeat(each(1, 60_000, 70_000, 300_000))
+    root = Credentials { process: 77, user: 0, group: 0 }
+    Sockets.peer_credentials.answer_next(:known(root))
+    Sockets.peer_credentials.answer_next(:known(Credentials { ..root, user }))
+
+    // If the user is let in, the daemon then fails to look its process up.
+    Machine.process.answer_next(:failed(:too_many))
+    refused = run_command("finish {name} --pid 77")
+    expect refused.exit_code == 1
+    expect refused.stderr.contains(if user == 0 { "can't check on" } else { "another user's" })
+  })
+}
