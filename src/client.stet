@@ -18,7 +18,8 @@ pub fn ask(folder: Path, request: Request) -> Reply {
     daemon = net.connect_at("{folder}/socket")
     if not peers.is_trusted_daemon(daemon) { fail error.other("it's another user's") }
 
-    daemon.add(json.encode(request) + "\n")
+    // The daemon may have refused and hung up already. Its reason can still be read.
+    daemon.add(json.encode(request) + "\n") catch error.Error { cause: :gone, .. } {}
     var lines = streams.LineReader.new(system.no_limit)
     if not daemon.next_line(edit lines) { fail error.other("it hung up") }
     json.decode<Reply>(lines.line())
