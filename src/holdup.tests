@@ -75,3 +75,14 @@ test "a task with a pace isn't called unmeasured because a step follows it" {
   bench.report("a", 1)
   expect bench.holdup() == "a slowest"
 }
+
+test "a step that crashed is blamed, and not one that its script never came to" {
+  var bench = Bench.new()
+  for path in ["env/setup", "env/teardown", "test"] { bench.plan(path) }
+  bench.finish("env/setup")
+  bench.switch_to(2)
+  bench.report("test")
+  bench.kill(2)
+  bench.kill(1)
+  expect bench.holdup() == "test abandoned"
+}
