@@ -229,7 +229,13 @@ fn Trial.check_status(edit self, path: Str) {
   suspects = if abandoned.is_empty() { unfinished } else { abandoned }
   expect if status.holdup is some(found) { suspects.has(found.task) } else { suspects.is_empty() }
 
-  // Otherwise it's the longest stall, wherever that is, and whether or not its branch has reported.
+  // If any work was cut short, it's that, and not a step that never began or a parent that gave up.
+  crashed = abandoned.filter(each => @model.history(each).has(:report))
+  if status.holdup is some(found) and crashed.size > 0 {
+    expect crashed.filter(each => @model.inside(found.task).has(each)) == [found.task]
+  }
+
+  // With no death, it's the longest stall, wherever that is, even if its branch hasn't reported.
   stalls = stalled_branches(path, @model)
   if status.holdup is some(found) {
     expect (found.reason is :abandoned) == (abandoned.size > 0)
