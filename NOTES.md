@@ -67,7 +67,8 @@
   rising. A finished task has no more news.
 - A pace or a guess that comes to over 36,000 years is treated as unknown, and a sum stops there.
 - The holdup is an abandoned task, or else the longest stall, or else the one that will finish last.
-  If a stalled branch has nothing under way, its next planned task is named.
+  Among abandoned tasks, one that had started comes before one that was only planned, and a child
+  before its parent. If a stalled branch has nothing under way, its next planned task is named.
 
 **Limits**
 - The board holds 100,000 tasks, nested up to 32 deep. A name has up to 255 bytes and no control

@@ -3,6 +3,7 @@ import json { Json }
 import time
 import ./processes { Pid }
 import ./summary { Summary }
+import ./task { Stage }
 
 pub type Reason =
   | abandoned
@@ -19,25 +20,25 @@ pub Holdup is Json { since_change as "seconds_since_change" }
 pub fn find_holdup(summary: Summary, path: Str) -> Holdup? {
   match summary.state {
     :complete => none
-    :abandoned | :blocked => find_death(summary, path)
+    // A task that never started only lost its planners, so it's blamed last.
+    :abandoned | :blocked =>
+      find_death(summary, path, :started) else find_death(summary, path, :planned)
     :planned | :running | :stalled => find_stall(summary, path) else find_slowest(summary, path)
   }
 }
 
-// Takes the deepest, since a script often exits because one of its children died. A task that never
-// started only lost its planner, so it's blamed last.
-fn find_death(summary: Summary, path: Str) -> Holdup? {
+// Finds a task that was abandoned at this stage. It takes the deepest, since a script often exits
+// because one of its children died.
+fn find_death(summary: Summary, path: Str, stage: Stage) -> Holdup? {
   claim never panics except ["deep recursion"]
 
+  if not summary.state.cannot_finish() { return none }
   for child in summary.children {
-    if child.state.cannot_finish() and child.since_start is not none {
-      return find_death(child, below(path, child))
-    }
+    if find_death(child, below(path, child), stage) is some(death) { return death }
   }
 
-  if summary.state is :abandoned { return blame(summary, path, :abandoned) }
-  child = try summary.children.first_where(each => each.state.cannot_finish())
-  find_death(child, below(path, child))
+  if summary.state is not :abandoned or summary.stage != stage { return none }
+  blame(summary, path, :abandoned)
 }
 
 // Takes the longest stall. A parent is only blamed if it isn't just waiting for a stalled child.
