@@ -73,5 +73,3 @@
 **Limits**
 - The board holds 100,000 tasks, nested up to 32 deep. A name has up to 255 bytes and no control
   characters, and a request up to 64 KiB with its newline. A line that has no newline is dropped.
-- A client that keeps a reply waiting for 30 seconds gets no more replies, and reads the end of the
-  stream. Its reports still count.

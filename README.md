@@ -78,8 +78,9 @@ each request, and read a line for each reply:
     {"type":"report","task":"linux","parent":"release/build","weight":2,"total":60,"done":12}
     {"type":"ok"}
 
-The types and fields are those of the commands, and src/protocol.stet has them all. A task belongs to
-the process that connected, unless the request has `"process":{"pid":123}`.
+Replies come in order. A client that leaves one waiting for 30 seconds gets no more, though its reports
+still count. The types and fields are those of the commands, and src/protocol.stet has them all. A task
+belongs to the process that connected, unless the request has `"process":{"pid":123}`.
 
 ## What's proved
 NOTES.md has the rules that these refer to.
@@ -102,10 +103,11 @@ NOTES.md has the rules that these refer to.
 - A status or a `forget` asks the kernel about the holder or the planners of every unfinished task in
   its branch. One only counts as dead if the kernel says that its ID is unused, or has another start
   time.
-- Once a connection's process has been found, its reports never go to a later one with the same ID.
+- Once a connection's process has been found, its reports never go to a later one with the same ID,
+  and only count as a dead process's if the kernel says that it has died.
 - A task that has started is abandoned exactly when it's unfinished and its process is dead, or was
   when it reported. One that's only planned is abandoned exactly when all its planners are dead. Neither
-  it nor anything above it then has an estimate.
+  it nor anything above it then has an estimate, even for its own units.
 
 **Progress and stalls**
 - A status has every task of the branch that was asked for, each with its own figures.
@@ -128,7 +130,9 @@ NOTES.md has the rules that these refer to.
 - No request, however malformed or huge its figures, can fail a run-time check while it's being
   answered, which would end the daemon. The proof leaves out running out of memory or stack, though
   the tree is proved to be at most 32 deep.
-- No request is answered unless the kernel says that it's from the daemon's user or root.
+- No request is answered unless the kernel says that it's from the daemon's user or root. Unless it's
+  run by root, a command only sends its request to its own user's daemon.
+- Once a reply is lost, the daemon ends its side of that connection, and sends nothing more on it.
 
 The proofs take the kernel's answers, and the claims of Stet's library, as true.
 
@@ -139,8 +143,8 @@ The proofs take the kernel's answers, and the claims of Stet's library, as true.
 - How long a branch, or a task's own units, has been running. Rough estimates are guessed from that.
 - Which task is named as the holdup. Only the choice of the slowest among a task's parts is proved.
 - That the headline shows a stall, and which of a task's planners is named.
-- The JSON and the text that's printed, and the client's test of who the daemon's user is.
-- That a slow or rude client holds nobody up. NOTES.md says where that ends.
+- The JSON and the text that's printed, and the exit codes.
+- That a slow or rude client holds up neither the others nor a shutdown. NOTES.md says where that ends.
 
 src/rules.tests sends generated histories to the service, and compares every status with a plain model
 in src/model.tests. In them, tasks change hands and are forgotten, processes die, their IDs are reused,

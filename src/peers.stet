@@ -12,15 +12,26 @@ fn may_use(client_user: Int, daemon_user: Int) -> Bool {
 }
 
 pub fn is_trusted_client(connection: net.Conn) -> Bool {
-  claim result
-    == any Sockets.peer_credentials(_) returned answer {
-      answer is :known(peer) and (peer.user == 0 or Process.user returned peer.user)
+  claim any Sockets.peer_credentials(_) returned answer {
+    if answer is :known(peer) {
+      any Process.user returned own { result == (peer.user == own or peer.user == 0) }
+    } else {
+      not result
     }
+  }
 
   Sockets.peer_credentials(connection) is :known(peer) and may_use(peer.user, Process.user())
 }
 
 pub fn is_trusted_daemon(connection: net.Conn) -> Bool {
+  claim any Sockets.peer_credentials(_) returned answer {
+    if answer is :known(peer) {
+      any Process.user returned own { result == (peer.user == own or own == 0) }
+    } else {
+      not result
+    }
+  }
+
   Sockets.peer_credentials(connection) is :known(peer) and may_use(Process.user(), peer.user)
 }
 

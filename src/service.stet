@@ -139,6 +139,10 @@ fn Service.status(self, query: Query) -> Status {
   Status { holdup: find_holdup(tree, path), tree }
 }
 
+spec fn is_known_dead(sighting: Sighting) -> Bool {
+  sighting is :gone or (sighting is :seen(process) and processes.is_alive(process) returned false)
+}
+
 fn identify(reporter: Reporter, sender: Sender) -> ProcessId? {
   // A connection speaks for the very process that opened it, or that ran that one, or for nobody.
   claim if succeeds and result is some(process) {
@@ -148,6 +152,20 @@ fn identify(reporter: Reporter, sender: Sender) -> ProcessId? {
       :family(family) => process == family.script
         or (sender.parent == :seen(process) and sender.own != :seen(family.command))
       :pid(pid) => process.pid == pid
+    }
+  }
+
+  // It only speaks for nobody if the kernel has said that its process is dead.
+  claim if succeeds and result is none {
+    match reporter {
+      :sender => is_known_dead(sender.own)
+      :senders_parent => is_known_dead(sender.parent)
+      :family(family) => if sender.own is :seen(own) and own != family.command {
+        is_known_dead(sender.parent)
+      } else {
+        is_known_dead(:seen(family.script))
+      }
+      :pid(pid) => Machine.process(pid) returned :failed(:missing)
     }
   }
 

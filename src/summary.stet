@@ -52,7 +52,9 @@ pub type Summary {
   claim if @state is :planned { @since_start is none }
   claim if @since_start is not none or @stage is not :implied { @since_change is not none }
   // Only work that's under way has a finishing time, and it's never before a child's.
-  claim if @state is :planned | :abandoned | :blocked | :complete { @estimate is none }
+  claim if @state is :planned | :abandoned | :blocked | :complete {
+    @estimate is none and @own_left is none
+  }
   claim if @estimate is some(own) {
     every child in @children {
       if child.estimate is some(below) { below.left <= own.left }
