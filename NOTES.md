@@ -5,7 +5,8 @@
   script can crash after its last unit, so a task has to say that it has finished.
 - **Can a total or a weight be corrected downward?** We say no. Reports carry no sequence number, so
   a smaller figure can't be told from an old one that came late.
-- **Should the board outlive the daemon?** We say no. It's kept in memory only.
+- **Should the board outlive the daemon?** We say no. It's kept in memory only. After a restart,
+  a job that's still running can pass for complete, until its quiet tasks report again.
 - **Can a planned task be forgotten while its planner lives?** We say yes, so that a script can drop a
   step. Its parent can then be complete without it. Only work that has started is protected.
 - **Should `--pid $$` be required?** We say no, which leaves a gap. If a script dies in its command's
@@ -17,9 +18,19 @@
 - **Can an older process retry a dead one's task just by reporting on it?** We say no, since that can't
   be told from a late report. So if a script redoes a dead child's step itself, the step stays abandoned
   until it raises the count or finishes. Forgetting the task first avoids that.
+- **Should a subshell's report speak for its script?** We say no, since a subshell that ends can't be
+  told from a worker that crashed. So after `… | while read n; do board report …; done` with no
+  `--pid $$`, a living script's task is abandoned until the script raises the count or finishes it.
+- **Is a branch stalled if it's only waiting its turn?** We say yes, since the board doesn't know the
+  order of the steps. With env/setup finished and env/teardown planned, a long test between them makes
+  the teardown the holdup. The alternative would hide a script that hangs between two steps.
+- **Should estimates allow for a break or a head start?** We say no, beyond a retry's own pace. A retried
+  step's time includes its time abandoned, which inflates the guesses for its siblings. A first attempt
+  that reports 0 and then resumes at 90 is taken to have done 90 units, for up to two minutes.
 - **Should connections be limited?** We say no, since only the daemon's user and root can make them. But
-  each unread status of a full board holds about 35 MB for up to 30 seconds, and if idle connections use
-  up the hard limit on open files, other requests are refused.
+  each unread status of a full board holds about 35 MB for up to 30 seconds, and 150 at once take 5 GB
+  and delay a report by 9 seconds. If idle connections use up the hard limit on open files, other
+  requests are refused.
 
 ## Rules that must always hold
 1. A parent is never shown as complete, or at 100%, while anything below it is unfinished.
