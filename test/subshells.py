@@ -1,0 +1,141 @@
+#!/usr/bin/env python3
+"""Reports from real subshells, under sh and bash, and checks which process then holds the task."""
+import contextlib
+import json
+import os
+import signal
+import subprocess
+import time
+
+PROGRAM = os.environ["PROGRAM"]
+os.environ["BOARD_DIR"] = "run"
+os.environ.pop("BOARD_PARENT", None)
+
+# `pause` prints the ID of the shell or subshell that calls it, and waits until it's resumed.
+PRELUDE = """
+exec 3<&0
+board() { "$PROGRAM" "$@"; }
+pause() { read pid _ < /proc/self/stat; echo $pid; read _ <&3; }
+"""
+
+
+def board(*arguments):
+    return subprocess.run([PROGRAM, *arguments], capture_output=True, text=True)
+
+
+def eventually(condition, seconds=20):
+    deadline = time.monotonic() + seconds
+    while not condition():
+        assert time.monotonic() < deadline
+        time.sleep(0.01)
+
+
+def has_died(pid):
+    try:
+        with open(f"/proc/{pid}/stat") as stat:
+            return stat.read().rpartition(")")[2].split()[0] == "Z"
+    except (FileNotFoundError, ProcessLookupError):
+        return True
+
+
+def kill(pid):
+    os.kill(pid, signal.SIGKILL)
+    eventually(lambda: has_died(pid))
+
+
+def expect(task, state, done, pid):
+    tree = json.loads(board("status", task, "--json").stdout)["tree"]
+    assert (tree["state"], tree["done"], tree.get("pid")) == (state, done, pid), (shell, pid, tree)
+
+
+class Script:
+    """Runs some lines on a board of their own."""
+
+    def __init__(self, lines):
+        self.lines = lines
+
+    def __enter__(self):
+        self.daemon = subprocess.Popen([PROGRAM, "serve", "--stall-after", "1h"])
+        eventually(lambda: board("status").returncode == 0)
+        self.process = subprocess.Popen(
+            [shell, "-c", PRELUDE + self.lines],
+            stdin=subprocess.PIPE,
+            stdout=subprocess.PIPE,
+            bufsize=0,
+            start_new_session=True,
+        )
+        self.pid = self.process.pid
+        return self
+
+    def __exit__(self, *_):
+        with contextlib.suppress(ProcessLookupError):
+            os.killpg(self.pid, signal.SIGKILL)
+        self.process.communicate()
+        self.daemon.terminate()
+        self.daemon.wait(20)
+
+    def paused(self):
+        return int(self.process.stdout.readline())
+
+    def resume(self):
+        self.process.stdin.write(b"\n")
+        return self.paused()
+
+
+def a_piped_loop_counts_for_its_script():
+    with Script("""
+        board report copy --total 10
+        seq 3 | while read n; do board report copy --done $n; done
+        pause
+    """) as script:
+        script.paused()
+        expect("copy", "running", 3, script.pid)
+        assert "30.0%  3/10" in board("status").stdout
+        assert board("forget", "copy").returncode == 1
+        kill(script.pid)
+        expect("copy", "abandoned", 3, script.pid)
+
+
+def a_nested_subshell_does_too_but_a_separate_script_takes_over():
+    with Script("""
+        board report copy --total 10
+        ( ( board report copy --done 4; : ); : )
+        pause
+        sh -c '"$PROGRAM" report copy --done 5; echo $$; kill -9 $$'
+        pause
+    """) as script:
+        script.paused()
+        expect("copy", "running", 4, script.pid)
+        worker = script.resume()
+        script.paused()
+        expect("copy", "abandoned", 5, worker)
+
+
+def a_subshell_that_reports_first_holds_the_task():
+    with Script("""
+        board plan mac
+        ( board report mac; pause ) &
+        sleep 600
+    """) as script:
+        subshell = script.paused()
+        kill(subshell)
+        expect("mac", "abandoned", 0, subshell)
+
+
+def a_subshell_that_outlives_the_holder_takes_over():
+    with Script("""
+        board report copy --total 10
+        ( pause; board report copy --done 1; pause ) &
+    """) as script:
+        subshell = script.paused()
+        script.process.wait()
+        expect("copy", "abandoned", 0, script.pid)
+        script.resume()
+        expect("copy", "running", 1, subshell)
+
+
+for shell in ["sh", "bash"]:
+    a_subshell_that_reports_first_holds_the_task()
+    a_subshell_that_outlives_the_holder_takes_over()
+    a_piped_loop_counts_for_its_script()
+    a_nested_subshell_does_too_but_a_separate_script_takes_over()
