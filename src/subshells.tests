@@ -1,0 +1,158 @@
+// Grows families of processes on a fake machine, and has them run commands. Each command has to do
+// what it would with a `--pid` that's worked out from the true history of forks.
+import json
+import system { FakeDisk }
+import unix { FakeMachine, FakeProcess, ProcessInfo }
+import ./model { Kind }
+import ./peers { Sender }
+import ./processes { Family, Pid, ProcessId }
+import ./protocol { Query, Reply, Reporter, Request, Update }
+import ./service { Service }
+import ./summary { Summary }
+
+with Fs, Disk, FileInfo, FileControl = FakeDisk.new(),
+  Process = FakeProcess.new(),
+  Machine = FakeMachine.new()
+
+const init: Pid = 1
+
+// Each number picks one of the living processes, counting back from the youngest.
+type Step = fork(u8) | run_program(u8) | exec(u8) | end(u8) | count(u8) | command(u8, Kind)
+
+data Shell {
+  parent: Pid,
+  program: Int,             // Each program that's run has its own number, which its copies share.
+  origins: List<Pid> = [],  // every process that this is a subshell of, alive or not
+}
+
+type Trial {
+  service: Service = Service.new(forever),
+  twin: Service = Service.new(forever),  // This one is told each `--pid`.
+  shells: Map<Pid, Shell> = Map(),
+  last_number: Pid = 100,
+}
+
+fn id(pid: Pid) -> ProcessId { ProcessId { pid, start_time: pid } }
+
+fn Trial.next_number(edit self) -> Pid {
+  @last_number += 1
+  @last_number
+}
+
+fn Trial.put(edit self, pid: Pid, take shell: Shell) {
+  Machine.processes[pid] = ProcessInfo {
+    name: "sh",
+    parent: shell.parent,
+    memory: none,
+    start_time: pid,
+  }
+
+  session = if pid == init { init } else { 100 }
+  flags = if shell.origins.is_empty() { 0x40_0000 } else { 0x40_0040 }
+  stat = "{pid} (sh) S {shell.parent} 100 {session} 0 -1 {flags} {"0 ".repeat(18)}{shell.program} 0"
+  Fs.files["/proc/{pid}/stat"] = stat.bytes
+  if pid != init { @shells[pid] = shell }
+}
+
+fn Trial.run_program(edit self, parent: Pid) {
+  pid = @next_number()
+  @put(pid, Shell { parent, program: pid })
+}
+
+fn Trial.end(edit self, pid: Pid) {
+  @shells.retain((other, _) => other != pid)
+  Machine.processes.swap_remove(pid)
+  Fs.files.swap_remove("/proc/{pid}/stat")
+  for other, shell in copy @shells {
+    if shell.parent == pid { @put(other, Shell { ..shell, parent: init }) }
+  }
+}
+
+fn ask(edit service: Service, request: Request) -> Reply {
+  service.answer(json.encode(request), Sender { own: :gone, parent: :gone })
+}
+
+fn shown(edit service: Service) -> Summary? {
+  :status(status) = ask(edit service, :status(Query { task: "copy" })) else return none
+  status.tree
+}
+
+fn Trial.speaker(self, script: Pid, holder: Pid) -> Pid {
+  Shell { origins, program, .. } = @shells[script]
+  (some(held), some(at)) = (@shells.get(holder), origins.find(holder)) else return script
+
+  // NOTES.md has this gap: a subshell that's cut off is only known by the program that it copies.
+  is_cut_off = origins[..at].any(between => @shells.get(between)?.program != program)
+  is_original = held.origins.is_empty() and held.program == program
+  if is_cut_off and not is_original { script } else { holder }
+}
+
+fn request(kind: Kind, process: Reporter, done: Int) -> Request {
+  update = Update { task: "copy", process, done }
+  match kind {
+    :plan => :plan(update)
+    :report => :report(update)
+    :finish => :finish(update)
+  }
+}
+
+fn Trial.command(edit self, script: Pid, kind: Kind, units: Int) {
+  task = shown(edit @twin)
+  done = (task?.done else 0) + units
+  holder = if task?.stage is some(:started | :finished) { task?.pid } else { none }
+  speaker = if holder is some(pid) { @speaker(script, pid) } else { script }
+  family = Family { command: id(@next_number()), script: id(script) }
+  expect ask(edit @service, request(kind, :family(family), done))
+    == ask(edit @twin, request(kind, :pid(speaker), done))
+}
+
+fn Trial.pick(self, choice: u8) -> Pid { @shells.keys().reversed()[Int(choice) % @shells.size] }
+
+fn Trial.take_step(edit self, step: Step) {
+  match step {
+    :fork(choice) => {
+      parent = @pick(choice)
+      Shell { program, origins, .. } = copy @shells[parent]
+      @put(@next_number(), Shell { parent, program, origins: [parent] + origins })
+    }
+    :run_program(choice) => @run_program(@pick(choice))
+    :exec(choice) => {
+      (pid, program) = (@pick(choice), @next_number())
+      @put(pid, Shell { parent: @shells[pid].parent, program })
+    }
+    :end(choice) => @end(@pick(choice))
+    :count(choice) => @command(@pick(choice), :report, 1)
+    :command(choice, kind) => @command(@pick(choice), kind, 0)
+  }
+}
+
+fn run(steps: [Step]) {
+  var trial = Trial {}
+  trial.put(init, Shell { parent: init, program: init })
+  for step in steps {
+    if trial.shells.is_empty() { trial.run_program(init) }
+    trial.take_step(step)
+    (task, expected) = (shown(edit trial.service), shown(edit trial.twin))
+    expect (task?.state, task?.pid, task?.done) == (expected?.state, expected?.pid, expected?.done)
+  }
+}
+
+test "a command speaks for the holder just if it's from one of its subshells" (steps: List<Step>) {
+  run(steps)
+}
+
+// A drawn history seldom nests subshells below the holder, so these all begin that way.
+test "subshells are known whichever of the processes above them end or run other programs" {
+  changes: List<Step> = [
+    :end(1),
+    :end(2),
+    :end(3),
+    :exec(0),
+    :exec(1),
+    :exec(2),
+    :exec(3),
+    :fork(3),
+  ]
+  first: Step = each(:fork(0), :run_program(0))
+  run([first, :count(0), :fork(0), :fork(0), :fork(0), each(changes), each(changes), :count(0)])
+}
