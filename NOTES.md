@@ -18,9 +18,12 @@
 - **Can an older process retry a dead one's task just by reporting on it?** We say no, since that can't
   be told from a late report. So if a script redoes a dead child's step itself, the step stays abandoned
   until it raises the count or finishes. Forgetting the task first avoids that.
-- **Should a subshell's report speak for its script?** We say no, since a subshell that ends can't be
-  told from a worker that crashed. So after `… | while read n; do board report …; done` with no
-  `--pid $$`, a living script's task is abandoned until the script raises the count or finishes it.
+- **Must a subshell be known even once it's cut off from its holder?** We say where Linux shows it. In
+  `( ( … ) & )`, the inner subshell loses its parent, and is then known by its stack's random address.
+  That fails if the holder is itself a subshell, has since run `exec`, or is root's under another user's
+  daemon. The inner one then takes the task over, against rule 7, unless it passes `--pid`. The other
+  way round, another script's orphaned subshell passes for the holder's if the holder adopts it in the
+  same session, or if addresses aren't random and the two match. Its crash then shows as a stall.
 - **Is a branch stalled if it's only waiting its turn?** We say yes, since the board doesn't know the
   order of the steps. With env/setup finished and env/teardown planned, a long test between them makes
   the teardown the holdup. The alternative would hide a script that hangs between two steps.
@@ -39,6 +42,7 @@
 4. No finishing time is offered for anything that an abandoned task blocks.
 5. A parent is never expected to finish before one of its children.
 6. A bad or slow client can't spoil the board or hold up the others, and other users can't use it.
+7. A task is never abandoned just because a subshell of its living holder ended.
 
 ## Other rules
 **Progress**
@@ -56,6 +60,9 @@
   abandoned if they all die first. `plan` never takes a task from a process that's working on it.
 - A younger process takes a task over by reporting on it. An older one has to raise the count: once if
   it was the last to hold the task, and otherwise twice since the task last changed hands.
+- While a task's holder lives, a `board` command from one of its subshells speaks for it on that task.
+  A subshell is a copy of a process, or of one of its subshells, that hasn't run a program of its own.
+  Otherwise it's a process like any other: if it reports first or outlives the holder, it gets the task.
 - An abandoned task stops blocking when it's taken over, finished by anyone, or forgotten.
 - A zombie is dead, and a stopped process is alive. A reused process ID doesn't revive a task.
 - A `board` command speaks for the script that ran it, even if either dies before the daemon reads the

@@ -64,8 +64,17 @@ release    [##########..........]   52.5%         very roughly 12s left
 given), `--total N` and `--done N` (the count so far, and not an increment). Any of them may come late.
 
 TASK is a path below `--parent`, or else below `$BOARD_PARENT`. A task belongs to the process that ran
-`board`, and is abandoned if that dies first. From a subshell or a wrapper that ends sooner, such as
-`timeout` or `sudo`, pass `--pid $$`.
+`board`, and is abandoned if that dies first. From a wrapper that ends sooner, such as `timeout`, `xargs`
+or `sudo`, pass `--pid $$`.
+
+A subshell, such as a piped loop, speaks for its script on a task that the script already holds. If the
+subshell is the first to report, even on a task that the script planned, the task is its own and is
+abandoned when the loop ends. So report once before the loop, or else pass `--pid $$`:
+```sh
+board report copy --total 3
+seq 3 | while read n; do board report copy --done "$n"; done
+board finish copy
+```
 
 The exit code is 1 if a request is refused, 2 for a bad option, and 3 if no daemon answers within ten
 seconds. Add `|| true` where a script should carry on without its board.

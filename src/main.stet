@@ -60,7 +60,7 @@ fn board_folder() -> Path {
 // If this command can't tell what ran it, that's left to the daemon.
 fn own_script() -> Reporter {
   family = processes.own_family() catch _ { none }
-  if family is some(found) { :family(found) } else { :senders_parent }
+  if family is some(found) { :family(found) } else { :senders_script }
 }
 
 fn Figures.update(self, task: Str, parent: Str) -> Update {

@@ -56,32 +56,103 @@ pub fn Sighting.of(number: Int) -> Sighting {
   if identify(pid) is some(process) { :seen(process) } else { :gone }
 }
 
-data Lineage { parent: Int, session: Int }
+data Lineage {
+  pid: Pid,
+  parent: Int,
+  session: Int,
+  is_subshell: Bool,  // It was forked, and hasn't run a program of its own.
+  is_ending: Bool,
+  stack: Int,  // the address of its stack, or 0 if that's hidden from this user or already freed
+}
+
+// The kernel calls these PF_EXITING and PF_FORKNOEXEC.
+const ending_flag = 0x4
+const subshell_flag = 0x40
 
 // Reads /proc/PID/stat, in which the program's name may itself hold spaces and parentheses.
-fn Lineage.parse(stat: [u8]) -> Lineage? {
+fn Lineage.parse(pid: Pid, stat: [u8]) -> Lineage? {
   fields = (try stat.cut_last(')').1).words().list()
   [_state, parent, _group, session, ..] = fields else return none
-  Lineage { parent: try parent.to_int(), session: try session.to_int() }
+  flags = try (try fields.get(6)).to_int()
+  Lineage {
+    pid,
+    parent: try parent.to_int(),
+    session: try session.to_int(),
+    is_subshell: (flags & subshell_flag) != 0,
+    is_ending: (flags & ending_flag) != 0,
+    stack: try (try fields.get(25)).to_int(),
+  }
+}
+
+// `io.read` lets other tasks run, which isn't allowed while a request is being answered.
+fn read_stat(pid: Pid) -> List<u8> {
+  file = io.open("/proc/{pid}/stat")
+  var page = List.filled(4096, u8(0))  // The file is one line, and never near this long.
+  match Disk.read_at(file.handle, 0, edit page) {
+    :ok(size) => page.truncate(size)
+    :failed(reason) => fail file.error(reason)
+  }
+
+  page
 }
 
 fn read_lineage(pid: Pid) -> Lineage? {
-  stat = io.read("/proc/{pid}/stat") catch e {
+  stat = read_stat(pid) catch e {
     if inspect(pid) is none { return none }
     fail CannotInspect { pid, reason: e.reason }
   }
 
-  Lineage.parse(stat) else fail CannotInspect { pid, reason: :invalid }
+  Lineage.parse(pid, stat) else fail CannotInspect { pid, reason: :invalid }
 }
 
-// Finds the process that ran `child`. If a script is killed while its report is on the way, the
-// kernel gives the reporting command to init or a service manager, which mustn't pass for the
-// script. A true parent shares its child's session, unless the child has begun one of its own.
+// The kernel gives an orphan to init or a service manager, which mustn't pass for the process that
+// started it. A true parent shares its child's session, unless the child has begun one of its own.
+fn Lineage.true_parent(self) -> Lineage? {
+  parent = try read_lineage(try Pid.of(@parent))
+  if @session == parent.session or @session == @pid { parent } else { none }
+}
+
+// Finds the process that ran `child`. A script may be killed while its report is on the way.
 pub fn find_parent(child: Pid) -> Sighting {
   own = read_lineage(child) else return :gone
-  parent = Pid.of(own.parent) else return :hidden
-  parents = read_lineage(parent) else return :gone
-  if own.session == parents.session or own.session == child { Sighting.of(parent) } else { :gone }
+  if own.parent == 0 { return :hidden }
+  if own.true_parent() is some(parent) { Sighting.of(parent.pid) } else { :gone }
+}
+
+fn Lineage.is_subshell_of(self, origin: Pid) -> Bool {
+  var ancestor = self
+  while ancestor.is_subshell {
+    ancestor = ancestor.true_parent() else break
+    if ancestor.pid == origin { return true }
+  }
+
+  // The trail may have been cut, by a subshell in between that has ended or run a program. But a
+  // program's stack is put at a random address, which only its copies share.
+  if @stack == 0 or ancestor.is_original_of(self) { return false }
+  read_lineage(origin) is some(other) and other.is_original_of(self)
+}
+
+fn Lineage.is_original_of(self, subshell: Lineage) -> Bool {
+  not @is_subshell and @stack == subshell.stack
+}
+
+// Who a script's command speaks for, on a task that `holder` has. Returns none if the script is
+// dying, since what it's a copy of may no longer show.
+pub fn find_speaker(script: ProcessId, holder: ProcessId) -> ProcessId? {
+  // It's never a third process, and a dead holder gains nothing from a subshell that outlives it.
+  claim if succeeds and result is some(speaker) and speaker != script {
+    speaker == holder and is_alive(holder) returned true
+  }
+
+  // It only speaks for nobody if the kernel has said that the script is dead or dying.
+  claim if succeeds and result is none {
+    Machine.process(script.pid) returned :failed(:missing)
+      or any read_lineage(pid) returned some(own) { pid == script.pid and own.is_ending }
+  }
+
+  if script == holder or not is_alive(holder) { return script }
+  own = try read_lineage(script.pid)
+  if own.is_subshell_of(holder.pid) { holder } else if own.is_ending { none } else { script }
 }
 
 // A command and the process that ran it, as they're numbered in the command's PID namespace.

@@ -11,7 +11,7 @@ fn proc_folder() -> FakeDisk {
     "23 (setsid) S 20 23 23 0",
     "24 (parent just died) S 19 20 20 0",
   ] {
-    disk.files["/proc/{stat.cut(' ').0}/stat"] = stat.bytes
+    disk.files["/proc/{stat.cut(' ').0}/stat"] = "{stat}{" 0".repeat(45)}\n".bytes
   }
 
   disk

@@ -26,7 +26,12 @@ pub type Reporter =
   // The sender's parent, as the sender found it. By the time that the daemon reads a report, its
   // sender may have given up, or been adopted.
   | family(Family)
+  | senders_script  // The sender's parent, from a command that couldn't find it.
   | pid(Pid)
+
+// A `board` command sends these. If its script is a subshell of the task's holder, it speaks for
+// the holder.
+pub fn Reporter.is_script(self) -> Bool { self is :family(_) | :senders_script }
 
 // With no task, a query is about the whole board.
 pub data Query { task: Text? = none, parent: Text = "" }

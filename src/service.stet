@@ -56,14 +56,33 @@ fn Service.record(edit self, stage: ReportedStage, update: Update, sender: Sende
 
   claim before Board.record(_, path, report, _) {
     TaskPath.parse(update.parent, update.task) returned path
-      and identify(update.process, sender) returned report.process
       and (report.stage, report.weight, report.total, report.done)
         == (stage, update.weight, update.total, update.done)
   }
 
-  process = identify(update.process, sender)
-  report = Report { stage, process, weight: update.weight, total: update.total, done: update.done }
+  // Only a `board` command can speak for another process, and only for the holder of its own task.
+  claim before Board.record(board, path, report, _) {
+    any identify(reporter, asker) returned named {
+      (reporter, asker) == (update.process, sender)
+        and if reporter is :family(_) | :senders_script
+            and named is some(script)
+            and task_at(board.root, path.names)?.process is some(holder) {
+              processes.find_speaker(script, holder) returned report.process
+            } else {
+              report.process == named
+            }
+    }
+  }
+
+  var process = identify(update.process, sender)
   path = TaskPath.parse(update.parent, update.task)
+  if update.process.is_script()
+      and process is some(script)
+      and @board.root.find(path.names)?.task.process is some(holder) {
+    process = processes.find_speaker(script, holder)
+  }
+
+  report = Report { stage, process, weight: update.weight, total: update.total, done: update.done }
   @board.record(path, report, Clock.monotonic())
   is_finished = @board.root.find(path.names)?.task.stage is some(:finished)
   if is_finished and stage is not :finished { :already_finished } else { :ok }
@@ -148,7 +167,7 @@ fn identify(reporter: Reporter, sender: Sender) -> ProcessId? {
   claim if succeeds and result is some(process) {
     match reporter {
       :sender => sender.own == :seen(process)
-      :senders_parent => sender.parent == :seen(process)
+      :senders_parent | :senders_script => sender.parent == :seen(process)
       :family(family) => process == family.script
         or (sender.parent == :seen(process) and sender.own != :seen(family.command))
       :pid(pid) => process.pid == pid
@@ -159,7 +178,7 @@ fn identify(reporter: Reporter, sender: Sender) -> ProcessId? {
   claim if succeeds and result is none {
     match reporter {
       :sender => is_known_dead(sender.own)
-      :senders_parent => is_known_dead(sender.parent)
+      :senders_parent | :senders_script => is_known_dead(sender.parent)
       :family(family) => if sender.own is :seen(own) and own != family.command {
         is_known_dead(sender.parent)
       } else {
@@ -171,7 +190,7 @@ fn identify(reporter: Reporter, sender: Sender) -> ProcessId? {
 
   sighting: Sighting = match reporter {
     :sender => sender.own
-    :senders_parent => sender.parent
+    :senders_parent | :senders_script => sender.parent
     :family(family) => match sender.own {
       :seen(own) if own != family.command => sender.parent  // Its IDs are another namespace's.
       :seen(_) | :gone => :seen(family.script)

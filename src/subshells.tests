@@ -156,3 +156,48 @@ test "subshells are known whichever of the processes above them end or run other
   first: Step = each(:fork(0), :run_program(0))
   run([first, :count(0), :fork(0), :fork(0), :fork(0), each(changes), each(changes), :count(0)])
 }
+
+const script_pid: Pid = 101
+const subshell_pid: Pid = 102
+
+fn holder_with_subshell() -> Trial {
+  var trial = Trial {}
+  trial.put(init, Shell { parent: init, program: init })
+  trial.put(script_pid, Shell { parent: init, program: script_pid })
+  trial.put(subshell_pid, Shell { parent: script_pid, program: script_pid, origins: [script_pid] })
+  _ = ask(edit trial.service, request(:report, :pid(script_pid), 0))
+  trial
+}
+
+// Reports a unit, and returns the process that then holds the task.
+fn Trial.holder_after(edit self, reporter: Reporter) -> Pid? {
+  sender = Sender { own: :seen(id(subshell_pid)), parent: :seen(id(subshell_pid)) }
+  expect @service.answer(json.encode(request(:report, reporter, 1)), sender) is :ok
+  task = try shown(edit @service)
+  expect task.done == 1
+  task.pid
+}
+
+test "another client in a subshell speaks for the process that it names" {
+  var trial = holder_with_subshell()
+  expect trial.holder_after(each(:sender, :senders_parent, :pid(subshell_pid))) == subshell_pid
+}
+
+test "a command that can't name its subshell, or has other IDs, still speaks for the holder" {
+  var trial = holder_with_subshell()
+  foreign = Family { command: id(3), script: id(2) }
+  expect trial.holder_after(each(:senders_script, :family(foreign))) == script_pid
+}
+
+test "a subshell that dies as its report is read doesn't take the task" {
+  var trial = holder_with_subshell()
+  Fs.files["/proc/102/stat"] = "102 (sh) R 1 100 100 0 -1 {0x40_0044}{" 0".repeat(42)}".bytes
+  expect trial.holder_after(:senders_script) == script_pid
+}
+
+test "two processes whose stacks are hidden aren't taken for copies" {
+  var trial = holder_with_subshell()
+  trial.put(script_pid, Shell { parent: init, program: 0 })
+  trial.put(subshell_pid, Shell { parent: init, program: 0, origins: [99] })
+  expect trial.holder_after(:senders_script) == subshell_pid
+}

@@ -134,8 +134,58 @@ def a_subshell_that_outlives_the_holder_takes_over():
         expect("copy", "running", 1, subshell)
 
 
+def subshells_that_report_at_once_can_all_be_killed():
+    with Script("""
+        board report copy
+        for n in 1 2 3 4 5 6 7 8; do ( board report copy --done $n; pause ) & done
+        sleep 600
+    """) as script:
+        for subshell in [script.paused() for _ in range(8)]:
+            kill(subshell)
+        expect("copy", "running", 8, script.pid)
+
+
+def a_subshell_is_known_after_the_one_that_made_it_has_ended():
+    with Script("""
+        board report copy
+        ( ( pause; board report copy --done 1; pause ) & )
+        echo $$
+        sleep 600
+    """) as script:
+        script.paused(), script.paused()  # The outer subshell has ended, and the inner is waiting.
+        kill(script.resume())
+        expect("copy", "running", 1, script.pid)
+
+
+def a_subshell_is_known_after_its_holder_has_run_another_program():
+    with Script("""
+        board report copy
+        ( pause; board report copy --done 1; pause ) &
+        exec sh -c 'echo $$; sleep 600'
+    """) as script:
+        script.paused(), script.paused()
+        kill(script.resume())
+        expect("copy", "running", 1, script.pid)
+
+
+def a_wrapper_or_another_scripts_subshell_takes_over():
+    for line in [
+        'timeout 60 "$PROGRAM" report copy --done 1',
+        'echo 1 | xargs "$PROGRAM" report copy --done',
+        f"""{shell} -c '( "$PROGRAM" report copy --done 1; : ); :'""",
+        "( read pid _ < /proc/self/stat; board report copy --done 1 --pid $pid; : )",
+    ]:
+        with Script(f"board report copy; {line}; pause") as script:
+            script.paused()
+            assert "ABANDONED" in board("status").stdout, (shell, line)
+
+
 for shell in ["sh", "bash"]:
-    a_subshell_that_reports_first_holds_the_task()
-    a_subshell_that_outlives_the_holder_takes_over()
     a_piped_loop_counts_for_its_script()
     a_nested_subshell_does_too_but_a_separate_script_takes_over()
+    a_subshell_that_reports_first_holds_the_task()
+    a_subshell_that_outlives_the_holder_takes_over()
+    subshells_that_report_at_once_can_all_be_killed()
+    a_subshell_is_known_after_the_one_that_made_it_has_ended()
+    a_subshell_is_known_after_its_holder_has_run_another_program()
+    a_wrapper_or_another_scripts_subshell_takes_over()
