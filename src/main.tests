@@ -229,3 +229,56 @@ test "a command tells why its connection was refused, however much it has sent" 
     expect refused.stderr.contains(if user == 0 { "can't check on" } else { "another user's" })
   })
 }
+
+fn headlines(task: Str) -> Text { run_command("status {task}").stdout.lines()[..2].join(" ") }
+fn states(paths: [Str]) -> Text { paths.map(path => tree(path).state.name).join(" ") }
+
+// Runs `scene` once ci/test has counted half of its units, between ci/env's two steps.
+fn with_half_a_test(reported: [Str], scene: fn()) {
+  with_machine(() => {
+    _ = start_command("serve --stall-after 2s")
+    _ = tasks.sleep(1s)
+    for task in reported { run_ok("report {task} --pid 77") }
+    run_ok("plan ci/env/teardown --pid 77")
+    run_ok("finish ci/env/setup --pid 77")
+    run_ok("report ci/test --total 20 --pid 77")
+    for done in 1..=10 {
+      _ = tasks.sleep(400ms)
+      run_ok("report ci/test --done {done} --pid 77")
+    }
+
+    scene()
+  })
+}
+
+test "a branch that waits its turn is only stalled once the job hangs between steps"
+    with scenarios {
+  with_half_a_test(["ci"], () => {
+    expect states(["ci", "ci/env", "ci/test"]) == "running waiting running"
+    expect tree("ci").millionths == 500_000 and tree("ci/env").millionths == 500_000
+    expect headlines("").contains("Held up by ci/test:")
+    expect not headlines("").contains("if the stall ends now")
+    expect headlines("ci/env").ends_with("Held up by ci/env/teardown: not started.")
+    expect run_command("status").stdout.lines()[4].ends_with(" waiting")
+    expect run_command("status --json ci/env").stdout.contains(`"state":"waiting"`)
+
+    _ = tasks.sleep(3s)
+    expect states(["ci", "ci/env", "ci/test"]) == "stalled waiting stalled"
+    expect headlines("").contains("Held up by ci/test: stalled")
+
+    run_ok("finish ci/test --pid 77")
+    expect states(["ci", "ci/env"]) == "running waiting" and tree("ci").millionths == 750_000
+
+    _ = tasks.sleep(3s)
+    expect states(["ci", "ci/env"]) == "stalled stalled"
+    expect tree("ci").children[0].state == :stalled
+    expect headlines(each("", "ci/env")).contains("Held up by ci/env/teardown: stalled")
+  })
+}
+
+test "a branch that has reported is watched between its steps" with scenarios {
+  with_half_a_test(["ci", "ci/env"], () => {
+    expect states(["ci", "ci/env"]) == "running stalled"
+    expect headlines("").contains("Held up by ci/env: stalled")
+  })
+}
