@@ -4,6 +4,7 @@ import ./processes { ProcessId }
 import ./task { Units, Weight }
 
 const longest = 1us * (1 << 60)
+pub const stall_after = 30s
 
 // Some names are used twice, so that a task can be mistaken for another.
 pub table Place | path: Str {
@@ -13,6 +14,8 @@ pub table Place | path: Str {
   a_b_d         | "a/b/d"
   a_b_a         | "a/b/a"
   b             | "b"
+  a_c_d         | "a/c/d"
+  a_b_d_e       | "a/b/d/e"
 }
 
 pub type Kind = plan | report | finish
@@ -190,6 +193,40 @@ pub fn Model.is_held(self, path: Str) -> Bool {
   }
 
   history.holder is some(holder) and @alive.has(holder)
+}
+
+fn Model.is_under_way(self, branch: Str) -> Bool {
+  @unfinished(branch).any(path => @tasks[path].has(:report))
+}
+
+fn parent_of(path: Str) -> Str { if path.has('/') { path.cut_last('/').0 } else { "" } }
+
+pub fn Model.has_sibling_under_way(self, path: Str) -> Bool {
+  parent = parent_of(path)
+  siblings = @children(parent).keys().map(name => below(parent, name)).filter(each => each != path)
+  siblings.any(sibling => @is_under_way(sibling))
+}
+
+// True if it has begun, isn't complete and has no abandoned task.
+fn Model.is_partway(self, branch: Str) -> Bool {
+  unfinished = @unfinished(branch)
+  @age(branch) is not none and unfinished.size > 0 and unfinished.all(path => @is_held(path))
+}
+
+fn Model.is_between_steps(self, branch: Str) -> Bool {
+  branch.has('/') and @is_partway(branch) and not @is_under_way(branch)
+}
+
+pub fn Model.is_stalled(self, branch: Str) -> Bool {
+  if @is_between_steps(branch) {
+    return @is_stalled(parent_of(branch)) and not @has_sibling_under_way(branch)
+  }
+
+  @is_partway(branch) and @silence(branch) is some(quiet) and quiet >= stall_after
+}
+
+pub fn Model.waits_its_turn(self, branch: Str) -> Bool {
+  @is_between_steps(branch) and not @is_stalled(branch)
 }
 
 pub fn Model.send(edit self, path: Str, message: Message) {

@@ -5,15 +5,14 @@ import random
 import unix { FakeMachine, FakeProcess, ProcessInfo }
 import zone { Zone }
 import ./display
-import ./model { History, Kind, Message, Model, Place, below }
+import ./holdup { Holdup }
+import ./model { History, Kind, Message, Model, Place, below, stall_after }
 import ./peers { Sender }
 import ./processes { ProcessId }
 import ./protocol { Branch, Query, Reply, Request, Status, Update }
 import ./service { Service }
 import ./summary { Summary, whole }
 import ./task { Units, Weight }
-
-const stall_after = 30s
 
 type Small = Int where 1 <= it <= 9
 type Milliseconds = Int where 0 <= it <= 1_000_000_000
@@ -140,14 +139,12 @@ fn longest_estimate(summary: Summary) -> Duration {
   longest
 }
 
-fn is_stalled(path: Str, model: Model) -> Bool {
-  model.age(path) is not none and model.silence(path) is some(quiet) and quiet >= stall_after
-}
+fn levels(summary: Summary) -> Int { 1 + (summary.children.map(levels).max() else 0) }
 
 fn stalled_branches(path: Str, model: Model) -> List<Text> {
   var found =
     model.children(path).keys().flat_map(name => stalled_branches(below(path, name), model))
-  if is_stalled(path, model) and model.unfinished(path).size > 0 { found.push(path) }
+  if model.is_stalled(path) { found.push(path) }
   found
 }
 
@@ -189,14 +186,15 @@ fn check(summary: Summary, path: Str, model: Model) {
     expect abandoned.is_empty() and estimate.left == longest_estimate(summary)
   }
 
-  // Each of the four levels rounds down, by up to a millionth. The rest is for the model's floats.
+  // Each level rounds down, by up to a millionth. The rest is for the model's floats.
   shortfall = model.progress(path) * 1e6 - F64(summary.millionths)
-  expect -0.001 < shortfall < 4.001
+  expect -0.001 < shortfall < F64(levels(summary)) + 0.001
 
   expect summary.since_change == model.silence(path) and summary.since_start == model.age(path)
+  expect (summary.state is :stalled) == model.is_stalled(path)
+  expect (summary.state.name == "waiting") == model.waits_its_turn(path)
   if abandoned.is_empty() and not is_complete {
     expect (summary.state is :planned) == (model.age(path) is none)
-    expect (summary.state is :stalled) == is_stalled(path, model)
     check_estimate(summary, history, model.now)
   }
 
@@ -255,6 +253,18 @@ fn Trial.check_status(edit self, path: Str) {
     // Only a task that's waiting to start can be blamed for a silence that isn't its own.
     expect found.since_change == @model.silence(found.task)
       or (found.reason is :stalled and @model.age(found.task) is none)
+    check_waiting(found, path, @model)
+  }
+}
+
+// A waiting branch only holds its parent up if no sibling is at work, and only by its next step.
+fn check_waiting(holdup: Holdup, asked_for: Str, model: Model) {
+  for place in Place.all {
+    branch = place.path
+    if not (model.waits_its_turn(branch) and model.inside(branch).has(holdup.task)) { continue }
+    expect holdup.reason is :not_started and not model.history(holdup.task).has(:report)
+    expect model.age(holdup.task) is none or model.unfinished(holdup.task) == [holdup.task]
+    expect "{asked_for}/".starts_with("{branch}/") or not model.has_sibling_under_way(branch)
   }
 }
 
@@ -287,6 +297,20 @@ test "the rules hold after a busy history" (steps: List<Step>, seed: u32) {
   }
 
   run(busy)
+}
+
+// Few histories leave a branch between its steps, so this one begins with a job that's half done.
+test "the rules hold after a job has gone quiet" (steps: List<Step>, seed: u32) {
+  set_time_limit(120s)
+  var rng = random.new(seed), job = List<Step>()
+  kinds: List<Kind?> = [none, none, :plan, :plan, :finish, :finish, :report]
+  for place in Place.all {
+    kind = kinds[rng.below(kinds.size)] else continue
+    worker = 101 + rng.below(4)
+    job.push(:send(Sent { place, kind, worker, weight: none, total: none, done: none }))
+  }
+
+  run(job + [:wait(6)] + steps.first_items(5))
 }
 
 test "the rules hold at the limits of each figure" {
