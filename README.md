@@ -132,7 +132,7 @@ NOTES.md has the rules that these refer to.
   that its remaining units take at its pace, less up to one unit's for the time since its last count.
   For a retry, all of that goes by its own counts.
 - A running or stalled parent has one exactly when it has parts left, and each can be measured or
-  guessed. That's the time of the longest that's under way, plus those that are waiting. So it's never
+  guessed. That's the time of the longest that's under way, plus those that are planned. So it's never
   earlier than a child's, and if every part is measured, it's no later than the slowest.
 
 **The daemon**

@@ -10,7 +10,7 @@ pub data Estimate { left: time.Seconds, is_rough: Bool = false }
 pub Estimate is Json { left as "seconds_left" }
 
 pub type Outlook =
-  | waiting
+  | planned
   | unmeasured(elapsed: Duration)  // It's under way, but has no total or no pace.
   | measured(elapsed: Duration, estimate: Estimate)
   | finished(took: Duration)
@@ -24,7 +24,7 @@ spec fn whole_micros(part: Part) -> Int {
   match part.outlook {
     :measured(elapsed, estimate) => max((elapsed + estimate.left).micros(), 0)
     :finished(took) => max(took.micros(), 0)
-    :waiting | :unmeasured(_) | :unknowable => 0
+    :planned | :unmeasured(_) | :unknowable => 0
   }
 }
 
@@ -42,7 +42,7 @@ spec fn guessed_micros(weight: Weight, parts: [Part]) -> Int? {
 
 spec fn micros_left(part: Part, parts: [Part]) -> Int? {
   match part.outlook {
-    :waiting => guessed_micros(part.weight, parts)
+    :planned => guessed_micros(part.weight, parts)
     :unmeasured(elapsed) => {
       guess = try guessed_micros(part.weight, parts)
       if elapsed.micros() <= guess { min(guess - elapsed.micros(), max_micros) } else { none }
@@ -56,19 +56,19 @@ spec fn micros_left(part: Part, parts: [Part]) -> Int? {
 spec fn longest_under_way(some_parts: [Part], parts: [Part]) -> Int {
   last = some_parts.last() else return 0
   others = longest_under_way(some_parts[..some_parts.size - 1], parts)
-  if last.outlook is :waiting { others } else { max(others, micros_left(last, parts) else 0) }
+  if last.outlook is :planned { others } else { max(others, micros_left(last, parts) else 0) }
 }
 
 spec fn micros_to_follow(part: Part, parts: [Part]) -> Int {
-  if part.outlook is :waiting { micros_left(part, parts) else 0 } else { 0 }
+  if part.outlook is :planned { micros_left(part, parts) else 0 } else { 0 }
 }
 
 spec fn is_guessed(part: Part) -> Bool {
-  part.outlook is :waiting | :unmeasured(_)
+  part.outlook is :planned | :unmeasured(_)
     or (part.outlook is :measured(_, estimate) and estimate.is_rough)
 }
 
-// Parts that are under way are taken to run side by side, and those that are waiting to follow them
+// Parts that are under way are taken to run side by side, and those that are planned to follow them
 // one at a time. Returns none if no part is left, or if one can be neither measured nor guessed.
 pub fn combine(parts: [Part]) -> Estimate? {
   claim if result is some(overall) {
@@ -121,7 +121,7 @@ pub fn combine(parts: [Part]) -> Estimate? {
 
     proof part_agrees(part, parts, evidence)
     own = try part.time_left(evidence)
-    if part.outlook is :waiting {
+    if part.outlook is :planned {
       to_follow += own.left
     } else {
       under_way = max(under_way, own.left)
@@ -135,10 +135,10 @@ pub fn combine(parts: [Part]) -> Estimate? {
 
 // True if `part` is under way, and no rival that's under way is known to take longer.
 spec fn outlasts(part: Part, rivals: [Part], parts: [Part]) -> Bool {
-  if part.outlook is :waiting | :finished(_) { return false }
+  if part.outlook is :planned | :finished(_) { return false }
   own = micros_left(part, parts) else return true
   every rival in rivals {
-    rival.outlook is :waiting | :finished(_)
+    rival.outlook is :planned | :finished(_)
       or (micros_left(rival, parts) is some(other) and other <= own)
   }
 }
@@ -146,20 +146,20 @@ spec fn outlasts(part: Part, rivals: [Part], parts: [Part]) -> Bool {
 // Returns the position of the part that's under way and will finish last. One that has no estimate
 // could be any length, so it counts as the longest.
 pub fn slowest(parts: [Part]) -> Size? {
-  claim (result is none) == parts.all(part => part.outlook is :waiting | :finished(_))
+  claim (result is none) == parts.all(part => part.outlook is :planned | :finished(_))
   claim if result is some(at) { at < parts.size and outlasts(parts[at], parts, parts) }
 
   evidence = Evidence.of(parts)
   var found: Size? = none, longest = 0s
   for at, part in parts {
-    invariant (found is none) == parts[..at].all(each => each.outlook is :waiting | :finished(_))
+    invariant (found is none) == parts[..at].all(each => each.outlook is :planned | :finished(_))
     invariant if found is some(best) {
       best < at
         and outlasts(parts[best], parts[..at], parts)
         and micros_left(parts[best], parts) == longest.micros()
     }
 
-    if part.outlook is :waiting | :finished(_) { continue }
+    if part.outlook is :planned | :finished(_) { continue }
     own = part.time_left(evidence) else return at
     if found is none or own.left > longest {
       found = at
@@ -172,7 +172,7 @@ pub fn slowest(parts: [Part]) -> Size? {
 
 fn Part.time_left(self, evidence: Evidence) -> Estimate? {
   match @outlook {
-    :waiting => Estimate { left: try evidence.time_for(@weight), is_rough: true }
+    :planned => Estimate { left: try evidence.time_for(@weight), is_rough: true }
     :unmeasured(elapsed) => {
       expected = try evidence.time_for(@weight)
       if elapsed > expected { return none }  // The guess has already proved wrong.
@@ -204,7 +204,7 @@ fn Evidence.of(parts: [Part]) -> Evidence {
     length = match part.outlook {
       :measured(elapsed, estimate) => elapsed + estimate.left
       :finished(took) => took
-      :waiting | :unmeasured(_) | :unknowable => continue
+      :planned | :unmeasured(_) | :unknowable => continue
     }
 
     // A task that only ever said that it had finished wasn't timed.

@@ -199,7 +199,9 @@ fn Model.is_under_way(self, branch: Str) -> Bool {
   @unfinished(branch).any(path => @tasks[path].has(:report))
 }
 
-fn parent_of(path: Str) -> Str { if path.has('/') { path.cut_last('/').0 } else { "" } }
+fn parent_of(path: Str) -> Str {
+  if path.has('/') { path.cut_last('/').0 } else { "" }
+}
 
 pub fn Model.has_sibling_under_way(self, path: Str) -> Bool {
   parent = parent_of(path)

@@ -337,7 +337,7 @@ fn parts_of(task: Task, children: [Summary], now: MonotonicTime) -> List<Part> {
 
 fn own_outlook(task: Task, now: MonotonicTime) -> Outlook {
   claim match result {
-    :waiting => task.stage is :implied | :planned
+    :planned => task.stage is :implied | :planned
     :unmeasured(_) => task.stage is :started and task.time_left(now) is none
     :measured(_, own) =>
       task.stage is :started and task.time_left(now) == own.left and not own.is_rough
@@ -345,7 +345,7 @@ fn own_outlook(task: Task, now: MonotonicTime) -> Outlook {
     :unknowable => false
   }
 
-  (some(started_at), some(changed_at)) = (task.started_at, task.changed_at) else return :waiting
+  (some(started_at), some(changed_at)) = (task.started_at, task.changed_at) else return :planned
   if task.stage is :finished { return :finished(changed_at - started_at) }
   left = task.time_left(now) else return :unmeasured(now - started_at)
   :measured(now - started_at, Estimate { left })
@@ -355,7 +355,7 @@ spec fn is_outlook_of(outlook: Outlook, summary: Summary) -> Bool {
   lacks_estimate = summary.estimate is none and summary.state is not :planned | :complete
   is_idle_inside = every child in summary.children { child.state is :planned | :complete }
   match outlook {
-    :waiting => summary.state is :planned
+    :planned => summary.state is :planned
     :unmeasured(elapsed) => lacks_estimate and is_idle_inside and summary.since_start == elapsed
     :measured(elapsed, estimate) => summary.estimate == estimate and summary.since_start == elapsed
     :finished(took) => summary.state is :complete
@@ -368,7 +368,7 @@ spec fn is_outlook_of(outlook: Outlook, summary: Summary) -> Bool {
 fn Summary.outlook(self) -> Outlook {
   claim is_outlook_of(result, self)
 
-  if @state is :planned { return :waiting }
+  if @state is :planned { return :planned }
   (some(elapsed), some(since_change)) =
     (@since_start, @since_change) else panic("work that has begun has its times")
   if @estimate is some(estimate) { return :measured(elapsed, estimate) }
