@@ -24,9 +24,6 @@
   daemon. The inner one then takes the task over, against rule 7, unless it passes `--pid`. The other
   way round, another script's orphaned subshell passes for the holder's if the holder adopts it in the
   same session, or if addresses aren't random and the two match. Its crash then shows as a stall.
-- **Is a branch stalled if it's only waiting its turn?** We say yes, since the board doesn't know the
-  order of the steps. With env/setup finished and env/teardown planned, a long test between them makes
-  the teardown the holdup. The alternative would hide a script that hangs between two steps.
 - **Should estimates allow for a break or a head start?** We say no, beyond a retry's own pace. A retried
   step's time includes its time abandoned, which inflates the guesses for its siblings. A first attempt
   that reports 0 and then resumes at 90 is taken to have done 90 units, for up to two minutes.
@@ -43,6 +40,9 @@
 5. A parent is never expected to finish before one of its children.
 6. A bad or slow client can't spoil the board or hold up the others, and other users can't use it.
 7. A task is never abandoned just because a subshell of its living holder ended.
+8. An unfinished job that has begun and then goes wholly quiet is shown as stalled, unless something in
+   it is abandoned, and one of its tasks is named.
+9. A waiting branch is never complete, and nor is anything above it.
 
 ## Other rules
 **Progress**
@@ -81,12 +81,19 @@
   roughly". With nothing to guess from, or once it outlasts the guess, there's no estimate.
 - A branch is stalled when nothing in it has had news for `--stall-after`. A repeated report isn't
   news. A stalled branch keeps its estimate, which is shown as "if the stall ends now".
+- A task is under way from its first `report` until its `finish`. A branch below the top level is
+  between steps if it has begun, isn't complete, has no abandoned task, and has nothing under way, itself
+  included. It's then waiting, and not running or stalled, and has the same progress and estimate.
+  But it's stalled exactly when its parent is stalled and none of its siblings has anything under way.
+- `status BRANCH` gives each task the state that it has on the whole board.
 - News is a later stage, a larger figure, a new planner, a change of hands, or a retry's own count
   rising. A finished task has no more news.
 - A pace or a guess that comes to over 36,000 years is treated as unknown, and a sum stops there.
 - The holdup is an abandoned task, or else the longest stall, or else the one that will finish last.
   Among abandoned tasks, one that had started comes before one that was only planned, and a child
   before its parent. If a stalled branch has nothing under way, its next planned task is named.
+- Nothing in a waiting branch is the holdup while a sibling has something under way. Otherwise it can
+  be, by its next planned task, as "not started". If the branch was planned itself, that comes last.
 
 **Limits**
 - The board holds 100,000 tasks, nested up to 32 deep. A name has up to 255 bytes and no control

@@ -76,6 +76,10 @@ seq 3 | while read n; do board report copy --done "$n"; done
 board finish copy
 ```
 
+A branch below the top level that has begun, and has nothing under way in it, is shown as `waiting`.
+It's only stalled once its parent is, with nothing under way beside it. Reporting on a branch itself,
+as build.sh does, keeps it watched between its steps: it then stalls after any long silence.
+
 The exit code is 1 if a request is refused, 2 for a bad option, and 3 if no daemon answers within ten
 seconds. Add `|| true` where a script should carry on without its board.
 

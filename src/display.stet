@@ -89,6 +89,7 @@ fn remark(summary: Summary) -> Text {
   match summary.state {
     :planned => "planned"
     :running => if summary.estimate is some(estimate) { time_left(estimate) } else { "running" }
+    :waiting => "waiting"
     :stalled => "STALLED for {length(summary.since_change else panic("a stall has a length"))}"
     :abandoned => "ABANDONED"
     :blocked => "blocked"

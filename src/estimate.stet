@@ -17,7 +17,11 @@ pub type Outlook =
   | unknowable  // Even a guess would be unsafe.
 
 // A child of the task, or the units that the task counts itself.
-pub data Part { weight: Weight, outlook: Outlook }
+pub data Part {
+  weight: Weight,
+  outlook: Outlook,
+  waits_for_sibling: Bool = false,  // Its time still counts, but it isn't what holds the task up.
+}
 
 // How long the part takes from start to finish, or 0 if that isn't known.
 spec fn whole_micros(part: Part) -> Int {
@@ -133,33 +137,36 @@ pub fn combine(parts: [Part]) -> Estimate? {
   Estimate { left: under_way + to_follow, is_rough }
 }
 
-// True if `part` is under way, and no rival that's under way is known to take longer.
+spec fn can_hold_up(part: Part) -> Bool {
+  part.outlook is not :planned | :finished(_) and not part.waits_for_sibling
+}
+
+// True if `part` can hold its task up, and no rival that can is known to take longer.
 spec fn outlasts(part: Part, rivals: [Part], parts: [Part]) -> Bool {
-  if part.outlook is :planned | :finished(_) { return false }
+  if not can_hold_up(part) { return false }
   own = micros_left(part, parts) else return true
   every rival in rivals {
-    rival.outlook is :planned | :finished(_)
-      or (micros_left(rival, parts) is some(other) and other <= own)
+    not can_hold_up(rival) or (micros_left(rival, parts) is some(other) and other <= own)
   }
 }
 
-// Returns the position of the part that's under way and will finish last. One that has no estimate
-// could be any length, so it counts as the longest.
+// Returns the position of the part that will finish last, of those that can hold the task up. One
+// that has no estimate could be any length, so it counts as the longest.
 pub fn slowest(parts: [Part]) -> Size? {
-  claim (result is none) == parts.all(part => part.outlook is :planned | :finished(_))
+  claim (result is none) == not parts.any(can_hold_up)
   claim if result is some(at) { at < parts.size and outlasts(parts[at], parts, parts) }
 
   evidence = Evidence.of(parts)
   var found: Size? = none, longest = 0s
   for at, part in parts {
-    invariant (found is none) == parts[..at].all(each => each.outlook is :planned | :finished(_))
+    invariant (found is none) == not parts[..at].any(can_hold_up)
     invariant if found is some(best) {
       best < at
         and outlasts(parts[best], parts[..at], parts)
         and micros_left(parts[best], parts) == longest.micros()
     }
 
-    if part.outlook is :planned | :finished(_) { continue }
+    if part.outlook is :planned | :finished(_) or part.waits_for_sibling { continue }
     own = part.time_left(evidence) else return at
     if found is none or own.left > longest {
       found = at

@@ -2,7 +2,7 @@
 import ./board { Board }
 import ./paths { TaskPath }
 import ./processes { Pid, ProcessId }
-import ./summary { Conditions, Summary, summarize }
+import ./summary { Conditions, Context, Summary, summarize }
 import ./task { Report, Units, Weight }
 
 pub type Bench {
@@ -42,9 +42,10 @@ pub fn Bench.report(edit self, path: Str, done: Units = 0, total: Units? = none)
 
 pub fn Bench.finish(edit self, path: Str) { @send(path, Report { stage: :finished }) }
 
-pub fn Bench.overall(self) -> Summary { summarize("", @board.root, @conditions()) }
+pub fn Bench.overall(self) -> Summary { summarize("", @board.root, :root, @conditions()) }
 
 pub fn Bench.at(self, path: Str) -> Summary {
-  node = @board.root.find(TaskPath.parse("", path).names) else panic("there's no task {path}")
-  summarize(path, node, @conditions())
+  names = TaskPath.parse("", path).names
+  node = @board.root.find(names) else panic("there's no task {path}")
+  summarize(path, node, Context.root.below(@board.root, names, @conditions()), @conditions())
 }

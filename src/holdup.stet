@@ -23,7 +23,8 @@ pub fn find_holdup(summary: Summary, path: Str) -> Holdup? {
     // A task that never started only lost its planners, so it's blamed last.
     :abandoned | :blocked =>
       find_death(summary, path, :started) else find_death(summary, path, :planned)
-    :planned | :running | :stalled => find_stall(summary, path) else find_slowest(summary, path)
+    :planned | :running | :waiting | :stalled =>
+      find_stall(summary, path) else find_slowest(summary, path)
   }
 }
 
@@ -74,13 +75,16 @@ fn find_slowest(summary: Summary, path: Str) -> Holdup? {
     return blame(summary, path, :not_started)
   }
 
-  if summary.stage is :planned | :started {
+  if summary.stage is :planned | :started and summary.state is not :waiting {
     return blame(summary, path, if summary.own_left is none { :unmeasured } else { :slowest })
   }
 
-  // It has no work of its own left, and nothing in it is under way.
-  next = try summary.children.first_where(child => child.state is :planned)
-  find_slowest(next, below(path, next))
+  // Nothing in it is under way. A waiting branch that was planned itself comes after its steps.
+  if summary.children.first_where(child => child.state is :planned) is some(next) {
+    return find_slowest(next, below(path, next))
+  }
+
+  if summary.stage is :planned { blame(summary, path, :not_started) } else { none }
 }
 
 fn below(path: Str, child: Summary) -> Text {

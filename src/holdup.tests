@@ -86,3 +86,15 @@ test "a step that crashed is blamed, and not one that its script never came to" 
   bench.kill(1)
   expect bench.holdup() == "test abandoned"
 }
+
+test "a waiting branch isn't blamed while a sibling works, however long it will take" {
+  var bench = racing()
+  bench.plan("r/env", weight: 1000)
+  bench.finish("r/env/setup")
+  bench.plan("r/env/teardown")
+  expect bench.holdup() == "r/b/slow slowest"
+  for path in ["r/a", "r/b/slow", "r/b/fast"] { bench.finish(path) }
+  expect bench.holdup() == "r/env/teardown not_started"
+  bench.finish("r/env/teardown")
+  expect bench.holdup() == "r/env not_started"
+}

@@ -192,7 +192,7 @@ fn check(summary: Summary, path: Str, model: Model) {
 
   expect summary.since_change == model.silence(path) and summary.since_start == model.age(path)
   expect (summary.state is :stalled) == model.is_stalled(path)
-  expect (summary.state.name == "waiting") == model.waits_its_turn(path)
+  expect (summary.state is :waiting) == model.waits_its_turn(path)
   if abandoned.is_empty() and not is_complete {
     expect (summary.state is :planned) == (model.age(path) is none)
     check_estimate(summary, history, model.now)

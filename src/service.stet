@@ -6,7 +6,7 @@ import ./paths { BadPath, TaskPath }
 import ./peers { Sender }
 import ./processes { CannotInspect, ProcessId, Sighting }
 import ./protocol { Branch, Query, Refusal, Reply, Reporter, Request, Status, Update }
-import ./summary { Conditions, shows, summarize }
+import ./summary { Conditions, Context, Summary, is_between_steps, shows, summarize }
 import ./task { Report, ReportedStage }
 
 pub type Service { board: Board, stall_after: Duration }
@@ -113,30 +113,20 @@ fn Service.forget(edit self, branch: Branch) -> Reply {
   :ok
 }
 
-spec fn is_asked_for(node: Node, board: Board, query: Query) -> Bool {
+spec fn is_asked_for(names: [Text], query: Query) -> Bool {
   if query.task is some(task) {
     any TaskPath.parse(parent, name) returned path {
-      parent == query.parent
-        and name == task
-        and node_at(board.root, path.names) is some(named)
-        and identical(named, node)
+      parent == query.parent and name == task and path.names == names
     }
   } else {
-    identical(node, board.root)
+    names.is_empty()
   }
 }
 
 fn Service.status(self, query: Query) -> Status {
-  // It shows the branch that was asked for, as it stands now, and checks that branch's processes.
   claim if succeeds {
-    any summarize(_, node, used) returned _ {
-      is_asked_for(node, @board, query)
-        and shows(result.tree, node, used)
-        and used.stall_after == @stall_after
-        and Clock.monotonic returned used.now
-        and last living_processes(checked) returned alive
-        and identical(checked, node)
-        and identical(alive, used.alive)
+    any Service.summarize_branch(_, names) returned tree {
+      is_asked_for(names, query) and identical(result.tree, tree)
     }
   }
 
@@ -146,16 +136,45 @@ fn Service.status(self, query: Query) -> Status {
     []
   }
 
-  path = names.join("/")
-  node = @board.root.find(names) else fail Refusal { reason: "there's no task {path}" }
-  conditions = Conditions {
-    now: Clock.monotonic(),
-    alive: living_processes(node),
-    stall_after: @stall_after,
+  tree = @summarize_branch(names)
+  Status { holdup: find_holdup(tree, tree.name), tree }
+}
+
+fn Service.summarize_branch(self, names: [Text]) -> Summary {
+  // It shows the branch as it stands now, in the context that it has on the whole board. It checks
+  // that branch's processes, or all of its job's if it's between steps.
+  claim if succeeds {
+    any summarize(_, node, _, used) returned _ {
+      identical(node_at(@board.root, names), some(node))
+        and shows(result, node, Context.root.below(@board.root, names, used), used)
+        and used.stall_after == @stall_after
+        and Clock.monotonic returned used.now
+        and last living_processes(checked) returned alive
+        and identical(alive, used.alive)
+        and (identical(node_at(@board.root, names.first_items(1)), some(checked))
+          or (identical(checked, node) and not is_between_steps(node, alive)))
+    }
   }
 
-  tree = summarize(path, node, conditions)
-  Status { holdup: find_holdup(tree, path), tree }
+  path = names.join("/")
+  node = @board.root.find(names) else fail Refusal { reason: "there's no task {path}" }
+  likely: Context = match names.size {
+    0 => :root
+    1 => :watched
+    else => :in_line
+  }
+
+  tree = summarize(path, node, likely, @conditions(node))
+  if tree.state is not :waiting { return tree }
+
+  // Only a branch that's between steps depends on the rest of its job, which may be far larger.
+  job = @board.root.find(names[..1]) else panic("a task's ancestors exist")
+  conditions = @conditions(job)
+  summarize(path, node, Context.root.below(@board.root, names, conditions), conditions)
+}
+
+fn Service.conditions(self, node: Node) -> Conditions {
+  Conditions { now: Clock.monotonic(), alive: living_processes(node), stall_after: @stall_after }
 }
 
 spec fn is_known_dead(sighting: Sighting) -> Bool {

@@ -118,3 +118,12 @@ test "a branch isn't forgotten if its process can't be checked" {
   expect service.ask(`{"type":"forget","task":"a"}`).contains("can't check on process 7")
   expect service.tree().state == :running
 }
+
+test "the status of a branch that isn't between steps doesn't check the rest of its job" {
+  var service = Service.new(30s)
+  _ = service.ask(`{"type":"report","task":"ci/test"}`)
+  _ = service.ask(`{"type":"finish","task":"ci/env/setup"}`)
+  checks = Machine.process.calls.size
+  expect service.ask(`{"type":"status","task":"ci/env"}`).contains(`"state":"complete"`)
+  expect Machine.process.calls.size == checks
+}

@@ -14,12 +14,19 @@ pub type Millionths = Int where 0 <= it <= whole
 pub type State =
   | planned
   | running
+  | waiting    // It's between two of its steps, and its job hasn't hung there.
   | stalled    // There has been no news from anywhere in it for too long.
   | abandoned  // Its process died before it finished.
   | blocked    // Something below it is abandoned.
   | complete
 
 pub fn State.cannot_finish(self) -> Bool { self is :abandoned | :blocked }
+
+// How a branch's place on the board decides its state, if it's between steps.
+pub type Context =
+  | root
+  | watched  // Silence stalls it. It's at the top level, or its parent has hung between steps.
+  | in_line  // It's waiting its turn.
 
 // What a summary needs to know besides the reports.
 pub data Conditions { now: MonotonicTime, alive: Set<ProcessId>, stall_after: Duration }
@@ -38,7 +45,8 @@ pub type Summary {
   pub readonly since_change: time.Seconds?,  // since there was news from anywhere in it
   pub readonly own_left: time.Seconds?,      // what its own units have left, if it has a pace
   pub readonly estimate: Estimate?,
-  pub readonly slowest_child: Text?,  // none if no child is under way, or its own units are slower
+  // none if no child can hold it up, or its own units are slower
+  pub readonly slowest_child: Text?,
   pub readonly children: List<Summary>,
 }
   // A parent is never complete while a child isn't, and only what's complete is at 100%.
@@ -47,11 +55,11 @@ pub type Summary {
   }
   claim (@millionths == whole) == (@state is :complete)
   // Work that has begun has its times, and so does a task that has reported.
-  claim if @state is :running | :stalled | :complete { @since_start is not none }
+  claim if @state is :running | :waiting | :stalled | :complete { @since_start is not none }
   claim if @state is :abandoned { @stage is :planned | :started }
   claim if @state is :planned { @since_start is none }
   claim if @since_start is not none or @stage is not :implied { @since_change is not none }
-  // Only work that's under way has a finishing time, and it's never before a child's.
+  // Only work that has begun and can finish has a finishing time, and it's never before a child's.
   claim if @state is :planned | :abandoned | :blocked | :complete {
     @estimate is none and @own_left is none
   }
@@ -91,6 +99,19 @@ spec fn has_any_begun(node: Node) -> Bool {
   node.task.stage is :started | :finished or any _, child in node.children { has_any_begun(child) }
 }
 
+spec fn has_any_under_way(node: Node) -> Bool {
+  claim if result { has_any_begun(node) and not is_all_finished(node) }
+
+  node.task.stage is :started or any _, child in node.children { has_any_under_way(child) }
+}
+
+pub spec fn is_between_steps(node: Node, alive: Set<ProcessId>) -> Bool {
+  has_any_begun(node)
+    and not is_all_finished(node)
+    and not has_lost_any_process(node, alive)
+    and not has_any_under_way(node)
+}
+
 spec fn has_news_within(node: Node, now: MonotonicTime, span: Duration) -> Bool {
   (node.task.changed_at is some(moment) and now - moment < span)
     or any _, child in node.children { has_news_within(child, now, span) }
@@ -112,11 +133,12 @@ spec fn own_share(task: Task) -> Int {
   if task.done == 0 { 0 } else if task.done >= total { whole } else { task.done * whole / total }
 }
 
-spec fn true_state(node: Node, conditions: Conditions) -> State {
+spec fn true_state(node: Node, context: Context, conditions: Conditions) -> State {
   if has_lost_process(node.task, conditions.alive) { return :abandoned }
   if has_lost_any_process(node, conditions.alive) { return :blocked }
   if is_all_finished(node) { return :complete }
   if not has_any_begun(node) { return :planned }
+  if context is :in_line and is_between_steps(node, conditions.alive) { return :waiting }
   if has_news_within(node, conditions.now, conditions.stall_after) { :running } else { :stalled }
 }
 
@@ -132,17 +154,77 @@ spec fn has_figures_of(summary: Summary, task: Task) -> Bool {
 }
 
 // True if each task in the branch is shown in its place, with its own figures and the right state.
-pub spec fn shows(summary: Summary, node: Node, conditions: Conditions) -> Bool {
+pub spec fn shows(summary: Summary, node: Node, context: Context, conditions: Conditions) -> Bool {
   entries = node.children.entry_list()
   has_figures_of(summary, node.task)
-    and summary.state == true_state(node, conditions)
+    and summary.state == true_state(node, context, conditions)
     and summary.children.size == entries.size
     and every at, child in summary.children {
-      child.name == entries[at].key and shows(child, entries[at].value, conditions)
+      child.name == entries[at].key
+        and shows(child, entries[at].value, context.inside(node, conditions), conditions)
     }
 }
 
-pub fn summarize(name: Str, node: Node, conditions: Conditions) -> Summary {
+spec fn has_hung(node: Node, context: Context, conditions: Conditions) -> Bool {
+  true_state(node, context, conditions) is :stalled
+    and every _, child in node.children { not has_any_under_way(child) }
+}
+
+// The context of a branch's children.
+fn Context.inside(self, node: Node, conditions: Conditions) -> Context {
+  claim result is not :root
+
+  // Only the top level never waits.
+  claim if self is :root { result is :watched }
+
+  // Below it, a branch that's between steps is stalled exactly when its parent is stalled and none
+  // of its siblings has anything under way.
+  claim every _, child in node.children {
+    if self is not :root and is_between_steps(child, conditions.alive) {
+      true_state(child, result, conditions)
+        == if has_hung(node, self, conditions) { :stalled } else { :waiting }
+    }
+  }
+
+  if self is :root { return :watched }
+
+  // Either this branch is waiting too, or one of its children is at work.
+  if self is :in_line and node.task.stage is not :started { return :in_line }
+  if node.children.any((_, child) => is_under_way(child)) { return :in_line }
+  if is_silent(node, conditions) { :watched } else { :in_line }
+}
+
+// The context of the branch that `names` leads to from `node`.
+pub fn Context.below(self, node: Node, names: [Text], conditions: Conditions) -> Context {
+  claim never panics except ["deep recursion"]
+
+  [name, ..] = names else return self
+  child = node.children.get(name) else return self
+  @inside(node, conditions).below(child, names[1..], conditions)
+}
+
+fn is_under_way(node: Node) -> Bool {
+  claim never panics except ["deep recursion"]
+  claim result == has_any_under_way(node)
+
+  node.task.stage is :started or node.children.any((_, child) => is_under_way(child))
+}
+
+// True if the branch has had no news for too long, and no death explains that.
+fn is_silent(node: Node, conditions: Conditions) -> Bool {
+  claim never panics except ["deep recursion"]
+  claim result
+    == not (has_news_within(node, conditions.now, conditions.stall_after)
+      or has_lost_any_process(node, conditions.alive))
+
+  has_news =
+    node.task.changed_at is some(moment) and conditions.now - moment < conditions.stall_after
+  not has_news
+    and not is_abandoned(node.task, conditions.alive)
+    and node.children.all((_, child) => is_silent(child, conditions))
+}
+
+pub fn summarize(name: Str, node: Node, context: Context, conditions: Conditions) -> Summary {
   claim never panics except ["deep recursion"]
   claim (result.state is :complete) == is_all_finished(node)
   claim (result.state is :abandoned) == has_lost_process(node.task, conditions.alive)
@@ -158,13 +240,12 @@ pub fn summarize(name: Str, node: Node, conditions: Conditions) -> Summary {
   }
 
   claim (result.since_start is not none) == has_any_begun(node)
-  claim result.state == true_state(node, conditions)
+  claim result.state == true_state(node, context, conditions)
   claim has_figures_of(result, node.task)
-  claim shows(result, node, conditions)
+  claim shows(result, node, context, conditions)
 
-  // Work that's under way gets whatever estimate its parts give. With no children, that's its
-  // pace's.
-  claim if result.state is :running | :stalled {
+  // Work that has begun gets whatever estimate its parts give. With no children, that's its pace's.
+  claim if result.state is :running | :waiting | :stalled {
     result.estimate == combine(parts_of(node.task, result.children, conditions.now))
   }
 
@@ -172,8 +253,11 @@ pub fn summarize(name: Str, node: Node, conditions: Conditions) -> Summary {
     result.estimate?.left == node.task.time_left(conditions.now)
   }
 
+  inside = context.inside(node, conditions)
   var children = List<Summary>()
-  for child_name, child in node.children { children.push(summarize(child_name, child, conditions)) }
+  for child_name, child in node.children {
+    children.push(summarize(child_name, child, inside, conditions))
+  }
 
   task = node.task
   now = conditions.now
@@ -185,8 +269,13 @@ pub fn summarize(name: Str, node: Node, conditions: Conditions) -> Summary {
   }
 
   since_change = time_since_news(task, children, now)
-  state = state_of(task, children, since_change, conditions)
-  parts: List<Part> = if state is :running | :stalled { parts_of(task, children, now) } else { [] }
+  state = state_of(task, children, since_change, context, conditions)
+  parts: List<Part> = if state is :running | :waiting | :stalled {
+    parts_of(task, children, now)
+  } else {
+    []
+  }
+
   Summary {
     name,
     state,
@@ -212,6 +301,15 @@ pub fn summarize(name: Str, node: Node, conditions: Conditions) -> Summary {
 // The task's holder, or else its first planner that's alive, or else its last.
 fn process_of(task: Task, alive: Set<ProcessId>) -> ProcessId? {
   task.process else task.planners.first_where(each => alive.has(each)) else task.planners.last()
+}
+
+fn is_abandoned(task: Task, alive: Set<ProcessId>) -> Bool {
+  task.is_open() and not (process_of(task, alive) is some(process) and alive.has(process))
+}
+
+// Among branches that may wait, only one that has something under way is running or stalled.
+fn is_any_at_work(children: [Summary]) -> Bool {
+  children.any(child => child.state is :running | :stalled)
 }
 
 fn time_since_news(task: Task, children: [Summary], now: MonotonicTime) -> Duration? {
@@ -249,10 +347,10 @@ fn state_of(
   task: Task,
   children: [Summary],
   since_change: Duration?,
+  context: Context,
   conditions: Conditions,
 ) -> State {
-  is_alive = process_of(task, conditions.alive) is some(process) and conditions.alive.has(process)
-  if task.is_open() and not is_alive { return :abandoned }
+  if is_abandoned(task, conditions.alive) { return :abandoned }
   if children.any(child => child.state.cannot_finish()) { return :blocked }
 
   has_no_work_left = task.stage is :finished or (task.stage is :implied and children.size > 0)
@@ -260,6 +358,8 @@ fn state_of(
   has_begun =
     task.stage is :started | :finished or children.any(child => child.state is not :planned)
   if not has_begun { return :planned }
+  is_at_work = task.stage is :started or is_any_at_work(children)
+  if context is :in_line and not is_at_work { return :waiting }
   if since_change is some(quiet) and quiet >= conditions.stall_after { :stalled } else { :running }
 }
 
@@ -327,7 +427,13 @@ fn parts_of(task: Task, children: [Summary], now: MonotonicTime) -> List<Part> {
     }
   }
 
-  var parts = children.map(child => Part { weight: child.weight, outlook: child.outlook() })
+  is_busy = is_any_at_work(children)
+  var parts = children.map(child => Part {
+    weight: child.weight,
+    outlook: child.outlook(),
+    waits_for_sibling: is_busy and child.state is :waiting,
+  })
+
   if task.has_units() {
     parts.push(Part { weight: 1, outlook: own_outlook(task, now) })
   }

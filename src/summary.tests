@@ -128,3 +128,39 @@ test "a helper that gives a planned task its total doesn't abandon it by exiting
   bench.kill(2)
   expect bench.at("upload").state == :planned and bench.at("upload").pid == 1
 }
+
+// ci/env has finished one step in ten seconds, and has another planned.
+fn between_steps() -> Bench {
+  var bench = Bench.new()
+  bench.plan("ci/env/teardown")
+  bench.report("ci/env/setup")
+  bench.wait(10s)
+  bench.finish("ci/env/setup")
+  bench
+}
+
+test "a waiting branch keeps its progress and its estimate" {
+  env = between_steps().at("ci/env")
+  expect env.state == :waiting and env.millionths == 500_000
+  expect env.estimate == Estimate { left: 10s, is_rough: true }
+}
+
+test "a stall between steps reaches every level, unless a death explains the silence" {
+  var bench = between_steps()
+  bench.finish("ci/env/data/load")
+  bench.plan("ci/env/data/drop")
+  bench.switch_to(2)
+  bench.plan("ci/test")
+  bench.wait(1m)
+  paths = ["ci", "ci/env", "ci/env/data"]
+  expect paths.map(path => bench.at(path).state) == [:stalled, :stalled, :stalled]
+  bench.kill(2)
+  expect paths.map(path => bench.at(path).state) == [:blocked, :waiting, :waiting]
+}
+
+test "a top-level branch never waits for another" {
+  var bench = between_steps()
+  bench.wait(1m)
+  bench.report("other")
+  expect bench.at(each("ci", "ci/env")).state == :stalled
+}
