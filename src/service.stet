@@ -164,8 +164,15 @@ fn Service.summarize_branch(self, names: [Text]) -> Summary {
     else => :in_line
   }
 
-  tree = summarize(path, node, likely, @conditions(node))
-  if tree.state is not :waiting { return tree }
+  own = @conditions(node)
+  tree = summarize(path, node, likely, own)
+  if tree.state is not :waiting {
+    if likely is :in_line {
+      proof summary.shows_when_watched(tree, node, own)
+    }
+
+    return tree
+  }
 
   // Only a branch that's between steps depends on the rest of its job, which may be far larger.
   job = @board.root.find(names[..1]) else panic("a task's ancestors exist")

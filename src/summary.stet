@@ -1,7 +1,9 @@
 // Works out how each branch of the board stands.
+part proofs/summary
+
 import json { Json }
 import time
-import ./board { Node }
+import ./board { Node, node_at }
 import ./estimate { Estimate, Outlook, Part, combine, slowest }
 import ./processes { Pid, ProcessId }
 import ./task { Stage, Task, Units, Weight }
@@ -173,6 +175,7 @@ spec fn has_hung(node: Node, context: Context, conditions: Conditions) -> Bool {
 // The context of a branch's children.
 fn Context.inside(self, node: Node, conditions: Conditions) -> Context {
   claim result is not :root
+  claim if self is :in_line and node.task.stage is not :started { result is :in_line }
 
   // Only the top level never waits.
   claim if self is :root { result is :watched }
@@ -194,9 +197,37 @@ fn Context.inside(self, node: Node, conditions: Conditions) -> Context {
   if is_silent(node, conditions) { :watched } else { :in_line }
 }
 
+// True if the summary has a branch at `names` that shows `node` in this context.
+spec fn shows_at(
+  summary: Summary,
+  names: [Text],
+  node: Node,
+  context: Context,
+  conditions: Conditions,
+) -> Bool {
+  decreases names.size
+
+  if names.size == 0 { return shows(summary, node, context, conditions) }
+  any child in summary.children {
+    child.name == names[0] and shows_at(child, names[1..], node, context, conditions)
+  }
+}
+
 // The context of the branch that `names` leads to from `node`.
 pub fn Context.below(self, node: Node, names: [Text], conditions: Conditions) -> Context {
   claim never panics except ["deep recursion"]
+  claim if names.is_empty() { result == self }
+  claim if node_at(node, names) is not none {
+    (result is :root) == (self is :root and names.is_empty())
+      and if self is :root and names.size == 1 { result is :watched }
+  }
+
+  // It's the context that the branch has in a summary of all of `node`.
+  claim every summary: Summary {
+    if shows(summary, node, self, conditions) and node_at(node, names) is some(branch) {
+      shows_at(summary, names, branch, result, conditions)
+    }
+  }
 
   [name, ..] = names else return self
   child = node.children.get(name) else return self
@@ -266,6 +297,10 @@ pub fn summarize(name: Str, node: Node, context: Context, conditions: Conditions
   prove every span: Duration {
     children.any(child => is_within(child.since_change, span))
       == any _, child in node.children { has_news_within(child, now, span) }
+  }
+
+  prove if inside is :in_line and not has_lost_any_process(node, conditions.alive) {
+    is_any_at_work(children) == any _, child in node.children { has_any_under_way(child) }
   }
 
   since_change = time_since_news(task, children, now)
