@@ -1,36 +1,16 @@
 # Notes
 
 ## Open questions about the spec
-- **Is a task complete once its count reaches its total?** We say no. A total can still grow, and a
-  script can crash after its last unit, so a task has to say that it has finished.
-- **Can a total or a weight be corrected downward?** We say no. Reports carry no sequence number, so
-  a smaller figure can't be told from an old one that came late.
-- **Should the board outlive the daemon?** We say no. It's kept in memory only. After a restart,
-  a job that's still running can pass for complete, until its quiet tasks report again.
-- **Can a planned task be forgotten while its planner lives?** We say yes, so that a script can drop a
-  step. Its parent can then be complete without it. Only work that has started is protected.
-- **Should `--pid $$` be required?** We say no, which leaves a gap. If a script dies in its command's
-  first few milliseconds, the process that adopts the command can pass for the script. That takes a
-  supervisor in the same session, or `setsid`, and a plan or a first report. The task then stalls and
-  isn't abandoned, and one that has started has to be finished before it can be forgotten. From a PID
-  namespace below the daemon's, the gap lasts until the daemon reads the report, and a command that
-  gives up waiting there passes for a dead script's.
-- **Can an older process retry a dead one's task just by reporting on it?** We say no, since that can't
-  be told from a late report. So if a script redoes a dead child's step itself, the step stays abandoned
-  until it raises the count or finishes. Forgetting the task first avoids that.
-- **Must a subshell be known even once it's cut off from its holder?** We say where Linux shows it. In
-  `( ( … ) & )`, the inner subshell loses its parent, and is then known by its stack's random address.
+- **Must a subshell be known even once it's cut off from its holder?** We say only where Linux shows it.
+  In `( ( … ) & )`, the inner subshell loses its parent, and is then known by its stack's random address.
   That fails if the holder is itself a subshell, has since run `exec`, or is root's under another user's
   daemon. The inner one then takes the task over, against rule 7, unless it passes `--pid`. The other
   way round, another script's orphaned subshell passes for the holder's if the holder adopts it in the
   same session, or if addresses aren't random and the two match. Its crash then shows as a stall.
-- **Should estimates allow for a break or a head start?** We say no, beyond a retry's own pace. A retried
-  step's time includes its time abandoned, which inflates the guesses for its siblings. A first attempt
-  that reports 0 and then resumes at 90 is taken to have done 90 units, for up to two minutes.
-- **Should connections be limited?** We say no, since only the daemon's user and root can make them. But
-  each unread status of a full board holds about 35 MB for up to 30 seconds, and 150 at once take 5 GB
-  and delay a report by 9 seconds. If idle connections use up the hard limit on open files, other
-  requests are refused.
+- **May a supervisor still take a task from a living holder?** We say yes, as any older process may. But
+  it can pass for a subshell that's killed in its command's first milliseconds (see Limits). If that
+  raises a task's count twice, the supervisor gets the task, and the script's death then only shows as a
+  stall. `--pid $$` avoids it. The alternative is that no older process can take a living one's task.
 
 ## Rules that must always hold
 1. A parent is never shown as complete, or at 100%, while anything below it is unfinished.
@@ -46,27 +26,33 @@
 
 ## Other rules
 **Progress**
-- The largest count, total and weight that a task was given stand. A retry's count only shows once it
-  passes the earlier one, unless the task was forgotten first.
+- The largest count, total and weight that a task was given stand, since a smaller one can't be told
+  from a late report. A retry's count only shows once it passes the earlier one, unless the task was
+  forgotten first.
 - Progress can fall when a total grows or a child appears, and a late child reopens a complete parent.
-- A task with no total is at 0% until it finishes. A count at or past its total shows as 99.9%.
+- Only `finish` completes a task, since a total can grow and a script can crash after its last unit. A
+  count at or past its total shows as 99.9%, and a task with no total is at 0% until it finishes.
 - Units that a parent counts itself weigh as much as one more child of weight 1.
 - A parent that never reported only groups its children, and is complete when they all are.
 - `plan` or `report` on a finished task doesn't reopen it. It prints a warning, and exits with 0.
 - `forget` leaves no trace, so a report that comes after it starts the task afresh.
+- A planned task can be forgotten while its planner lives, so that a script can drop a step. Its parent
+  can then be complete without it. Only work that has started is protected.
 
 **Processes**
 - A planned task belongs to every process that planned it until someone reports on it, and is
   abandoned if they all die first. `plan` never takes a task from a process that's working on it.
 - A younger process takes a task over by reporting on it. An older one has to raise the count: once if
-  it was the last to hold the task, and otherwise twice since the task last changed hands.
+  it was the last to hold the task, and otherwise twice since the task last changed hands. So if a script
+  redoes a dead child's step itself, the step stays abandoned until then, or until it's finished.
+  Forgetting the task first avoids that.
 - While a task's holder lives, a `board` command from one of its subshells speaks for it on that task.
   A subshell is a copy of a process, or of one of its subshells, that hasn't run a program of its own.
   Otherwise it's a process like any other: if it reports first or outlives the holder, it gets the task.
 - An abandoned task stops blocking when it's taken over, finished by anyone, or forgotten.
 - A zombie is dead, and a stopped process is alive. A reused process ID doesn't revive a task.
 - A `board` command speaks for the script that ran it, even if either dies before the daemon reads the
-  report. So a command that gave up waiting may still count. The open questions have the exceptions.
+  report. So a command that gave up waiting may still count. The limits below have the exceptions.
 - `--pid` is an ID in the daemon's PID namespace. Without it, a report from outside that is refused.
 
 **Estimates and stalls**
@@ -79,6 +65,9 @@
   and planned ones to follow one at a time.
 - A child with no pace is guessed from its weight and its siblings' times, and shown as "very
   roughly". With nothing to guess from, or once it outlasts the guess, there's no estimate.
+- Estimates allow for no break or head start, beyond a retry's own pace. A retried step's time includes
+  its time abandoned, which inflates the guesses for its siblings. A first attempt that reports 0 and
+  then resumes at 90 is taken to have done 90 units, for up to two minutes.
 - A branch is stalled when nothing in it has had news for `--stall-after`. A repeated report isn't
   news. A stalled branch keeps its estimate, which is shown as "if the stall ends now".
 - A task is under way from its first `report` until its `finish`. A branch below the top level is
@@ -98,3 +87,16 @@
 **Limits**
 - The board holds 100,000 tasks, nested up to 32 deep. A name has up to 255 bytes and no control
   characters, and a request up to 64 KiB with its newline. A line that has no newline is dropped.
+- The board is kept in memory only. After a restart, a job that's still running can pass for complete,
+  until its quiet tasks report again.
+- `--pid $$` isn't required, which leaves a gap. If a script dies in its command's first few
+  milliseconds, the process that adopts the command can pass for the script. That takes a supervisor in
+  the same session, or `setsid`, and a plan or a first report. The task then stalls and isn't abandoned,
+  and one that has started has to be finished before it can be forgotten. From a PID namespace below the
+  daemon's, the gap lasts until the daemon reads the report, and a command that gives up waiting there
+  passes for a dead script's.
+- A subshell that has died by the time its report is read speaks for nobody. Its figures still count.
+- Connections aren't limited, since only the daemon's user and root can make them. But each unread
+  status of a full board holds about 35 MB for up to 30 seconds, and 150 at once take 5 GB and delay a
+  report by 9 seconds. If idle connections use up the hard limit on open files, other requests are
+  refused.

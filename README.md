@@ -6,6 +6,9 @@ Build it with `stet release -o out/board`, put out/ on your PATH, and start the 
 
     board serve &
 
+The board is only kept in memory. **If the daemon is restarted in the middle of a job, the job can look
+complete when it isn't,** because its unfinished tasks are missing until they report again.
+
 ## An example
 release.sh:
 ```sh
@@ -113,11 +116,13 @@ NOTES.md has the rules that these refer to.
 
 **Processes**
 - A task changes hands exactly as NOTES.md says, and only to the process that the report speaks for.
+- A report never speaks for a process other than its own, except that a `board` command's may speak for
+  the task's living holder. That it does so just from one of the holder's subshells is only tested.
 - A status or a `forget` asks the kernel about the holder or the planners of every unfinished task in
   its branch. One only counts as dead if the kernel says that its ID is unused, or has another start
   time.
 - Once a connection's process has been found, its reports never go to a later one with the same ID,
-  and only count as a dead process's if the kernel says that it has died.
+  and only count as a dead process's if the kernel says that it has died or is dying.
 - A task that has started is abandoned exactly when it's unfinished and its process is dead, or was
   when it reported. One that's only planned is abandoned exactly when all its planners are dead. Neither
   it nor anything above it then has an estimate, even for its own units.
@@ -127,16 +132,20 @@ NOTES.md has the rules that these refer to.
 - A task is complete exactly when it and everything below it have finished, apart from parents that
   never reported and only group others. Nothing else has a progress of 100%.
 - Any other task's progress is the weighted mean of its parts', rounded down and kept below 100%.
-- A branch is stalled exactly when it has begun, isn't complete, has no abandoned task, and has had no
-  news anywhere in it for the daemon's limit.
+- A branch below the top level that's between steps is stalled exactly when its parent is stalled and
+  none of its siblings has anything under way. Otherwise it's waiting, which nothing else ever is.
+  Neither it nor anything above it is then complete.
+- Any other branch is stalled exactly when it has begun, isn't complete, has no abandoned task, and has
+  had no news anywhere in it for the daemon's limit. That includes every top-level job.
+- The status of a branch gives each task the state that it has on the whole board.
 
 **Estimates**
 - A running or stalled task with no children has an estimate exactly when it has a second's worth of
   counts and a total that it hasn't passed, and the time is under about 36,000 years. That's the time
   that its remaining units take at its pace, less up to one unit's for the time since its last count.
   For a retry, all of that goes by its own counts.
-- A running or stalled parent has one exactly when it has parts left, and each can be measured or
-  guessed. That's the time of the longest that's under way, plus those that are planned. So it's never
+- A running, waiting or stalled parent has one exactly when it has parts left, and each can be measured or
+  guessed. That's the time of the longest that has begun, plus those that are planned. So it's never
   earlier than a child's, and if every part is measured, it's no later than the slowest.
 
 **The daemon**
@@ -151,19 +160,21 @@ The proofs take the kernel's answers, and the claims of Stet's library, as true.
 
 ## What's only tested
 - Reading the command line, choosing what to do from a request's type, and splitting a path into names.
-- Finding the process that a report speaks for, such as the script that ran `board`, and that a zombie
-  counts as dead.
+- Finding the process that a report speaks for, such as the script that ran `board` or the one that
+  it's a subshell of, and that a zombie counts as dead.
 - How long a branch, or a task's own units, has been running. Rough estimates are guessed from that.
-- Which task is named as the holdup. Only the choice of the slowest among a task's parts is proved.
+- Which task is named as the holdup, and that a waiting branch is passed over while a sibling works.
+  Only the choice of the slowest among a task's other parts is proved.
 - That the headline shows a stall, and which of a task's planners is named.
 - The JSON and the text that's printed, and the exit codes.
 - That a slow or rude client holds up neither the others nor a shutdown. NOTES.md says where that ends.
 
 src/rules.tests sends generated histories to the service, and compares every status with a plain model
 in src/model.tests. In them, tasks change hands and are forgotten, processes die, their IDs are reused,
-and figures run from 0 to the largest. The scripts in test/ use real processes that are stopped, killed,
-adopted or left as zombies, rude and concurrent clients, and a board of 100,000 tasks. Other users and
-other PID namespaces are only simulated.
+and figures run from 0 to the largest. src/subshells.tests does the like for families of processes that
+fork, run programs and end. The scripts in test/ use real processes that are stopped, killed, adopted or
+left as zombies, subshells of sh and bash, rude and concurrent clients, and a board of 100,000 tasks.
+Other users and other PID namespaces are only simulated.
 
 ## What's checked at run time
 Outside the answering of a request, what isn't proved safe is checked at run time. If a bug made such a
