@@ -1,16 +1,11 @@
 # Notes
 
 ## Open questions about the spec
-- **Must a subshell be known even once it's cut off from its holder?** We say only where Linux shows it.
-  In `( ( … ) & )`, the inner subshell loses its parent, and is then known by its stack's random address.
-  That fails if the holder is itself a subshell, has since run `exec`, or is root's under another user's
-  daemon. The inner one then takes the task over, against rule 7, unless it passes `--pid`. The other
-  way round, another script's orphaned subshell passes for the holder's if the holder adopts it in the
-  same session, or if addresses aren't random and the two match. Its crash then shows as a stall.
-- **May a supervisor still take a task from a living holder?** We say yes, as any older process may. But
-  it can pass for a subshell that's killed in its command's first milliseconds (see Limits). If that
-  raises a task's count twice, the supervisor gets the task, and the script's death then only shows as a
-  stall. `--pid $$` avoids it. The alternative is that no older process can take a living one's task.
+- **May two daemons share a history?** We say no. Two that have different `$XDG_RUNTIME_DIR`s, and no
+  `$BOARD_DIR`, have separate boards but one history folder. The second reads the history, warns that it
+  can't save, and keeps what it learns in memory only.
+- **Is a run learned if its holder sends `finish` and dies before the daemon reads that?** We say no,
+  since the daemon can't tell when it died. A script that waits for `board finish` never meets this.
 
 ## Rules that must always hold
 1. A parent is never shown as complete, or at 100%, while anything below it is unfinished.
@@ -21,8 +16,11 @@
 6. A bad or slow client can't spoil the board or hold up the others, and other users can't use it.
 7. A task is never abandoned just because a subshell of its living holder ended.
 8. An unfinished job that has begun and then goes wholly quiet is shown as stalled, unless something in
-   it is abandoned, and one of its tasks is named.
+   it is abandoned, and one of its tasks is named. That's at the latest once both the stall limit and
+   twice its quiet steps' usual times have passed.
 9. A waiting branch is never complete, and nor is anything above it.
+10. A run is learned once at most, however reports repeat, and never if its process died partway.
+11. History never changes a percentage, completes a task, or gives a finishing time to blocked work.
 
 ## Other rules
 **Progress**
@@ -35,7 +33,7 @@
 - Units that a parent counts itself weigh as much as one more child of weight 1.
 - A parent that never reported only groups its children, and is complete when they all are.
 - `plan` or `report` on a finished task doesn't reopen it. It prints a warning, and exits with 0.
-- `forget` leaves no trace, so a report that comes after it starts the task afresh.
+- `forget` leaves nothing but history, so a report that comes after it starts the task afresh.
 - A planned task can be forgotten while its planner lives, so that a script can drop a step. Its parent
   can then be complete without it. Only work that has started is protected.
 
@@ -58,18 +56,19 @@
 **Estimates and stalls**
 - A task's pace comes from its last one to two minutes of counts, and needs a second's worth. A longer
   gap between counts is part of it until a minute after the gap ends. A count past the total gives no
-  estimate.
+  pace.
 - A process that takes a task over without raising its count is a retry, and gets a pace of its own.
   Until it catches up, the estimate goes by its own count, starting from the first that's above 0.
 - An estimate covers only the tasks that are known. Running children are taken to run side by side,
   and planned ones to follow one at a time.
-- A child with no pace is guessed from its weight and its siblings' times, and shown as "very
+- A child with no estimate is guessed from its weight and its siblings' times, and shown as "very
   roughly". With nothing to guess from, or once it outlasts the guess, there's no estimate.
 - Estimates allow for no break or head start, beyond a retry's own pace. A retried step's time includes
   its time abandoned, which inflates the guesses for its siblings. A first attempt that reports 0 and
   then resumes at 90 is taken to have done 90 units, for up to two minutes.
-- A branch is stalled when nothing in it has had news for `--stall-after`. A repeated report isn't
-  news. A stalled branch keeps its estimate, which is shown as "if the stall ends now".
+- A branch is stalled when nothing in it has had news for `--stall-after`, and nothing in it is
+  expected to be quiet. A repeated report isn't news. A stalled branch keeps its estimate, which is
+  shown as "if the stall ends now".
 - A task is under way from its first `report` until its `finish`. A branch below the top level is
   between steps if it has begun, isn't complete, has no abandoned task, and has nothing under way, itself
   included. It's then waiting, and not running or stalled, and has the same progress and estimate.
@@ -84,7 +83,36 @@
 - Nothing in a waiting branch is the holdup while a sibling has something under way. Otherwise it can
   be, by its next planned task, as "not started". If the branch was planned itself, that comes last.
 
+**Usual times**
+- A run lasts from a task's first `report` to its first `finish`. It doesn't count if the `finish` came
+  first, or if a holder died before the task was finished or taken over. Nor does it if the kernel
+  wouldn't say whether the holder lived, though the report still counts.
+- A task's usual time is the median of the last five runs at its full path, or the longer of two middle
+  ones. A parent that only groups others neither learns nor uses one.
+- By its usual time, a task has all of that left until its first `report`. That then runs down with the
+  clock, to zero, and is zero once it has finished. A retry doesn't start it again.
+- A task with no children goes by its pace if it has one, and else by its usual time, even if it's only
+  planned. Such a time isn't rough, and counts like a measured one when a sibling is guessed.
+- A parent, begun or not, takes the longer of that and what its parts give. It's only rough if its parts
+  are, and aren't the shorter. If a part can be neither timed nor guessed, a parent that has begun has
+  no estimate. For one that hasn't, the parts give their longest known time, as a rough one.
+- A task that's under way with a usual time, and has no children, total or count, is expected to be
+  quiet. Neither it nor anything above it is stalled.
+- A task that's under way for longer than its usual time is overdue, even if it's abandoned. From twice
+  that time on, its usual time is still shown, but is ignored for both stalls and estimates.
+- A task shows its usual time until its own `finish`. As the holdup, one that goes by it "will finish
+  last".
+
+**History**
+- Clearing takes the usual times from the tasks on the board at once. A run that's under way is still
+  learned when it ends. Listing or clearing a branch that has no history isn't an error.
+- With `--json`, an empty history is an empty list, and not "No history."
+- A clean stop loses no history, and a kill at most the last second's changes. A power cut may lose more.
+- Of a damaged history, the lines that are whole are kept. If history can't be saved, the daemon warns
+  once, and tries again every five seconds and when it stops.
+
 **Limits**
+- History holds 100,000 paths, and drops the one whose last run finished longest ago.
 - The board holds 100,000 tasks, nested up to 32 deep. A name has up to 255 bytes and no control
   characters, and a request up to 64 KiB with its newline. A line that has no newline is dropped.
 - The board is kept in memory only. After a restart, a job that's still running can pass for complete,
@@ -95,6 +123,13 @@
   and one that has started has to be finished before it can be forgotten. From a PID namespace below the
   daemon's, the gap lasts until the daemon reads the report, and a command that gives up waiting there
   passes for a dead script's.
+- A supervisor that passes for a killed subshell in that way can also take a task from its living holder,
+  if it raises the count twice. The script's death then only shows as a stall. `--pid $$` avoids it.
+- In `( ( … ) & )`, the inner subshell loses its parent, and is then known by its stack's random address.
+  That fails if the holder is itself a subshell, has since run `exec`, or is root's under another user's
+  daemon. The inner one then takes the task over, against rule 7, unless it passes `--pid`. The other
+  way round, another script's orphaned subshell passes for the holder's if the holder adopts it in the
+  same session, or if addresses aren't random and the two match. Its crash then shows as a stall.
 - A subshell that has died by the time its report is read speaks for nobody. Its figures still count.
 - Connections aren't limited, since only the daemon's user and root can make them. But each unread
   status of a full board holds about 35 MB for up to 30 seconds, and 150 at once take 5 GB and delay a
