@@ -1,5 +1,6 @@
 // Task paths, such as release/build/linux. A task's place in the tree is part of its name, so two
 // reports can't disagree about its parent, and there can be no cycle.
+import sha256
 
 pub const max_depth = 32
 pub const max_name_bytes = 255
@@ -28,6 +29,15 @@ pub fn TaskPath.parse(parent: Str, task: Str) -> TaskPath {
   for name in names { check_name(name) }
   TaskPath { names }
 }
+
+pub fn TaskPath.text(self) -> Text { @names.join("/") }
+
+// A digest of a whole path. A task can keep its key, and be looked up by it, at a cost that doesn't
+// grow with its path, which may be 8 KB long.
+pub data PathKey { digest: [u8; 32] }
+
+pub fn PathKey.of(path: Str) -> PathKey { PathKey { digest: sha256.sha256(path) } }
+pub fn TaskPath.key(self) -> PathKey { PathKey.of(@text()) }
 
 fn check_name(name: Str) {
   if name.is_empty() { fail BadPath.empty_name }
