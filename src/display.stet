@@ -1,9 +1,9 @@
-// Words a status for a terminal.
+// Words a status or a history for a terminal.
 import unicode
 import zone { Zone }
 import ./estimate { Estimate }
 import ./holdup { Holdup }
-import ./protocol { Status }
+import ./protocol { Listing, Status }
 import ./summary { Millionths, Summary, whole }
 
 const bar_width = 20
@@ -27,6 +27,24 @@ pub fn show(status: Status, now: Moment, local: Zone) -> Text {
   }
 
   text + "\n" + unicode.format_table(rows, [:left, :left, :right, :right])
+}
+
+pub fn show_history(listing: Listing) -> Text {
+  if listing.tasks.is_empty() { return "No history.\n" }
+  rows: List<List<Text>> = listing.tasks.map(each => [
+    each.task,
+    usually(each.usual_seconds),
+    each.runs.with_noun("run", "runs"),
+  ])
+  unicode.format_table(rows, [:left, :left, :left])
+}
+
+// Unlike other lengths, this is to the nearest second however long it is.
+fn usually(time: Duration) -> Text {
+  rounded = (time + 500ms).round_down(1s)
+  seconds = rounded.seconds()
+  if rounded < 1h { return "usually {length(rounded)}" }
+  "usually {seconds / 3600}h {seconds / 60 % 60}m {seconds % 60}s"
 }
 
 fn outlook(status: Status, now: Moment, local: Zone) -> Text {

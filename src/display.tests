@@ -92,3 +92,9 @@ test "a script that hangs between two steps is shown as stalled" {
   expect bench.headline()
     .ends_with("if the stall ends now. Held up by upload: stalled for 45s (pid 1).")
 }
+
+test "a usual time is given to the nearest second" {
+  expect [0.4s, 11.5s, 12.49s, 59.6s, 3599.5s, 90061s].map(
+    time => copy usually(time).trim_prefix("usually ")
+  ) == ["0s", "12s", "12s", "1m 0s", "1h 0m 0s", "25h 1m 1s"]
+}

@@ -8,7 +8,7 @@ import ./client
 import ./daemon
 import ./display
 import ./processes { Pid }
-import ./protocol { Branch, Query, Reporter, Request, Update }
+import ./protocol { Branch, HistoryQuery, Query, Reporter, Request, Update }
 import ./task { Units, Weight }
 
 // Combines progress reports from nested, parallel scripts.
@@ -24,6 +24,8 @@ type Command =
   | finish(task: Text, Figures)  // say that a task's own work is finished
   | status(task: Text?, Output)  // show the whole board, or one branch
   | forget(task: Text)  // remove a branch that nobody is working on, so that it can run again
+  // list how long tasks usually take, or clear a branch's history
+  | history(task: Text?, HistoryOptions)
 
 data Serve {
   stall_after: Patience = 30s,  // how long a task may go without news before it's shown as stalled
@@ -31,6 +33,11 @@ data Serve {
 
 data Output {
   json: Bool,  // print the daemon's reply as it is
+}
+
+data HistoryOptions {
+  json: Bool,   // print the daemon's reply as it is
+  clear: Bool,  // drop the history of TASK and all below it
 }
 
 type Patience = Duration where it > 0s, "has to be more than zero"
@@ -44,6 +51,7 @@ data Figures {
 
 Options is cli.Cli { parent as "--parent PATH", command as "COMMAND" }
 Output is cli.Cli {}
+HistoryOptions is cli.Cli {}
 Serve is cli.Cli {}
 Figures is cli.Cli {}
 
@@ -91,8 +99,9 @@ fn run_client(folder: Path, request: Request, output: Output = Output { json: fa
     :ok => {}
     :already_finished =>
       return complain(0, "that task has already finished. To run it again, forget it first")
-    :status(_) if output.json => Console.print(reply.encode())
+    :status(_) | :history(_) if output.json => Console.print(reply.encode())
     :status(status) => Console.print(display.show(status, Clock.now(), local_zone()).trim_end())
+    :history(listing) => Console.print(display.show_history(listing).trim_end())
     :refused(refusal) => return complain(exit_refused, refusal.reason)
   }
 
@@ -110,5 +119,10 @@ fn main() -> u8 {
     :finish(task, figures) => run_client(folder, :finish(figures.update(task, parent)))
     :status(task, output) => run_client(folder, :status(Query { task, parent }), output)
     :forget(task) => run_client(folder, :forget(Branch { task, parent }))
+    :history(none, flags) if flags.clear => cli.report(cli.invalid("board", "--clear needs a TASK"))
+    :history(task, flags) => {
+      query = HistoryQuery { task, parent, clear: flags.clear }
+      run_client(folder, :history(query), Output { json: flags.json })
+    }
   }
 }

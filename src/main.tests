@@ -282,3 +282,79 @@ test "a branch that has reported is watched between its steps" with scenarios {
     expect headlines("").contains("Held up by ci/env: stalled")
   })
 }
+
+// Runs commands and pauses, such as "report a; 2s; finish a". Reports speak for process 77.
+fn play(steps: Str) {
+  for step in steps.split_text("; ") {
+    if step.trim_suffix("s").to_float() is some(seconds) {
+      _ = tasks.sleep(Duration.from_float_seconds(seconds) else panic("not a pause: {step}"))
+    } else {
+      run_ok(if step.cut(' ').0 is "plan" | "report" | "finish" { "{step} --pid 77" } else { step })
+    }
+  }
+}
+
+fn start_impatient_daemon() -> HostProcess {
+  process = start_command("serve --stall-after 1s")
+  _ = tasks.sleep(1s)
+  process
+}
+
+fn with_impatient_daemon(scene: fn()) {
+  with_machine(() => {
+    _ = start_impatient_daemon()
+    scene()
+  })
+}
+
+fn tenths(time: Duration) -> Duration { (time + 50ms).round_down(100ms) }
+
+// Each path that has runs, with its usual time and their number.
+fn learned(task: Str = "") -> List<(Text, Duration, Int)> {
+  printed = run_command("history --json {task}").stdout
+  some(:history(listing)) = json.try_decode<Reply>(printed) else panic("not a history: {printed}")
+  listing.tasks.map(each => (each.task, tenths(each.usual_seconds), each.runs))
+}
+
+test "a run lasts from the first report to the first finish, and outlasts its task" with scenarios {
+  with_impatient_daemon(() => {
+    expect run_command("history") == CommandResult { stdout: "No history.\n" }
+    play("report g/a; 1s; report g/a; 1s; finish g/a; 1s; finish g/a; finish g/b")
+    expect run_command("report g/b --pid 77").exit_code == 0
+    play("finish g/b; forget g")
+    expect learned() == [("g/a", 2s, 1)]
+    expect run_command("history").stdout == "g/a  usually 2s  1 run\n"
+  })
+}
+
+test "the usual time follows the last five runs" with scenarios {
+  with_impatient_daemon(() => {
+    var seen = List<(Text, Duration, Int)>()
+    for took in ["1.8s", "0.2s", "0.6s", "1.2s", "2.4s", "0.2s"] {
+      play("report a; {took}; finish a; forget a")
+      seen.append(learned())
+    }
+
+    expect seen.map(((_, usual, runs)) => (usual, runs))
+      == [(1.8s, 1), (1.8s, 2), (0.6s, 3), (1.2s, 4), (1.2s, 5), (0.6s, 5)]
+  })
+}
+
+test "history is listed and cleared by branch, and never cleared whole" with scenarios {
+  with_daemon(() => {
+    play("report a/b; report a/c; 1s; finish a/b; finish a/c")
+    expect learned("b --parent a") == [("a/b", 1s, 1)]
+    expect run_command("history z") == CommandResult { stdout: "No history.\n" }
+    expect run_command(each("", "BOARD_PARENT=a ") + "history --clear").exit_code == 2
+    run_ok("BOARD_PARENT=a history b --clear")
+    expect learned() == [("a/c", 1s, 1)] and tree("a/b").state == :complete
+  })
+}
+
+test "clients that finish the same tasks at once teach each run once" with scenarios {
+  with_daemon(() => {
+    play("report t0; report t1; 1s")
+    _ = tasks.map_index(24, n => run_ok("finish t{n % 2}"))
+    expect learned().map(((task, _, runs)) => (task, runs)) == [("t0", 1), ("t1", 1)]
+  })
+}

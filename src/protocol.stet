@@ -1,5 +1,6 @@
 // What goes over the socket: a line of JSON for each request, and a line for its reply.
 import json { Json }
+import time
 import ./holdup { Holdup }
 import ./processes { Family, Pid }
 import ./summary { Summary }
@@ -8,7 +9,13 @@ import ./task { Units, Weight }
 // This has room for the longest path, even if all of it is escaped.
 pub const max_request_bytes = 64 << 10
 
-pub type Request = plan(Update) | report(Update) | finish(Update) | status(Query) | forget(Branch)
+pub type Request =
+  | plan(Update)
+  | report(Update)
+  | finish(Update)
+  | status(Query)
+  | forget(Branch)
+  | history(HistoryQuery)
 
 pub data Update {
   task: Text,
@@ -38,14 +45,20 @@ pub data Query { task: Text? = none, parent: Text = "" }
 
 pub data Branch { task: Text, parent: Text = "" }
 
+// With no task, it lists all of the history. Clearing needs one.
+pub data HistoryQuery { task: Text? = none, parent: Text = "", clear: Bool = false }
+
 pub type Reply =
   | ok
   // The update was taken, but it's late, or else its task is from an earlier run.
   | already_finished
   | status(Status)
+  | history(Listing)
   | refused(Refusal)
 
 pub data Status { holdup: Holdup?, tree: Summary }
+pub data Listing { tasks: List<UsualTime> }
+pub data UsualTime { task: Text, usual_seconds: time.Seconds, runs: Int }
 pub data Refusal { reason: Text }
 
 pub Request is Json { tag = :member("type") }

@@ -1,23 +1,29 @@
 // Answers requests from the board.
 import json
 import ./board { Board, BoardIsFull, Node, StillRunning, max_tasks, node_at, task_at }
+import ./history { History }
 import ./holdup { find_holdup }
 import ./paths { BadPath, TaskPath }
 import ./peers { Sender }
 import ./processes { CannotInspect, ProcessId, Sighting }
-import ./protocol { Branch, Query, Refusal, Reply, Reporter, Request, Status, Update }
+import ./protocol {
+  Branch, HistoryQuery, Listing, Query, Refusal, Reply, Reporter, Request, Status, Update,
+  UsualTime,
+}
 import ./summary { Conditions, Context, Summary, is_between_steps, shows, summarize }
-import ./task { Report, ReportedStage }
+import ./task { Report, ReportedStage, Task }
 
-pub type Service { board: Board, stall_after: Duration }
+pub type Service { board: Board, history: History, stall_after: Duration }
 
-pub fn Service.new(stall_after: Duration) -> Service { Service { board: Board.new(), stall_after } }
+pub fn Service.new(stall_after: Duration) -> Service {
+  Service { board: Board.new(), history: History.new(), stall_after }
+}
 
 // Returns the reply to one line from a client. A request that's refused changes nothing.
 pub fn Service.answer(edit self, line: [u8], sender: Sender) -> Reply {
   // A panic here would end the daemon, and lose every script's board.
   claim never panics except ["deep recursion"]
-  claim if result is :refused(_) | :status(_) { identical(self, old self) }
+  claim if result is :refused(_) | :status(_) | :history(_) { identical(self, old self) }
 
   @carry_out(json.decode_strict<Request>(line), sender) catch failure {
     reason = match failure {
@@ -40,6 +46,8 @@ fn Service.carry_out(edit self, request: Request, sender: Sender) -> Reply {
     :finish(update) => @record(:finished, update, sender)
     :status(query) => :status(@status(query))
     :forget(branch) => @forget(branch)
+    :history(query) if query.clear => @clear_history(query)
+    :history(query) => :history(@list_history(query))
   }
 }
 
@@ -76,19 +84,64 @@ fn Service.record(edit self, stage: ReportedStage, update: Update, sender: Sende
 
   var process = identify(update.process, sender)
   path = TaskPath.parse(update.parent, update.task)
+  known = @board.root.find(path.names)
   if update.process.is_script()
       and process is some(script)
-      and @board.root.find(path.names)?.task.process is some(holder) {
+      and known?.task.process is some(holder) {
     process = processes.find_speaker(script, holder)
   }
 
-  report = Report { stage, process, weight: update.weight, total: update.total, done: update.done }
-  @board.record(path, report, Clock.monotonic())
+  report = Report {
+    stage,
+    process,
+    weight: update.weight,
+    total: update.total,
+    done: update.done,
+    key: path.key(),
+    doubts_holder: stage is not :planned
+      and known is some(node)
+      and doubts_holder(node.task, process),
+  }
+
+  now = Clock.monotonic()
+  run = known?.task.run_ended_by(report, now)
+  @board.record(path, report, now)
+  if run is some(took) { @history.learn(path, took) }
   is_finished = @board.root.find(path.names)?.task.stage is some(:finished)
   if is_finished and stage is not :finished { :already_finished } else { :ok }
 }
 
+// True if the task is under way, and its holder can't be shown to be alive. `speaker` just was.
+fn doubts_holder(task: Task, speaker: ProcessId?) -> Bool {
+  if task.stage is not :started { return false }
+  holder = task.process else return true
+
+  // It's better to lose one run than to refuse a report.
+  speaker != holder and not (processes.is_alive(holder) catch CannotInspect(_) { false })
+}
+
+fn Service.list_history(self, query: HistoryQuery) -> Listing {
+  branch = if query.task is some(task) { TaskPath.parse(query.parent, task) } else { none }
+  tasks = @history.list(branch).map(record => UsualTime {
+    task: record.path,
+    usual_seconds: record.usual_time(),
+    runs: record.runs.size,
+  })
+
+  Listing { tasks }
+}
+
+fn Service.clear_history(edit self, query: HistoryQuery) -> Reply {
+  claim identical(@board, old @board)
+
+  task = query.task else fail Refusal { reason: "clearing history needs a task" }
+  @history.clear(TaskPath.parse(query.parent, task))
+  :ok
+}
+
 fn Service.forget(edit self, branch: Branch) -> Reply {
+  claim identical(@history, old @history)
+
   // The processes that are checked are those of the branch that's to go.
   claim before Board.forget(board, path, alive) {
     TaskPath.parse(branch.parent, branch.task) returned path

@@ -32,6 +32,7 @@ table BadRequest | line: Str                                | reason: Str {
   too_large      | `{"type":"report","task":"a","done":99999999999999999999}` | "done"
   no_name        | `{"type":"finish","task":""}`            | "can't be empty"
   missing        | `{"type":"status","task":"a"}`           | "there's no task a"
+  clear_all      | `{"type":"history","clear":true}`        | "needs a task"
 }
 
 test "a bad request is refused with its reason, and changes nothing" {
@@ -126,4 +127,49 @@ test "the status of a branch that isn't between steps doesn't check the rest of 
   checks = Machine.process.calls.size
   expect service.ask(`{"type":"status","task":"ci/env"}`).contains(`"state":"complete"`)
   expect Machine.process.calls.size == checks
+}
+
+fn Service.learned(edit self) -> List<Text> {
+  :history(listing) = @answer(`{"type":"history"}`, sender) else panic("no history")
+  listing.tasks.map(each => "{each.task} {each.runs}")
+}
+
+test "any client can list history and clear it, and clearing leaves the board alone" {
+  var service = Service.new(30s)
+  expect service.ask(`{"type":"history"}`) == `{"type":"history","tasks":[]}`
+  _ = service.ask(`{"type":"report","task":"a/b"}`)
+  _ = service.ask(`{"type":"finish","task":"a/b"}`)
+  expect service.ask(`{"type":"history","task":"b","parent":"a"}`)
+    == `{"type":"history","tasks":[{"task":"a/b","usual_seconds":0,"runs":1}]}`
+  expect service.ask(`{"type":"history","task":"a","clear":true}`) == `{"type":"ok"}`
+  expect service.learned().is_empty() and service.tree().state == :complete
+}
+
+test "a run isn't learned if a holder died before the task was finished or taken over" {
+  var service = Service.new(30s)
+  for task in ["finished", "retried", "handed_on"] {
+    _ = service.ask(`{"type":"report","process":{"pid":6},"task":"` + task + `"}`)
+  }
+
+  _ = service.ask(`{"type":"report","task":"stillborn","process":{"pid":99}}`)
+  _ = service.ask(`{"type":"report","task":"handed_on"}`)
+  _ = Machine.processes.swap_remove(6)
+  for task in ["retried", "stillborn"] {
+    _ = service.ask(`{"type":"report","task":"` + task + `"}`)
+  }
+
+  for task in ["finished", "retried", "handed_on", "stillborn"] {
+    _ = service.ask(`{"type":"finish","task":"` + task + `"}`)
+  }
+
+  expect service.learned() == ["handed_on 1"]
+}
+
+test "a finish counts even if the holder can't be checked, but its run isn't learned" {
+  var service = Service.new(30s)
+  _ = service.ask(`{"type":"report","task":"a","process":{"pid":6}}`)
+  Machine.process.answer_next(:ok(process(6, 200)))
+  Machine.process.answer_next(:failed(:too_many))
+  expect service.ask(`{"type":"finish","task":"a"}`) == `{"type":"ok"}`
+  expect service.tree().state == :complete and service.learned().is_empty()
 }

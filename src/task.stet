@@ -3,6 +3,7 @@
 // Every figure in a report is a running total, and merging keeps the largest. That's what makes a
 // repeated or late report harmless.
 import ./pace { Pace, Sample }
+import ./paths { PathKey }
 import ./processes { ProcessId }
 
 pub type Units = Int where 0 <= it, "can't be negative"
@@ -23,9 +24,12 @@ pub data Report {
   weight: Weight? = none,
   total: Units? = none,
   done: Units = 0,
+  key: PathKey? = none,
+  doubts_holder: Bool = false,  // The kernel was asked, and didn't say that the holder is alive.
 }
 
 pub type Task {
+  pub readonly key: PathKey? = none,  // what its history is kept under, once it has reported
   pub readonly stage: Stage = :implied,
   pub readonly planners: List<ProcessId> = [],  // Until it begins, any of these could yet run it.
   pub readonly process: ProcessId? = none,      // its holder, once it has begun
@@ -34,6 +38,7 @@ pub type Task {
   pub readonly done: Units = 0,
   pub readonly started_at: MonotonicTime? = none,
   pub readonly changed_at: MonotonicTime? = none,  // when a report last had any news
+  pub readonly was_cut_short: Bool = false,        // A holder died before the task left its hands.
   pace: Pace? = none,
   standbys: List<ProcessId> = [],  // the processes that would get the task by raising its count
   process_done: Units = 0,         // the count of its present process, which for a retry starts low
@@ -145,6 +150,14 @@ pub fn Task.merge(edit self, report: Report, now: MonotonicTime) {
   // The task changes hands just when NOTES.md says, and then goes to the report's own process.
   claim @process == if takes_over(report, old self) { report.process } else { old @process }
 
+  // Nothing makes up for a death partway, and nothing else spoils a run.
+  claim @was_cut_short
+    == (old @was_cut_short
+      or (old @stage is :started
+        and takes_over(report, old self)
+        and (old @process is none or report.doubts_holder)))
+  claim @key == (report.key else old @key)
+
   // Until a task begins, it has every process that planned it, so no plan can displace another.
   claim every other: ProcessId {
     @planners.has(other)
@@ -196,7 +209,9 @@ pub fn Task.merge(edit self, report: Report, now: MonotonicTime) {
   }
 
   (stage, planners, process, process_done) = (@stage, @planners.size, @process, @process_done)
+  @key = report.key else @key
   if @should_pass(report) {
+    if @stage is :started and @has_lost_holder(report) { @was_cut_short = true }
     @standbys = if @process is some(holder) { [holder] } else { replace(edit @planners, []) }
     @process = report.process
     @process_done = 0
@@ -229,6 +244,15 @@ pub fn Task.merge(edit self, report: Report, now: MonotonicTime) {
   if @is_catching_up and @process_done == 0 { return }
   sample = Sample { at: now, done: if @is_catching_up { @process_done } else { @done } }
   if edit @pace is some(pace) { pace.add(sample) } else { @pace = Pace.new(sample) }
+}
+
+fn Task.has_lost_holder(self, report: Report) -> Bool { @process is none or report.doubts_holder }
+
+// How long the task's run took, if this report ends it and it's one to learn from.
+pub fn Task.run_ended_by(self, report: Report, now: MonotonicTime) -> Duration? {
+  if @stage is not :started or report.stage is not :finished { return none }
+  if @was_cut_short or @has_lost_holder(report) { return none }
+  now - (try @started_at)
 }
 
 // A claim can't call `merge`, which edits its task.
