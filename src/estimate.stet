@@ -4,13 +4,14 @@ import time
 import ./pace { max_micros }
 import ./task { Weight }
 
-// An estimate is rough if some of it is guessed from weights, and not measured from counts.
+// An estimate is rough if some of it is guessed from weights, and not taken from counts or history.
 pub data Estimate { left: time.Seconds, is_rough: Bool = false }
 
 pub Estimate is Json { left as "seconds_left" }
 
 pub type Outlook =
   | planned
+  | expected(estimate: Estimate)   // It's planned, and history tells how long it will take.
   | unmeasured(elapsed: Duration)  // It's under way, but has no total or no pace.
   | measured(elapsed: Duration, estimate: Estimate)
   | finished(took: Duration)
@@ -27,6 +28,7 @@ pub data Part {
 spec fn whole_micros(part: Part) -> Int {
   match part.outlook {
     :measured(elapsed, estimate) => max((elapsed + estimate.left).micros(), 0)
+    :expected(estimate) => max(estimate.left.micros(), 0)
     :finished(took) => max(took.micros(), 0)
     :planned | :unmeasured(_) | :unknowable => 0
   }
@@ -51,7 +53,7 @@ spec fn micros_left(part: Part, parts: [Part]) -> Int? {
       guess = try guessed_micros(part.weight, parts)
       if elapsed.micros() <= guess { min(guess - elapsed.micros(), max_micros) } else { none }
     }
-    :measured(_, estimate) => estimate.left.micros()
+    :measured(_, estimate) | :expected(estimate) => estimate.left.micros()
     :finished(_) => 0
     :unknowable => none
   }
@@ -60,16 +62,20 @@ spec fn micros_left(part: Part, parts: [Part]) -> Int? {
 spec fn longest_under_way(some_parts: [Part], parts: [Part]) -> Int {
   last = some_parts.last() else return 0
   others = longest_under_way(some_parts[..some_parts.size - 1], parts)
-  if last.outlook is :planned { others } else { max(others, micros_left(last, parts) else 0) }
+  if last.outlook is :planned | :expected(_) {
+    others
+  } else {
+    max(others, micros_left(last, parts) else 0)
+  }
 }
 
 spec fn micros_to_follow(part: Part, parts: [Part]) -> Int {
-  if part.outlook is :planned { micros_left(part, parts) else 0 } else { 0 }
+  if part.outlook is :planned | :expected(_) { micros_left(part, parts) else 0 } else { 0 }
 }
 
 spec fn is_guessed(part: Part) -> Bool {
   part.outlook is :planned | :unmeasured(_)
-    or (part.outlook is :measured(_, estimate) and estimate.is_rough)
+    or (part.outlook is :measured(_, estimate) | :expected(estimate) and estimate.is_rough)
 }
 
 // Parts that are under way are taken to run side by side, and those that are planned to follow them
@@ -77,7 +83,9 @@ spec fn is_guessed(part: Part) -> Bool {
 pub fn combine(parts: [Part]) -> Estimate? {
   claim if result is some(overall) {
     every part in parts {
-      if part.outlook is :measured(_, estimate) { estimate.left <= overall.left }
+      if part.outlook is :measured(_, estimate) | :expected(estimate) {
+        estimate.left <= overall.left
+      }
     }
   }
 
@@ -111,6 +119,10 @@ pub fn combine(parts: [Part]) -> Estimate? {
       if earlier.outlook is :measured(_, estimate) { estimate.left <= under_way }
     }
 
+    invariant every earlier in parts[..at] {
+      if earlier.outlook is :expected(estimate) { estimate.left <= to_follow }
+    }
+
     invariant every earlier in parts[..at] { micros_left(earlier, parts) is not none }
     invariant under_way.micros() == longest_under_way(parts[..at], parts) and under_way >= 0s
     invariant to_follow.micros()
@@ -125,7 +137,7 @@ pub fn combine(parts: [Part]) -> Estimate? {
 
     proof part_agrees(part, parts, evidence)
     own = try part.time_left(evidence)
-    if part.outlook is :planned {
+    if part.outlook is :planned | :expected(_) {
       to_follow += own.left
     } else {
       under_way = max(under_way, own.left)
@@ -137,8 +149,28 @@ pub fn combine(parts: [Part]) -> Estimate? {
   Estimate { left: under_way + to_follow, is_rough }
 }
 
+// The longer of what a parent's usual time leaves it and what its parts give.
+pub fn for_parent(parts: [Part], by_usual_time: Duration?, has_begun: Bool) -> Estimate? {
+  var by_parts = combine(parts)
+  if by_parts is none and parts.any(part => part.outlook is not :finished(_)) {
+    if has_begun { return none }
+
+    // It still can't finish before the parts that are timed.
+    if longest_expected(parts) is some(left) { by_parts = Estimate { left, is_rough: true } }
+  }
+
+  left = by_usual_time else return by_parts
+  if by_parts is some(estimate) and estimate.left >= left { estimate } else { Estimate { left } }
+}
+
+fn longest_expected(parts: [Part]) -> Duration? {
+  parts
+    .filter_map(part => if part.outlook is :expected(estimate) { estimate.left } else { none })
+    .max()
+}
+
 spec fn can_hold_up(part: Part) -> Bool {
-  part.outlook is not :planned | :finished(_) and not part.waits_for_sibling
+  part.outlook is not :planned | :expected(_) | :finished(_) and not part.waits_for_sibling
 }
 
 // True if `part` can hold its task up, and no rival that can is known to take longer.
@@ -166,7 +198,7 @@ pub fn slowest(parts: [Part]) -> Size? {
         and micros_left(parts[best], parts) == longest.micros()
     }
 
-    if part.outlook is :planned | :finished(_) or part.waits_for_sibling { continue }
+    if part.outlook is :planned | :expected(_) | :finished(_) or part.waits_for_sibling { continue }
     own = part.time_left(evidence) else return at
     if found is none or own.left > longest {
       found = at
@@ -185,7 +217,7 @@ fn Part.time_left(self, evidence: Evidence) -> Estimate? {
       if elapsed > expected { return none }  // The guess has already proved wrong.
       Estimate { left: expected - elapsed, is_rough: true }
     }
-    :measured(_, estimate) => estimate
+    :measured(_, estimate) | :expected(estimate) => estimate
     :finished(_) => Estimate { left: 0s }
     :unknowable => none
   }
@@ -210,6 +242,7 @@ fn Evidence.of(parts: [Part]) -> Evidence {
   for part in parts {
     length = match part.outlook {
       :measured(elapsed, estimate) => elapsed + estimate.left
+      :expected(estimate) => estimate.left
       :finished(took) => took
       :planned | :unmeasured(_) | :unknowable => continue
     }

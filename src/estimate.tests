@@ -132,3 +132,71 @@ test "each steady attempt is told just what it has left, or nothing" (attempts: 
     bench.kill(at + 1)
   }
 }
+
+// job usually takes a minute, of which job/build takes 40 seconds.
+fn rerun() -> Bench {
+  var bench = Bench.new()
+  bench.learn("job", 1m)
+  bench.learn("job/build", 40s)
+  bench
+}
+
+test "a usual time runs down from the first report, and is ignored from twice that time on" {
+  var bench = rerun(), seen = List<Estimate?>()
+  bench.plan("job/build")
+  for pause in [1h, 10s, 30s, 40s - 1us, 1us] {
+    bench.wait(pause)
+    bench.report("job/build")
+    seen.push(bench.at("job/build").estimate)
+  }
+
+  expect seen.map(estimate => estimate?.left) == [40s, 30s, 0s, 0s, none]
+}
+
+test "a parent that only groups others goes by them alone" {
+  var bench = rerun()
+  bench.plan("job/build")
+  expect bench.at("job").state == :planned and bench.overall().estimate == Estimate { left: 40s }
+  bench.plan("job")
+  expect bench.overall().estimate == Estimate { left: 1m }
+}
+
+test "a sibling is guessed from a usual time, and only counts as rough where it decides" {
+  var bench = rerun()
+  bench.report("job")
+  bench.plan("job/build", weight: 4)
+  if each(false, true) { bench.report("job/build") }
+  bench.plan("job/new")
+  expect bench.overall().estimate == Estimate { left: 1m }
+  bench.plan("job/new", weight: 3)
+  expect bench.overall().estimate == Estimate { left: 40s + 30s, is_rough: true }
+}
+
+test "a part that can't be guessed takes away a parent's estimate once that has begun" {
+  var bench = rerun()
+  bench.plan("job")
+  bench.plan("job/new")
+  expect bench.at("job").estimate == Estimate { left: 1m }
+  bench.report("job")
+  expect bench.at("job").estimate is none
+}
+
+test "a planned parent isn't expected before its timed child, if another is beyond guessing" {
+  var bench = rerun()
+  bench.learn("job/long", 1h)
+  for path in ["job", "job/long"] { bench.plan(path) }
+  bench.plan("job/new", weight: Int.max_value())
+  expect bench.at("job").estimate == Estimate { left: 1h, is_rough: true }
+}
+
+test "a parent's usual time covers the gap between its steps, and ends at its finish" {
+  var bench = rerun()
+  bench.report("job")
+  bench.wait(5s)
+  bench.finish("job/build")
+  expect bench.overall().estimate == Estimate { left: 55s }
+  bench.learn("job/ship", 3s)
+  bench.plan("job/ship")
+  bench.finish("job")
+  expect bench.overall().estimate == Estimate { left: 3s }
+}

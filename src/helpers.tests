@@ -1,5 +1,6 @@
 // A board that a test can report to in one short line.
 import ./board { Board }
+import ./history { History }
 import ./paths { TaskPath }
 import ./processes { Pid, ProcessId }
 import ./summary { Conditions, Context, Summary, summarize }
@@ -7,6 +8,7 @@ import ./task { Report, Units, Weight }
 
 pub type Bench {
   board: Board = Board.new(),
+  history: History = History.new(),
   sender: Pid = 1,
   alive: Set<ProcessId> = Set(),
   now: MonotonicTime = MonotonicTime.distant_past(),
@@ -25,11 +27,16 @@ pub fn Bench.kill(edit self, pid: Pid) { _ = @alive.swap_remove(process(pid)) }
 
 pub fn Bench.send(edit self, path: Str, report: Report) {
   @alive.add(process(@sender))
-  @board.record(TaskPath.parse("", path), Report { ..report, process: process(@sender) }, @now)
+  parsed = TaskPath.parse("", path)
+  @board.record(parsed, Report { ..report, process: process(@sender), key: parsed.key() }, @now)
+}
+
+pub fn Bench.learn(edit self, path: Str, took: Duration) {
+  @history.learn(TaskPath.parse("", path), took)
 }
 
 fn Bench.conditions(self) -> Conditions {
-  Conditions { now: @now, alive: @alive, stall_after: 30s }
+  Conditions { now: @now, alive: @alive, stall_after: 30s, history: @history }
 }
 
 pub fn Bench.plan(edit self, path: Str, weight: Weight? = none) {

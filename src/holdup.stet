@@ -8,7 +8,7 @@ import ./task { Stage }
 pub type Reason =
   | abandoned
   | stalled
-  | unmeasured  // It's running, and its counts don't tell for how long.
+  | unmeasured  // It's running, and neither its counts nor its history tell for how long.
   | slowest
   | not_started
 
@@ -76,7 +76,8 @@ fn find_slowest(summary: Summary, path: Str) -> Holdup? {
   }
 
   if summary.stage is :planned | :started and summary.state is not :waiting {
-    return blame(summary, path, if summary.own_left is none { :unmeasured } else { :slowest })
+    is_timed = summary.own_left is not none or summary.heeds_usual_time
+    return blame(summary, path, if is_timed { :slowest } else { :unmeasured })
   }
 
   // Nothing in it is under way. A waiting branch that was planned itself comes after its steps.

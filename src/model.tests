@@ -3,7 +3,7 @@
 import ./processes { ProcessId }
 import ./task { Units, Weight }
 
-const longest = 1us * (1 << 60)
+pub const longest = 1us * (1 << 60)
 pub const stall_after = 30s
 
 // Some names are used twice, so that a task can be mistaken for another.
@@ -36,7 +36,9 @@ pub data History {
   holders_count: Int = 0,
   is_behind: Bool = false,  // The holder came after another, and hasn't yet reached its count.
   news: List<News> = [],
-  counts: List<Count> = [],  // those of the latest attempt
+  counts: List<Count> = [],    // those of the latest attempt
+  began_at: Duration? = none,  // its first `report`, unless a `finish` came first
+  lost_a_holder: Bool = false,
 }
 
 pub fn History.has(self, kind: Kind) -> Bool { @messages.any(message => message.kind == kind) }
@@ -45,6 +47,8 @@ pub fn History.total(self) -> Int? { @messages.filter_map(message => message.tot
 pub fn History.weight(self) -> Int? { @messages.filter_map(message => message.weight).max() }
 fn History.furthest(self) -> Int { @messages.map(message => Int(message.kind)).max() else -1 }
 fn History.is_waiting(self) -> Bool { @messages.all(message => message.kind is :plan) }
+
+fn History.is_under_way(self) -> Bool { @has(:report) and not @has(:finish) }
 
 fn History.planners(self) -> List<ProcessId> {
   Set.of(@messages.filter_map(message => message.process)).keys()
@@ -117,6 +121,7 @@ pub data Model {
   tasks: Map<Text, History> = Map(),
   alive: List<ProcessId> = [],
   now: Duration = 0s,
+  runs: Map<Text, List<Duration>> = Map(),  // all that were ever learned and not cleared
 }
 
 fn is_inside(path: Str, branch: Str) -> Bool {
@@ -232,7 +237,44 @@ pub fn Model.waits_its_turn(self, branch: Str) -> Bool {
 }
 
 pub fn Model.send(edit self, path: Str, message: Message) {
-  @tasks.get_or_insert(path, History {}).add(message, @now)
+  was_under_way = @history(path).is_under_way()
+  has_died = was_under_way and not @is_held(path)
+  edit history = @tasks.get_or_insert(path, History {})
+  if has_died { history.lost_a_holder = true }
+  if message.kind is :report and history.is_waiting() { history.began_at = @now }
+  history.add(message, @now)
+  if message.kind is :finish and was_under_way and not history.lost_a_holder {
+    @runs.get_or_insert(path, []).push(@now - (history.began_at else panic("it was under way")))
+  }
+}
+
+pub fn Model.clear(edit self, branch: Str) {
+  @runs.retain((path, _) => not is_inside(path, branch))
+}
+
+// Each path in the branch that has runs, with its usual time and the number of runs that count.
+pub fn Model.learned(self, branch: Str) -> List<(Text, Duration, Int)> {
+  @runs.keys().filter(path => is_inside(path, branch)).sorted().map(path => {
+    (path, median(@runs[path].last_items(5)), min(@runs[path].size, 5))
+  })
+}
+
+fn median(runs: [Duration]) -> Duration {
+  var rest = runs.sorted()
+  while rest.size > 2 { rest = copy rest[1..rest.size - 1] }
+  rest.max() else panic("there's a run")
+}
+
+// Only for a task that has reported and hasn't finished.
+pub fn Model.usual_time(self, path: Str) -> Duration? {
+  if (try @tasks.get(path)).has(:finish) { return none }
+  median((try @runs.get(path)).last_items(5))
+}
+
+pub fn Model.left_by_usual_time(self, path: Str) -> Duration? {
+  usual = try @usual_time(path)
+  began_at = @tasks[path].began_at else return usual
+  if @now >= began_at + usual * 2 { none } else { max(began_at + usual - @now, 0s) }
 }
 
 // The process that a status names for the task.

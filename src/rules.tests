@@ -5,11 +5,12 @@ import random
 import unix { FakeMachine, FakeProcess, ProcessInfo }
 import zone { Zone }
 import ./display
+import ./estimate { Estimate }
 import ./holdup { Holdup }
-import ./model { History, Kind, Message, Model, Place, below, stall_after }
+import ./model { History, Kind, Message, Model, Place, below, longest, stall_after }
 import ./peers { Sender }
 import ./processes { ProcessId }
-import ./protocol { Branch, Query, Reply, Request, Status, Update }
+import ./protocol { Branch, HistoryQuery, Query, Reply, Request, Status, Update, UsualTime }
 import ./service { Service }
 import ./summary { Summary, whole }
 import ./task { Units, Weight }
@@ -50,6 +51,7 @@ type Step =
   | kill(Worker)
   | restart(Worker)  // A new process gets its ID.
   | forget(Place)
+  | clear_history(Place)
 
 // FakeClock ticks by itself in a long history, even if it's frozen. This only moves when it's told
 // to.
@@ -130,13 +132,17 @@ fn Trial.take_step(edit self, step: Step) {
       is_allowed = @model.forget(place.path)
       expect if is_allowed { reply is :ok } else { reply is :refused(_) }
     }
+    :clear_history(place) => {
+      expect @ask(:history(HistoryQuery { task: place.path, clear: true })) is :ok
+      @model.clear(place.path)
+    }
   }
 }
 
 fn longest_estimate(summary: Summary) -> Duration {
-  var longest = summary.estimate?.left else 0s
-  for child in summary.children { longest = max(longest, longest_estimate(child)) }
-  longest
+  var found = summary.estimate?.left else 0s
+  for child in summary.children { found = max(found, longest_estimate(child)) }
+  found
 }
 
 fn levels(summary: Summary) -> Int { 1 + (summary.children.map(levels).max() else 0) }
@@ -153,21 +159,35 @@ fn has_stall(summary: Summary) -> Bool {
 }
 
 // estimate.tests has the estimates that are guessed from weights.
-fn check_estimate(summary: Summary, history: History, now: Duration) {
+fn check_estimate(summary: Summary, path: Str, model: Model) {
+  history = model.history(path)
   open = summary.children.filter(child => child.state is not :complete)
-  var parts = open.map(child => child.estimate?.left.float_seconds())
-  if history.has_units() and not history.has(:finish) { parts.push(history.seconds_left(now)) }
-  measured = parts.filter_map(seconds => seconds)
-  if measured.size == parts.size and measured.max() is some(slowest) {
+  var parts = open.map(child => (child.state is :planned, child.estimate?.left.float_seconds()))
+  if history.has_units() and not history.has(:finish) {
+    parts.push((not history.has(:report), history.seconds_left(model.now)))
+  }
+
+  timed = parts.filter(part => part.1 is not none)
+  usual = model.left_by_usual_time(path)
+  by_usual = usual.map(left => Estimate { left })
+  if timed.size == parts.size and timed.size > 0 {
+    side_by_side = timed.filter(part => not part.0).filter_map(part => part.1).max() else 0.0
+    in_turn = timed.filter(part => part.0).filter_map(part => part.1).sum()
+    var seconds = min(side_by_side + in_turn, longest.float_seconds())
+    if summary.children.size > 0 and usual is some(left) {
+      seconds = max(seconds, left.float_seconds())
+    }
+
     // The program counts whole microseconds, and the model's floats have about 15 digits.
     expect summary.estimate is some(estimate)
-      and (estimate.left.float_seconds() - slowest).abs() <= 1e-6 + slowest * 1e-14
-  } else if measured.is_empty()
-      and open.size == summary.children.size
-      and not history.has(:finish) {
-    expect summary.estimate is none
-  } else {
-    expect summary.estimate?.is_rough != false
+      and (estimate.left.float_seconds() - seconds).abs() <= 1e-6 + seconds * 1e-14
+      and (not estimate.is_rough or open.any(child => child.estimate?.is_rough == true))
+  } else if parts.is_empty() or summary.children.is_empty() {
+    expect summary.estimate == by_usual
+  } else if timed.is_empty() and open.size == summary.children.size and not history.has(:finish) {
+    expect summary.estimate == if summary.state is :planned { by_usual } else { none }
+  } else if summary.estimate is some(estimate) {
+    expect estimate == by_usual or (estimate.is_rough and estimate.left >= (usual else 0s))
   }
 }
 
@@ -195,7 +215,7 @@ fn check(summary: Summary, path: Str, model: Model) {
   expect (summary.state is :waiting) == model.waits_its_turn(path)
   if abandoned.is_empty() and not is_complete {
     expect (summary.state is :planned) == (model.age(path) is none)
-    check_estimate(summary, history, model.now)
+    check_estimate(summary, path, model)
   }
 
   expect Set.of(summary.children.map(child => child.name)) == model.children(path)
@@ -214,7 +234,15 @@ fn check_printed(status: Status) {
     == (status.tree.estimate is not none and has_stall(status.tree))
 }
 
+fn Trial.check_history(edit self, path: Str) {
+  reply = @ask(:history(HistoryQuery { task: if path.is_empty() { none } else { path } }))
+  learned = @model.learned(path)
+    .map(((task, usual_seconds, runs)) => UsualTime { task, usual_seconds, runs })
+  expect reply is :history(listing) and listing.tasks == learned
+}
+
 fn Trial.check_status(edit self, path: Str) {
+  @check_history(path)
   reply = @ask(:status(Query { task: if path.is_empty() { none } else { path } }))
   expect (reply is :status(_)) == (path.is_empty() or @model.inside(path).size > 0)
   :status(status) = reply else return
@@ -247,7 +275,8 @@ fn Trial.check_status(edit self, path: Str) {
 
     if found.reason is :slowest | :unmeasured {
       expect (found.reason is :slowest)
-        == (@model.history(found.task).seconds_left(@model.now) is not none)
+        == (@model.history(found.task).seconds_left(@model.now) is not none
+          or @model.left_by_usual_time(found.task) is not none)
     }
 
     // Only a task that's waiting to start can be blamed for a silence that isn't its own.
@@ -311,6 +340,29 @@ test "the rules hold after a job has gone quiet" (steps: List<Step>, seed: u32) 
   }
 
   run(job + [:wait(6)] + steps.first_items(5))
+}
+
+fn plain(place: Place, kind: Kind, worker: Worker) -> Step {
+  :send(Sent { place, kind, worker, weight: none, total: none, done: none })
+}
+
+// Few histories run a task twice, so this one begins with earlier runs, and the start of another.
+test "the rules hold when a job is run again" (steps: List<Step>, seed: u32) {
+  set_time_limit(120s)
+  var rng = random.new(seed), job = List<Step>()
+  for _ in 0..rng.below(10) {
+    place = Place.all[rng.below(Place.all.size)]
+    job.append([plain(place, :report, 101), :wait(1 + rng.below(9)), plain(place, :finish, 101)])
+    job.push(:forget(place))
+  }
+
+  kinds: List<Kind?> = [none, none, :plan, :plan, :finish, :report, :report]
+  for place in Place.all {
+    job.push(plain(place, kinds[rng.below(kinds.size)] else continue, 101 + rng.below(4)))
+  }
+
+  for step in steps.first_items(6) { job.append([:wait(1 + rng.below(6)), step]) }
+  run(job)
 }
 
 test "the rules hold at the limits of each figure" {

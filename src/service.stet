@@ -201,6 +201,7 @@ fn Service.summarize_branch(self, names: [Text]) -> Summary {
       identical(node_at(@board.root, names), some(node))
         and shows(result, node, Context.root.below(@board.root, names, used), used)
         and used.stall_after == @stall_after
+        and identical(used.history, @history)
         and Clock.monotonic returned used.now
         and last living_processes(checked) returned alive
         and identical(alive, used.alive)
@@ -234,7 +235,12 @@ fn Service.summarize_branch(self, names: [Text]) -> Summary {
 }
 
 fn Service.conditions(self, node: Node) -> Conditions {
-  Conditions { now: Clock.monotonic(), alive: living_processes(node), stall_after: @stall_after }
+  Conditions {
+    now: Clock.monotonic(),
+    alive: living_processes(node),
+    stall_after: @stall_after,
+    history: @history,
+  }
 }
 
 spec fn is_known_dead(sighting: Sighting) -> Bool {

@@ -4,9 +4,11 @@ part proofs/summary
 import json { Json }
 import time
 import ./board { Node, node_at }
-import ./estimate { Estimate, Outlook, Part, combine, slowest }
+import ./estimate { Estimate, Outlook, Part, combine, for_parent, slowest }
+import ./history { History }
 import ./processes { Pid, ProcessId }
 import ./task { Stage, Task, Units, Weight }
+import ./usual { Usual }
 
 pub const whole = 1_000_000
 
@@ -31,7 +33,12 @@ pub type Context =
   | in_line  // It's waiting its turn.
 
 // What a summary needs to know besides the reports.
-pub data Conditions { now: MonotonicTime, alive: Set<ProcessId>, stall_after: Duration }
+pub data Conditions {
+  now: MonotonicTime,
+  alive: Set<ProcessId>,
+  stall_after: Duration,
+  history: read History,
+}
 
 // How a task stands, together with everything below it.
 pub type Summary {
@@ -50,6 +57,7 @@ pub type Summary {
   // none if no child can hold it up, or its own units are slower
   pub readonly slowest_child: Text?,
   pub readonly children: List<Summary>,
+  pub readonly heeds_usual_time: Bool = false,  // It has a usual time that isn't ignored.
 }
   // A parent is never complete while a child isn't, and only what's complete is at 100%.
   claim if @state is :complete {
@@ -61,10 +69,9 @@ pub type Summary {
   claim if @state is :abandoned { @stage is :planned | :started }
   claim if @state is :planned { @since_start is none }
   claim if @since_start is not none or @stage is not :implied { @since_change is not none }
-  // Only work that has begun and can finish has a finishing time, and it's never before a child's.
-  claim if @state is :planned | :abandoned | :blocked | :complete {
-    @estimate is none and @own_left is none
-  }
+  // Only work that can finish has a finishing time, and it's never before a child's.
+  claim if @state is :abandoned | :blocked | :complete { @estimate is none }
+  claim if @state is :planned | :abandoned | :blocked | :complete { @own_left is none }
   claim if @estimate is some(own) {
     every child in @children {
       if child.estimate is some(below) { below.left <= own.left }
@@ -75,6 +82,7 @@ pub Summary is Json {
   since_start as "seconds_since_start"
   since_change as "seconds_since_change"
   own_left as "own_seconds_left"
+  skip heeds_usual_time
 }
 
 // True if every task in the branch has reported that it's finished. An implied one only groups its
@@ -275,13 +283,20 @@ pub fn summarize(name: Str, node: Node, context: Context, conditions: Conditions
   claim has_figures_of(result, node.task)
   claim shows(result, node, context, conditions)
 
-  // Work that has begun gets whatever estimate its parts give. With no children, that's its pace's.
-  claim if result.state is :running | :waiting | :stalled {
-    result.estimate == combine(parts_of(node.task, result.children, conditions.now))
+  // A parent that can finish gets whatever estimate its parts and its usual time give.
+  spec usual_left = Usual.of(node.task, conditions.history, conditions.now)?.time_left()
+  claim if result.state is :planned | :running | :waiting | :stalled and result.children.size > 0 {
+    result.estimate == for_parent(
+      parts_of(node.task, result.children, conditions.now),
+      usual_left,
+      result.state is not :planned,
+    )
   }
 
-  claim if result.state is :running | :stalled and result.children.is_empty() {
-    result.estimate?.left == node.task.time_left(conditions.now)
+  // Any other task goes by its pace, or else by its usual time, and neither is rough.
+  claim if result.state is :planned | :running | :stalled and result.children.is_empty() {
+    result.estimate?.left == (node.task.time_left(conditions.now) else usual_left)
+      and result.estimate?.is_rough != true
   }
 
   inside = context.inside(node, conditions)
@@ -305,11 +320,10 @@ pub fn summarize(name: Str, node: Node, context: Context, conditions: Conditions
 
   since_change = time_since_news(task, children, now)
   state = state_of(task, children, since_change, context, conditions)
-  parts: List<Part> = if state is :running | :waiting | :stalled {
-    parts_of(task, children, now)
-  } else {
-    []
-  }
+  will_finish = state is :planned | :running | :waiting | :stalled
+  parts: List<Part> = if will_finish { parts_of(task, children, now) } else { [] }
+  usual = Usual.of(task, conditions.history, now)
+  by_usual_time = if will_finish { usual?.time_left() } else { none }
 
   Summary {
     name,
@@ -327,9 +341,14 @@ pub fn summarize(name: Str, node: Node, context: Context, conditions: Conditions
     } else {
       none
     },
-    estimate: combine(parts),
+    estimate: if children.is_empty() {
+      combine(parts) else by_usual_time.map(left => Estimate { left })
+    } else {
+      for_parent(parts, by_usual_time, has_begun: state is not :planned)
+    },
     slowest_child: if slowest(parts) is some(at) { children.get(at)?.name } else { none },
     children,
+    heeds_usual_time: by_usual_time is not none,
   }
 }
 
@@ -458,7 +477,7 @@ fn parts_of(task: Task, children: [Summary], now: MonotonicTime) -> List<Part> {
 
   claim every at, child in children {
     if child.estimate is some(estimate) {
-      result[at].outlook is :measured(_, same) and same == estimate
+      result[at].outlook is :measured(_, same) | :expected(same) and same == estimate
     }
   }
 
@@ -483,7 +502,7 @@ fn own_outlook(task: Task, now: MonotonicTime) -> Outlook {
     :measured(_, own) =>
       task.stage is :started and task.time_left(now) == own.left and not own.is_rough
     :finished(_) => task.stage is :finished
-    :unknowable => false
+    :expected(_) | :unknowable => false
   }
 
   (some(started_at), some(changed_at)) = (task.started_at, task.changed_at) else return :planned
@@ -494,9 +513,13 @@ fn own_outlook(task: Task, now: MonotonicTime) -> Outlook {
 
 spec fn is_outlook_of(outlook: Outlook, summary: Summary) -> Bool {
   lacks_estimate = summary.estimate is none and summary.state is not :planned | :complete
-  is_idle_inside = every child in summary.children { child.state is :planned | :complete }
+  is_idle_inside = every child in summary.children {
+    child.state is :planned | :complete and child.estimate is none
+  }
+
   match outlook {
-    :planned => summary.state is :planned
+    :planned => summary.state is :planned and summary.estimate is none
+    :expected(estimate) => summary.state is :planned and summary.estimate == estimate
     :unmeasured(elapsed) => lacks_estimate and is_idle_inside and summary.since_start == elapsed
     :measured(elapsed, estimate) => summary.estimate == estimate and summary.since_start == elapsed
     :finished(took) => summary.state is :complete
@@ -509,13 +532,19 @@ spec fn is_outlook_of(outlook: Outlook, summary: Summary) -> Bool {
 fn Summary.outlook(self) -> Outlook {
   claim is_outlook_of(result, self)
 
-  if @state is :planned { return :planned }
+  if @state is :planned {
+    return if @estimate is some(estimate) { :expected(estimate) } else { :planned }
+  }
+
   (some(elapsed), some(since_change)) =
     (@since_start, @since_change) else panic("work that has begun has its times")
   if @estimate is some(estimate) { return :measured(elapsed, estimate) }
   if @state is :complete { return :finished(elapsed - since_change) }
 
-  // A guess from this task's weight could undercut what's known about the work going on inside it.
-  if @children.any(child => child.state is not :planned | :complete) { return :unknowable }
+  // A guess from this task's weight could undercut what's known about the work inside it.
+  if @children.any(child => child.state is not :planned | :complete or child.estimate is not none) {
+    return :unknowable
+  }
+
   :unmeasured(elapsed)
 }

@@ -46,6 +46,7 @@ pub type Task {
 }
   // A task that has reported has the time of its last news, and one that has begun has its start.
   claim (@changed_at is none) == (@stage is :implied)
+  claim if @stage is :implied { @key is none }
   claim (@started_at is none) == (@stage is :implied | :planned)
   claim if @stage is :implied | :planned { @pace is none and not @is_catching_up }
   claim if @stage is :started { (@pace is none) == (@is_catching_up and @process_done == 0) }
