@@ -82,7 +82,7 @@ fn add_rows(edit rows: List<List<Text>>, summary: Summary, depth: Int) {
     bar(summary.millionths),
     percent(summary.millionths),
     units(summary),
-    remark(summary),
+    remark(summary) + usual_note(summary),
   ])
   for child in summary.children { add_rows(edit rows, child, depth + 1) }
 }
@@ -113,6 +113,11 @@ fn remark(summary: Summary) -> Text {
     :blocked => "blocked"
     :complete => "complete"
   }
+}
+
+fn usual_note(summary: Summary) -> Text {
+  usual = summary.usual else return ""
+  " ({if summary.overdue is some(true) { "overdue, " } else { "" }}{usually(usual)})"
 }
 
 fn time_left(estimate: Estimate) -> Text {

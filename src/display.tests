@@ -98,3 +98,18 @@ test "a usual time is given to the nearest second" {
     time => copy usually(time).trim_prefix("usually ")
   ) == ["0s", "12s", "12s", "1m 0s", "1h 0m 0s", "25h 1m 1s"]
 }
+
+test "a row ends with its usual time, until its task has finished" {
+  var bench = Bench.new()
+  for path in ["a", "a/b", "a/c", "a/d"] { bench.learn(path, 12s) }
+  for path in ["a/b", "a/c"] { bench.report(path) }
+  bench.plan("a/d")
+  bench.wait(12s)
+  bench.finish("a/c")
+  expect bench.remarks()
+    == ["about 12s left", "about 0s left (usually 12s)", "complete", "planned (usually 12s)"]
+  bench.wait(1us)
+  expect bench.remarks()[1] == "about 0s left (overdue, usually 12s)"
+  bench.wait(1m)
+  expect bench.remarks()[1] == "STALLED for 1m 12s (overdue, usually 12s)"
+}

@@ -358,3 +358,94 @@ test "clients that finish the same tasks at once teach each run once" with scena
     expect learned().map(((task, _, runs)) => (task, runs)) == [("t0", 1), ("t1", 1)]
   })
 }
+
+const job_start = "forget job; report job; plan job/build; plan job/ship; report job/build"
+const job_end = "finish job/build; report job/ship; 2s; finish job/ship; finish job"
+
+fn run_job() { play("{job_start}; 4s; {job_end}") }
+
+// Each task's time left. None of them may be rough.
+fn times_left(paths: [Str]) -> List<Duration?> {
+  estimates = paths.map(path => tree(path).estimate)
+  expect estimates.all(estimate => estimate?.is_rough != true)
+  estimates.map(estimate => estimate.map(known => tenths(known.left)))
+}
+
+fn row(task: Str) -> Text { run_command("status {task}").stdout.lines()[3] }
+
+test "a second run has estimates from the start, and its quiet steps don't stall" with scenarios {
+  with_impatient_daemon(() => {
+    play("{job_start}; 3s")
+    expect states(["job/build"]) == "stalled"
+    expect not run_command("status --json").stdout.contains("usual")
+    play("1s; {job_end}; {job_start}; 1s")
+    expect tree("job").millionths == 0 and states(["job/ship"]) == "planned"
+    expect times_left(["job", "job/build", "job/ship"]) == [5s, 3s, 2s]
+    expect row("job/build").ends_with(" (usually 4s)")
+    printed = run_command("status --json job/build").stdout
+    expect printed.contains(`"usual_seconds":4`) and not printed.contains("overdue")
+
+    play("2s")
+    expect states(["job", "job/build", "job/ship"]) == "running running planned"
+    expect headlines("").contains("Held up by job/build: it will finish last")
+  })
+}
+
+test "a parent's usual time covers steps that weren't planned" with scenarios {
+  with_impatient_daemon(() => {
+    run_job()
+    play("forget job; report job; report job/build; 1s")
+    expect tree("job").children.size == 1 and times_left(["job", "job/build"]) == [5s, 3s]
+  })
+}
+
+test "a step that hangs is overdue, and then stalled" with scenarios {
+  with_impatient_daemon(() => {
+    run_job()
+    play("{job_start}; 5s")
+    expect states(["job/build"]) == "running" and times_left(["job", "job/build"]) == [2s, 0s]
+    expect row("job/build").ends_with(" (overdue, usually 4s)")
+    expect run_command("status --json job/build").stdout.contains(`"overdue":true`)
+
+    play("4s")
+    expect states(["job", "job/build"]) == "stalled stalled"
+    expect times_left(["job", "job/build"]) == [none, none]
+    expect headlines("").contains("Held up by job/build: stalled")
+  })
+}
+
+test "a run that's killed has no estimate, and isn't learned" with scenarios {
+  with_impatient_daemon(() => {
+    run_job()
+    play("{job_start}; 1s")
+    _ = Machine.processes.swap_remove(77)
+    expect states(["job", "job/build", "job/ship"]) == "abandoned abandoned abandoned"
+    expect times_left(["", "job", "job/build", "job/ship"]) == [none, none, none, none]
+
+    Machine.processes[78] = ProcessInfo { ..script, start_time: 2 }
+    run_ok("finish job/build --pid 78")
+    expect learned("job/build") == [("job/build", 4s, 1)]
+  })
+}
+
+test "a task that counts goes by its pace once it has one, and still stalls" with scenarios {
+  with_impatient_daemon(() => {
+    play("report copy; 4s; finish copy; forget copy; report copy --total 10")
+    expect times_left(["copy"]) == [4s]
+    for done in 1..=5 { play("0.3s; report copy --done {done}") }
+    expect times_left(["copy"]) == [1.5s]
+    play("1.5s")
+    expect states(["copy"]) == "stalled"
+  })
+}
+
+test "clearing takes a usual time from a running task at once, and its run is still learned"
+    with scenarios {
+  with_impatient_daemon(() => {
+    run_job()
+    play("{job_start}; 3s; history job/build --clear")
+    expect states(["job/build"]) == "stalled" and tree("job/build").usual is none
+    play("finish job/build")
+    expect learned("job/build") == [("job/build", 3s, 1)]
+  })
+}

@@ -224,7 +224,20 @@ fn Model.is_between_steps(self, branch: Str) -> Bool {
   branch.has('/') and @is_partway(branch) and not @is_under_way(branch)
 }
 
+fn Model.is_expected_to_be_quiet(self, path: Str) -> Bool {
+  @tasks[path].is_under_way()
+    and @left_by_usual_time(path) is not none
+    and @inside(path) == [path]
+    and not @tasks[path].has_units()
+}
+
+pub fn Model.is_overdue(self, path: Str) -> Bool {
+  (@usual_time(path), @history(path).began_at) is (some(usual), some(start))
+    and @now > start + usual
+}
+
 pub fn Model.is_stalled(self, branch: Str) -> Bool {
+  if @inside(branch).any(path => @is_expected_to_be_quiet(path)) { return false }
   if @is_between_steps(branch) {
     return @is_stalled(parent_of(branch)) and not @has_sibling_under_way(branch)
   }

@@ -212,6 +212,8 @@ fn check(summary: Summary, path: Str, model: Model) {
 
   expect summary.since_change == model.silence(path) and summary.since_start == model.age(path)
   expect (summary.state is :stalled) == model.is_stalled(path)
+  expect summary.usual == model.usual_time(path)
+  expect summary.overdue == if model.is_overdue(path) { true } else { none }
   expect (summary.state is :waiting) == model.waits_its_turn(path)
   if abandoned.is_empty() and not is_complete {
     expect (summary.state is :planned) == (model.age(path) is none)

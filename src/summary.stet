@@ -19,7 +19,7 @@ pub type State =
   | planned
   | running
   | waiting    // It's between two of its steps, and its job hasn't hung there.
-  | stalled    // There has been no news from anywhere in it for too long.
+  | stalled    // There has been no news from anywhere in it for too long, and no quiet is expected.
   | abandoned  // Its process died before it finished.
   | blocked    // Something below it is abandoned.
   | complete
@@ -54,10 +54,13 @@ pub type Summary {
   pub readonly since_change: time.Seconds?,  // since there was news from anywhere in it
   pub readonly own_left: time.Seconds?,      // what its own units have left, if it has a pace
   pub readonly estimate: Estimate?,
+  pub readonly usual: time.Seconds?,  // its usual time, until it has finished
+  pub readonly overdue: Bool?,  // It's none in place of false, which leaves it out of the JSON.
   // none if no child can hold it up, or its own units are slower
   pub readonly slowest_child: Text?,
   pub readonly children: List<Summary>,
   pub readonly heeds_usual_time: Bool = false,  // It has a usual time that isn't ignored.
+  expects_quiet: Bool = false,                  // Something in it is expected to be quiet.
 }
   // A parent is never complete while a child isn't, and only what's complete is at 100%.
   claim if @state is :complete {
@@ -82,7 +85,9 @@ pub Summary is Json {
   since_start as "seconds_since_start"
   since_change as "seconds_since_change"
   own_left as "own_seconds_left"
+  usual as "usual_seconds"
   skip heeds_usual_time
+  skip expects_quiet
 }
 
 // True if every task in the branch has reported that it's finished. An implied one only groups its
@@ -127,6 +132,25 @@ spec fn has_news_within(node: Node, now: MonotonicTime, span: Duration) -> Bool 
     or any _, child in node.children { has_news_within(child, now, span) }
 }
 
+// True if the task is under way with nothing to count, and hasn't yet had twice its usual time.
+spec fn is_quiet_step(node: Node, conditions: Conditions) -> Bool {
+  task = node.task
+  task.stage is :started
+    and node.children.size == 0
+    and task.total is none
+    and task.done == 0
+    and (task.key, task.started_at) is (some(key), some(start))
+    and conditions.history.usual_time(key) is some(usual)
+    and (conditions.now - start).micros() < 2 * usual.micros()
+}
+
+spec fn has_quiet_step(node: Node, conditions: Conditions) -> Bool {
+  claim if result { has_any_under_way(node) }
+
+  is_quiet_step(node, conditions)
+    or any _, child in node.children { has_quiet_step(child, conditions) }
+}
+
 spec fn is_within(age: Duration?, span: Duration) -> Bool { age is some(known) and known < span }
 
 // The weighted mean of the children's progress, and of any units of the task's own.
@@ -149,6 +173,7 @@ spec fn true_state(node: Node, context: Context, conditions: Conditions) -> Stat
   if is_all_finished(node) { return :complete }
   if not has_any_begun(node) { return :planned }
   if context is :in_line and is_between_steps(node, conditions.alive) { return :waiting }
+  if has_quiet_step(node, conditions) { return :running }
   if has_news_within(node, conditions.now, conditions.stall_after) { :running } else { :stalled }
 }
 
@@ -279,6 +304,7 @@ pub fn summarize(name: Str, node: Node, context: Context, conditions: Conditions
   }
 
   claim (result.since_start is not none) == has_any_begun(node)
+  claim result.expects_quiet == has_quiet_step(node, conditions)
   claim result.state == true_state(node, context, conditions)
   claim has_figures_of(result, node.task)
   claim shows(result, node, context, conditions)
@@ -319,10 +345,16 @@ pub fn summarize(name: Str, node: Node, context: Context, conditions: Conditions
   }
 
   since_change = time_since_news(task, children, now)
-  state = state_of(task, children, since_change, context, conditions)
+  usual = Usual.of(task, conditions.history, now)
+  expects_quiet = if children.is_empty() {
+    task.stage is :started and not task.has_units() and usual?.time_left() is not none
+  } else {
+    children.any(child => child.expects_quiet)
+  }
+
+  state = state_of(task, children, since_change, expects_quiet, context, conditions)
   will_finish = state is :planned | :running | :waiting | :stalled
   parts: List<Part> = if will_finish { parts_of(task, children, now) } else { [] }
-  usual = Usual.of(task, conditions.history, now)
   by_usual_time = if will_finish { usual?.time_left() } else { none }
 
   Summary {
@@ -346,9 +378,12 @@ pub fn summarize(name: Str, node: Node, context: Context, conditions: Conditions
     } else {
       for_parent(parts, by_usual_time, has_begun: state is not :planned)
     },
+    usual: usual?.time,
+    overdue: if usual?.is_overdue() is some(true) { true } else { none },
     slowest_child: if slowest(parts) is some(at) { children.get(at)?.name } else { none },
     children,
     heeds_usual_time: by_usual_time is not none,
+    expects_quiet,
   }
 }
 
@@ -401,6 +436,7 @@ fn state_of(
   task: Task,
   children: [Summary],
   since_change: Duration?,
+  expects_quiet: Bool,
   context: Context,
   conditions: Conditions,
 ) -> State {
@@ -414,6 +450,7 @@ fn state_of(
   if not has_begun { return :planned }
   is_at_work = task.stage is :started or is_any_at_work(children)
   if context is :in_line and not is_at_work { return :waiting }
+  if expects_quiet { return :running }
   if since_change is some(quiet) and quiet >= conditions.stall_after { :stalled } else { :running }
 }
 

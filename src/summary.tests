@@ -164,3 +164,28 @@ test "a top-level branch never waits for another" {
   bench.report("other")
   expect bench.at(each("ci", "ci/env")).state == :stalled
 }
+
+test "a quiet step keeps itself and all above it from stalling, until twice its usual time" {
+  var bench = Bench.new()
+  bench.learn("ci/build/link", 1m)
+  for path in ["ci/build/link", "ci/lint"] { bench.report(path) }
+  paths = ["ci", "ci/build", "ci/build/link", "ci/lint"]
+  bench.wait(2m - 1us)
+  expect paths.map(path => bench.at(path).state) == [:running, :running, :running, :stalled]
+  bench.wait(1us)
+  expect paths.all(path => bench.at(path).state == :stalled)
+}
+
+test "a task with a child, a total or a count isn't expected to be quiet" {
+  var bench = Bench.new()
+  bench.learn("a", 1h)
+  bench.report("a")
+  match each(0..3) {
+    0 => bench.plan("a/b")
+    1 => bench.report("a", total: 0)
+    else => bench.report("a", 1)
+  }
+
+  bench.wait(30s)
+  expect bench.at("a").state == :stalled
+}

@@ -16,6 +16,8 @@ pub fn Usual.of(task: Task, history: History, now: MonotonicTime) -> Usual? {
   }
 }
 
+pub fn Usual.is_overdue(self) -> Bool { @elapsed is some(elapsed) and elapsed > @time }
+
 // Returns none from twice the usual time on, when this run is plainly not a usual one.
 pub fn Usual.time_left(self) -> Duration? {
   elapsed = @elapsed else return @time
