@@ -5,15 +5,13 @@ import net
 import sockets
 import streams
 import tasks
+import ./journal { Journal }
 import ./peers
 import ./protocol { Refusal, Reply, max_request_bytes }
-import ./service { Service }
-
-// Only one request is answered at a time, so each sees the board whole.
-shared port Requests = Service { answer }
+import ./service { Requests, Service }
 
 // Serves until a signal asks it to stop.
-pub fn serve(folder: Path, stall_after: Duration) {
+pub fn serve(folder: Path, history_folder: Path?, stall_after: Duration) {
   io.make_private_folders(folder)
 
   // The system releases the lock however this process ends, so it's never left stale.
@@ -22,11 +20,22 @@ pub fn serve(folder: Path, stall_after: Duration) {
   }
 
   listener = net.listen_at("{folder}/socket")
-  with Requests = Service.new(stall_after) {
-    _ = sockets.until_signal([:int, :term], 5s, () => {
-      tasks.workers(tasks.unlimited, next: () => listener.next_client(), work: serve_client)
-    })
-  }
+  _ = sockets.until_signal([:int, :term], 5s, () => {
+    var journal = Journal.new(history_folder)
+
+    // A history that was only half read would be saved in place of the whole.
+    history = tasks.uncanceled(forever, () => journal.load())
+    with Requests = Service.new(stall_after, history) {
+      tasks.cancel_when(
+        () => journal.keep_saving(),
+        () => {
+          tasks.workers(tasks.unlimited, next: () => listener.next_client(), work: serve_client)
+        },
+      )
+
+      journal.finish()
+    }
+  })
 }
 
 spec fn has_lost_reply() -> Bool {

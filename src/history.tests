@@ -41,3 +41,26 @@ test "a full history drops the path that finished longest ago, however often it'
   history.learn(path("d"), 1s)
   expect history.paths() == ["a", "c", "d"]
 }
+
+type Name = a | b | c | d
+type Event = run(Name, Name?, u32) | clear(Name)
+
+test "a history is rebuilt exactly from its changes, or from its paths" (events: List<Event>) {
+  var history = History.new(room: 4), replayed = History.new(room: 4)
+  for event in events {
+    match event {
+      :run(top, none, took) => history.learn(path(top.name), 1us * took)
+      :run(top, some(name), took) => history.learn(path("{top.name}/{name.name}"), 1us * took)
+      :clear(top) => history.clear(path(top.name))
+    }
+
+    for change in history.take_changes() {
+      replayed.apply(json.decode<Change>(json.encode(change)))
+    }
+  }
+
+  in_order = history.remove_oldest(4)
+  expect history.size() == 0 and replayed.remove_oldest(9) == in_order
+  for change in in_order { history.apply(change) }
+  expect history.remove_oldest(4) == in_order
+}

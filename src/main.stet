@@ -65,6 +65,11 @@ fn board_folder() -> Path {
     else fail settings.invalid("BOARD_DIR", "it isn't set, and nor is HOME")
 }
 
+// This is never the runtime folder, which doesn't outlast a login.
+fn history_folder() -> Path? {
+  settings.path("BOARD_DIR") else settings.path("HOME/.local/state/progress-board")
+}
+
 // If this command can't tell what ran it, that's left to the daemon.
 fn own_script() -> Reporter {
   family = processes.own_family() catch _ { none }
@@ -81,7 +86,10 @@ fn complain(exit_code: u8, message: Str) -> u8 {
 }
 
 fn run_daemon(folder: Path, options: Serve) -> u8 {
-  daemon.serve(folder, options.stall_after) catch e { return complain(exit_refused, "{e}") }
+  daemon.serve(folder, history_folder(), options.stall_after) catch e {
+    return complain(exit_refused, "{e}")
+  }
+
   0
 }
 

@@ -5,7 +5,9 @@ import sockets { Credentials }
 import streams
 import tasks
 import unix { FakeMachine, ProcessInfo }
-import server/scenarios { CommandResult, HostProcess, run_command, start_command }
+import server/scenarios {
+  CommandResult, HostProcess, main_host, read_file, run_command, start_command, write_file,
+}
 import ./protocol { Query, Reply, Request }
 import ./summary { Summary }
 
@@ -447,5 +449,99 @@ test "clearing takes a usual time from a running task at once, and its run is st
     expect states(["job/build"]) == "stalled" and tree("job/build").usual is none
     play("finish job/build")
     expect learned("job/build") == [("job/build", 3s, 1)]
+  })
+}
+
+// Stops the daemon cleanly, and starts another.
+fn restart(daemon: HostProcess) -> HostProcess {
+  daemon.signal(:term)
+  expect daemon.wait_for_exit(1s) == 0
+  start_impatient_daemon()
+}
+
+test "history outlasts a kill and a clean stop, and junk only loses it" with scenarios {
+  with_machine(() => {
+    var daemon = start_impatient_daemon()
+    run_job()
+    play("report jobs; 1s; finish jobs; 2s")
+    daemon.signal(:kill)
+    daemon = start_impatient_daemon()
+    expect run_command("status").stdout == "No tasks.\n"
+    expect learned() == [("job", 6s, 1), ("job/build", 4s, 1), ("job/ship", 2s, 1), ("jobs", 1s, 1)]
+
+    run_ok("history job --clear")
+    daemon = restart(daemon)
+    expect learned() == [("jobs", 1s, 1)] and daemon.stderr() == ""
+
+    daemon.signal(:int)
+    expect daemon.wait_for_exit(1s) == 0
+    write_file("run/history", each("junk", "junk\n", "", "\0".repeat(100_000)))
+    daemon = start_impatient_daemon()
+    expect daemon.stderr().contains("history") and run_command("history").stdout == "No history.\n"
+    play("report jobs; 3s; finish jobs")
+    daemon = restart(daemon)
+    expect learned() == [("jobs", 3s, 1)] and daemon.stderr() == ""
+  })
+}
+
+test "damage to one line of the history loses only that line" with scenarios {
+  with_machine(() => {
+    var daemon = start_impatient_daemon()
+    play("report a; report b; 1s; finish a; finish b; 1s")
+    daemon.signal(:kill)
+    saved = read_file("run/history") else panic("nothing was saved")
+    write_file("run/history", each(saved.replace(`"b"`, `"c"`), copy saved[..saved.size - 9]))
+    daemon = start_impatient_daemon()
+    expect daemon.stderr().contains("damaged") and learned() == [("a", 1s, 1)]
+    play("report d; 1s; finish d")
+    daemon = restart(daemon)
+    expect daemon.stderr() == "" and learned() == [("a", 1s, 1), ("d", 1s, 1)]
+  })
+}
+
+test "a daemon whose disk is full warns once, serves, and saves when there's room" with scenarios {
+  with_machine(() => {
+    daemon = start_impatient_daemon()
+    main_host().edit_disk(disk => disk.free_bytes = 0)
+    play("report a; 1s; finish a; 20s")
+    expect daemon.stderr().count("history can't be saved") == 1 and learned() == [("a", 1s, 1)]
+    main_host().edit_disk(disk => disk.free_bytes = 1 << 20)
+    if each(true, false) {
+      play("6s")
+      daemon.signal(:kill)
+    } else {
+      daemon.signal(:term)
+    }
+
+    _ = daemon.wait_for_exit(1s)
+    expect start_impatient_daemon().stderr() == "" and learned() == [("a", 1s, 1)]
+  })
+}
+
+test "history is kept under HOME, where a second daemon doesn't overwrite it" with scenarios {
+  scenarios.run(main, autostart: false, settings: ["HOME=/home/ann"], () => {
+    first = start_command("XDG_RUNTIME_DIR=/run/ann serve")
+    play("1s")
+    second = start_command("serve")
+    play("1s; report b; finish b")
+    for verb in ["report", "finish"] { run_ok("XDG_RUNTIME_DIR=/run/ann {verb} a --pid 77") }
+    for daemon in [first, second] {
+      daemon.signal(:term)
+      expect daemon.wait_for_exit(1s) == 0
+    }
+
+    expect first.stderr() == "" and second.stderr().contains("another daemon keeps its own")
+    expect read_file("/home/ann/.local/state/progress-board/history") is not none
+    _ = start_daemon()
+    expect learned() == [("a", 0s, 1)]
+  })
+}
+
+test "with nowhere to keep history, the daemon warns and serves" with scenarios {
+  scenarios.run(main, autostart: false, settings: ["XDG_RUNTIME_DIR=/run/ann"], () => {
+    daemon = start_daemon()
+    play("report a; 1s; finish a")
+    expect learned() == [("a", 1s, 1)]
+    expect daemon.stderr() == "board: history can't be saved: neither BOARD_DIR nor HOME is set\n"
   })
 }

@@ -1,7 +1,7 @@
 // Answers requests from the board.
 import json
 import ./board { Board, BoardIsFull, Node, StillRunning, max_tasks, node_at, task_at }
-import ./history { History }
+import ./history { Change, History }
 import ./holdup { find_holdup }
 import ./paths { BadPath, TaskPath }
 import ./peers { Sender }
@@ -15,9 +15,15 @@ import ./task { Report, ReportedStage, Task }
 
 pub type Service { board: Board, history: History, stall_after: Duration }
 
-pub fn Service.new(stall_after: Duration) -> Service {
-  Service { board: Board.new(), history: History.new(), stall_after }
+// Only one request is answered at a time, so each sees the board whole.
+pub shared port Requests = Service { answer, take_changes, copy_history }
+
+pub fn Service.new(stall_after: Duration, take history: History = History.new()) -> Service {
+  Service { board: Board.new(), history, stall_after }
 }
+
+pub fn Service.take_changes(edit self) -> List<Change> { @history.take_changes() }
+pub fn Service.copy_history(self) -> History { @history }
 
 // Returns the reply to one line from a client. A request that's refused changes nothing.
 pub fn Service.answer(edit self, line: [u8], sender: Sender) -> Reply {

@@ -1,0 +1,184 @@
+// Keeps the history in a file, so that it outlasts the daemon.
+//
+// After its header, the file has a line for each change, which begins with a checksum. Changes are
+// added at the end in the background, so that no report waits for the disk.
+import crc
+import error
+import io
+import json
+import system
+import tasks
+import ./history { Change, History }
+import ./service { Requests }
+
+const header = "progress-board history 1"
+const max_line_bytes = 64 << 10  // The longest path fits, even if all of it is escaped.
+
+// A kill may lose no more than a second's changes.
+const save_every = 250ms
+const retry_after = 5s
+
+// Other tasks get a turn after this many lines of a rewrite.
+const lines_per_turn = 256
+
+data Extent { bytes: Int, changes: Int }
+
+pub type Journal {
+  folder: Path?,
+  lock: io.Lock? = none,
+  as_loaded: io.Stat? = none,
+  extent: Extent? = none,            // none unless the file has every change that has been taken
+  failed_at: MonotonicTime? = none,  // when a save last failed, if none has worked since
+}
+
+pub fn Journal.new(take folder: Path?) -> Journal { Journal { folder } }
+
+fn Journal.own_folder(self) -> Path {
+  @folder else fail error.other("neither BOARD_DIR nor HOME is set")
+}
+
+fn Journal.file(self) -> Path { "{@own_folder()}/history" }
+
+// Daemons that have different sockets may still have the same folder for their history.
+fn Journal.take_lock(self) -> io.Lock {
+  folder = @own_folder()
+  io.make_private_folders(folder)
+  io.lock("{folder}/history.lock", 0s) catch io.Error { reason: :busy, .. } {
+    fail error.other("another daemon keeps its own in {folder.display()}")
+  }
+}
+
+fn warn(message: Str) { _ = io.report(0, "board: {system.unquoted_line(message)}") }
+
+fn Journal.note_failure(edit self, reason: Str) {
+  if @failed_at is none { warn("history can't be saved: {reason}") }
+  @failed_at = Clock.monotonic()
+}
+
+fn encode(changes: [Change]) -> Text {
+  var text = ""
+  for change in changes {
+    body = json.encode(change)
+    text.add("{checksum(body)} {body}\n")
+  }
+
+  text
+}
+
+fn checksum(body: [u8]) -> Text { Int(crc.crc32(0, body)).hex(8) }
+
+fn decode(line: [u8]) -> Change? {
+  (sum, some(body)) = line.cut(' ') else return none
+  if sum == checksum(body).bytes { json.try_decode<Change>(try body.utf8()) } else { none }
+}
+
+// Returns as much of the history as can be read, and warns of whatever is wrong.
+pub fn Journal.load(edit self) -> History {
+  var history = History.new()
+  @lock = @take_lock() catch e {
+    @note_failure("{e}")
+    none
+  }
+
+  if @folder is not none {
+    @read_into(edit history) catch e { warn("history can't be read: {e}") }
+  }
+
+  history
+}
+
+fn Journal.read_into(edit self, edit history: History) {
+  path = @file()
+  @as_loaded = io.stat(path)
+  size = @as_loaded?.size else return
+  var sound = Extent { bytes: 0, changes: 0 }
+  io.open(path).each_line(max_line_bytes, line => {
+    if sound.bytes == 0 and line == header.bytes {
+      sound.bytes = line.size + 1
+    } else if decode(line) is some(change) {
+      history.apply(change)
+      sound = Extent { bytes: sound.bytes + line.size + 1, changes: sound.changes + 1 }
+    }
+  })
+
+  if size == 0 or sound.bytes != size {
+    warn("the history in {path.display()} is damaged, so some or all of it is lost")
+  } else if @lock is not none {
+    @extent = sound
+  }
+}
+
+// Saves each change soon after it's made, until this task is canceled.
+pub fn Journal.keep_saving(edit self) {
+  loop {
+    @append(Requests.take_changes())
+    is_resting = @failed_at is some(moment) and Clock.monotonic() - moment < retry_after
+    if @extent is none and not is_resting { @rewrite() }
+    if tasks.sleep(save_every) is not :woke { return }
+  }
+}
+
+// Saves what's left, once no more requests will be answered.
+pub fn Journal.finish(edit self) {
+  @append(Requests.take_changes())
+  if @extent is none { tasks.uncanceled(forever, () => @rewrite()) }
+}
+
+// If this fails, the file is left to be rewritten, which reports any failure that lasts.
+fn Journal.append(edit self, changes: [Change]) {
+  if changes.is_empty() { return }
+  extent = @extent.take() else return
+  @extent = tasks.uncanceled(forever, () => add_to(@file(), extent, changes)) catch _ { none }
+}
+
+fn add_to(path: Path, extent: Extent, changes: [Change]) -> Extent {
+  file = io.open_to_write(path, create: false, durable: false)
+  if file.size() != extent.bytes { fail file.error(:changed) }
+  text = encode(changes)
+  file.write_at(extent.bytes, text)
+  file.close()
+  Extent { bytes: extent.bytes + text.size, changes: extent.changes + changes.size }
+}
+
+// Replaces the file with one that has just the history as it stands.
+fn Journal.rewrite(edit self) {
+  @replace_file() catch e {
+    if not tasks.is_canceled() { @note_failure("{e}") }
+    return
+  }
+
+  @failed_at = none
+}
+
+fn Journal.replace_file(edit self) {
+  path = @file()
+  if @lock is none {
+    lock = @take_lock()
+    if io.stat(path) != @as_loaded { fail error.other("another daemon has saved its own") }
+    @lock = lock
+  }
+
+  draft: Path = "{@own_folder()}/history.new"
+  {
+    // With no wait between these two, each change is either in the copy or still to be taken.
+    @append(Requests.take_changes())
+    extent = write_draft(draft, Requests.copy_history())
+    io.rename(draft, path, durable: false)
+    @extent = extent
+  } catch e {
+    as_cleanup(() => io.remove(draft, durable: false)) catch _ {}  // `e` is the one to report.
+    fail e
+  }
+}
+
+fn write_draft(draft: Path, take history: History) -> Extent {
+  io.save_private(draft, "{header}\n")
+  var extent = Extent { bytes: header.size + 1, changes: 0 }
+  while history.size() > 0 {
+    if not tasks.yield_now() { fail io.error(draft, :canceled) }
+    extent = add_to(draft, extent, history.remove_oldest(lines_per_turn))
+  }
+
+  io.sync(draft)
+  extent
+}
