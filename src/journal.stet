@@ -1,7 +1,8 @@
 // Keeps the history in a file, so that it outlasts the daemon.
 //
 // After its header, the file has a line for each change, which begins with a checksum. Changes are
-// added at the end in the background, so that no report waits for the disk.
+// added at the end in the background, so that no report waits for the disk. Once most of the lines
+// are out of date, the file is rewritten.
 import crc
 import error
 import io
@@ -18,6 +19,9 @@ const max_line_bytes = 64 << 10  // The longest path fits, even if all of it is 
 const save_every = 250ms
 const retry_after = 5s
 
+// A small file isn't worth rewriting.
+const spare_lines = 1000
+
 // Other tasks get a turn after this many lines of a rewrite.
 const lines_per_turn = 256
 
@@ -29,6 +33,7 @@ pub type Journal {
   as_loaded: io.Stat? = none,
   extent: Extent? = none,            // none unless the file has every change that has been taken
   failed_at: MonotonicTime? = none,  // when a save last failed, if none has worked since
+  since_draft: List<Change> = [],    // what a rewrite that's under way has yet to add
 }
 
 pub fn Journal.new(take folder: Path?) -> Journal { Journal { folder } }
@@ -113,9 +118,14 @@ pub fn Journal.keep_saving(edit self) {
   loop {
     @append(Requests.take_changes())
     is_resting = @failed_at is some(moment) and Clock.monotonic() - moment < retry_after
-    if @extent is none and not is_resting { @rewrite() }
+    if @needs_rewrite() and not is_resting { @rewrite() }
     if tasks.sleep(save_every) is not :woke { return }
   }
+}
+
+fn Journal.needs_rewrite(self) -> Bool {
+  extent = @extent else return true
+  extent.changes > 2 * Requests.history_size() + spare_lines
 }
 
 // Saves what's left, once no more requests will be answered.
@@ -160,15 +170,37 @@ fn Journal.replace_file(edit self) {
 
   draft: Path = "{@own_folder()}/history.new"
   {
-    // With no wait between these two, each change is either in the copy or still to be taken.
-    @append(Requests.take_changes())
-    extent = write_draft(draft, Requests.copy_history())
+    extent = @prepare(draft)
     io.rename(draft, path, durable: false)
     @extent = extent
   } catch e {
     as_cleanup(() => io.remove(draft, durable: false)) catch _ {}  // `e` is the one to report.
     fail e
   }
+}
+
+// A large draft takes seconds to write. The changes that are made meanwhile go to the old file as
+// usual, and then to the end of the draft.
+fn Journal.prepare(edit self, draft: Path) -> Extent {
+  // With no wait between these two, each change is either in the copy or still to be taken.
+  taken = Requests.take_changes()
+  history = Requests.copy_history()
+  @append(taken)
+
+  @since_draft.clear()
+  extent = tasks.cancel_when_with(
+    edit self,
+    () => write_draft(draft, history),
+    journal => {
+      while tasks.sleep(save_every) is :woke {
+        changes = Requests.take_changes()
+        journal.append(changes)
+        journal.since_draft.append(changes)
+      }
+    },
+  )
+
+  add_to(draft, extent, replace(edit @since_draft, []))
 }
 
 fn write_draft(draft: Path, take history: History) -> Extent {

@@ -8,7 +8,7 @@ import unix { FakeMachine, ProcessInfo }
 import server/scenarios {
   CommandResult, HostProcess, main_host, read_file, run_command, start_command, write_file,
 }
-import ./protocol { Query, Reply, Request }
+import ./protocol { Branch, Query, Reply, Request, Update }
 import ./summary { Summary }
 
 // A simulated command has no parent, so one that needs a living script names this one.
@@ -543,5 +543,33 @@ test "with nowhere to keep history, the daemon warns and serves" with scenarios 
     play("report a; 1s; finish a")
     expect learned() == [("a", 1s, 1)]
     expect daemon.stderr() == "board: history can't be saved: neither BOARD_DIR nor HOME is set\n"
+  })
+}
+
+// Runs the tasks t0 to t2 in turn, each for no time.
+fn run_briefly(daemon: net.Conn, runs: Int) {
+  for n in 0..runs {
+    update = Update { task: "t{n % 3}", process: :pid(77) }
+    requests: List<Request> = [
+      :report(update),
+      :finish(update),
+      :forget(Branch { task: update.task }),
+    ]
+    daemon.add(requests.map(request => json.encode(request) + "\n").join(""))
+    expect read_replies(daemon, 3).size == 3
+  }
+}
+
+test "a history's file doesn't grow with every run" with scenarios {
+  with_machine(() => {
+    first = start_impatient_daemon()
+    play("report old; 2s; finish old")
+    run_briefly(net.connect_at("run/socket"), 1100)
+    play("1s")
+    expect read_file("run/history")?.lines().size is some(0..200)
+    play("report new; 1s; finish new")
+    before = learned()
+    expect before.map(((_, _, runs)) => runs) == [1, 1, 5, 5, 5]
+    expect restart(first).stderr() == "" and learned() == before
   })
 }

@@ -16,13 +16,14 @@ import ./task { Report, ReportedStage, Task }
 pub type Service { board: Board, history: History, stall_after: Duration }
 
 // Only one request is answered at a time, so each sees the board whole.
-pub shared port Requests = Service { answer, take_changes, copy_history }
+pub shared port Requests = Service { answer, take_changes, copy_history, history_size }
 
 pub fn Service.new(stall_after: Duration, take history: History = History.new()) -> Service {
   Service { board: Board.new(), history, stall_after }
 }
 
 pub fn Service.take_changes(edit self) -> List<Change> { @history.take_changes() }
+pub fn Service.history_size(self) -> Int { @history.size() }
 pub fn Service.copy_history(self) -> History { @history }
 
 // Returns the reply to one line from a client. A request that's refused changes nothing.
