@@ -6,7 +6,8 @@ import streams
 import tasks
 import unix { FakeMachine, ProcessInfo }
 import server/scenarios {
-  CommandResult, HostProcess, main_host, read_file, run_command, start_command, write_file,
+  CommandResult, HostProcess, main_host, read_file, remove_file, run_command, start_command,
+  write_file,
 }
 import ./protocol { Branch, Query, Reply, Request, Update }
 import ./summary { Summary }
@@ -571,5 +572,37 @@ test "a history's file doesn't grow with every run" with scenarios {
     before = learned()
     expect before.map(((_, _, runs)) => runs) == [1, 1, 5, 5, 5]
     expect restart(first).stderr() == "" and learned() == before
+  })
+}
+
+fn learned_tasks() -> List<Text> { learned().map(((task, _, _)) => task) }
+
+// A fault may also keep the daemon from checking on a process. It then refuses, and is asked again.
+fn run_despite_faults(task: Str) {
+  for verb in ["report", "finish"] {
+    var outcome = run_command("{verb} {task} --pid 77")
+    while outcome.stderr.contains("can't check on") {
+      outcome = run_command("{verb} {task} --pid 77")
+    }
+
+    expect outcome == CommandResult {}
+  }
+
+  play("0.3s")
+}
+
+test "whatever the disk does, a daemon serves, and saves all that it learned once it can"
+    with scenarios {
+  with_machine(() => {
+    first = start_impatient_daemon()
+    play("report a; finish a; 1s")
+    simulate(only: [:error, :slow], () => {
+      run_despite_faults("b")
+      remove_file("run/history")  // This calls for a rewrite.
+      for task in ["c", "d", "e"] { run_despite_faults(task) }
+    })
+
+    play("60s")
+    expect restart(first).stderr() == "" and learned_tasks() == ["a", "b", "c", "d", "e"]
   })
 }
