@@ -216,7 +216,15 @@ fn Node.remove(edit self, names: [Text]) -> Int {
   }
 
   removed += child.count_tasks()
+  prove removed == 1 + tasks_below((old @children)[name])
+  spec before = @children
+  prove before.entry_list().sum(entry => 1 + tasks_below(entry.value)) + removed
+    == tasks_below(old self) + 1 + tasks_below(before[name])
   @children.retain((other, _) => other != name)
+  prove @children.entry_list().sum(entry => 1 + tasks_below(entry.value))
+      + 1
+      + tasks_below(before[name])
+    == before.entry_list().sum(entry => 1 + tasks_below(entry.value))
   removed
 }
 

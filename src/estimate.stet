@@ -5,7 +5,7 @@ import ./pace { max_micros }
 import ./task { Weight }
 
 // An estimate is rough if some of it is guessed from weights, and not taken from counts or history.
-pub data Estimate { left: time.Seconds, is_rough: Bool = false }
+pub data Estimate { left: time.Seconds, is_rough: Bool = false } where left >= 0s
 
 pub Estimate is Json { left as "seconds_left" }
 
@@ -151,6 +151,32 @@ pub fn combine(parts: [Part]) -> Estimate? {
 
 // The longer of what a parent's usual time leaves it and what its parts give.
 pub fn for_parent(parts: [Part], by_usual_time: Duration?, has_begun: Bool) -> Estimate? {
+  proved require (by_usual_time else 0s) >= 0s
+  spec is_unknown = parts.any(part => micros_left(part, parts) is none)
+  claim if is_unknown and has_begun { result is none }
+  claim if not (is_unknown and has_begun) and by_usual_time is some(left) {
+    result is some(overall) and overall.left >= left
+  }
+
+  claim if not is_unknown {
+    match (combine(parts), by_usual_time) {
+      (some(by_parts), some(left)) => result
+        == if by_parts.left >= left { by_parts } else { Estimate { left } }
+      (none, some(left)) => result == Estimate { left }
+      (by_parts, none) => result == by_parts
+    }
+  }
+
+  // It's never before a part that's timed. Only a parent that has begun has any that are measured.
+  claim if result is some(overall) {
+    every part in parts {
+      (if part.outlook is :expected(estimate) { estimate.left <= overall.left })
+        and if has_begun and part.outlook is :measured(_, estimate) {
+          estimate.left <= overall.left
+        }
+    }
+  }
+
   var by_parts = combine(parts)
   if by_parts is none and parts.any(part => part.outlook is not :finished(_)) {
     if has_begun { return none }

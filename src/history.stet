@@ -13,7 +13,12 @@ pub type Runs = List<time.Seconds> where 1 <= it.size <= max_runs
 pub data Record { path: Text, runs: Runs }
 
 // The median of its runs, or the longer of two middle ones.
-pub fn Record.usual_time(self) -> Duration { @runs.sorted()[@runs.size / 2] }
+pub fn Record.usual_time(self) -> Duration {
+  claim @runs.has(result)
+  claim @runs.count(run => run < result) <= @runs.size / 2 < @runs.count(run => run <= result)
+
+  @runs.sorted()[@runs.size / 2]
+}
 
 // Applying a history's changes in order gives that history again.
 pub type Change = keep(Frozen<Record>) | drop(PathKey)
@@ -22,6 +27,8 @@ pub Change is Json { is_saved = true }
 
 // Only a new run counts as using an entry, so the one that's dropped finished longest ago.
 pub type History { records: Lru<PathKey, Frozen<Record>>, unsaved: List<Change> = [] }
+  claim lru.is_well_formed(@records) and lru.is_within_limits(@records)
+  claim @records.max_weight == 0
 
 pub fn History.new(room: Size = max_paths) -> History {
   History { records: Lru.new(max_entries: room, max_weight: 0) }
@@ -36,6 +43,13 @@ fn History.find(self, key: PathKey) -> read Frozen<Record>? {
 pub fn History.usual_time(self, key: PathKey) -> Duration? { @find(key)?.usual_time() }
 
 pub fn History.learn(edit self, path: TaskPath, took: Duration) {
+  // The path keeps its last five runs. Another path may be dropped, but is never changed.
+  claim lru.value_of(@records, path.key()) is some(record)
+    and record.runs == ((old self).find(path.key())?.runs else []).last_items(4) + [took]
+  claim every other: PathKey {
+    other == path.key() or lru.keeps_or_loses(@records, old @records, other)
+  }
+
   var runs: List<time.Seconds> = if @find(path.key()) is some(record) {
     copy record.runs.last_items(max_runs - 1)
   } else {

@@ -73,6 +73,35 @@ fn Service.record(edit self, stage: ReportedStage, update: Update, sender: Sende
     TaskPath.parse(update.parent, update.task) returned path
       and (report.stage, report.weight, report.total, report.done)
         == (stage, update.weight, update.total, update.done)
+      and report.key == path.key()
+  }
+
+  // It teaches at most one run, at its own path, and only as it finishes a task that was under way.
+  claim History.learn.calls.size <= 1
+  claim before History.learn(_, path, took) {
+    any Board.record(_, recorded, report, now) returned _ {
+      recorded == path
+        and task_at(old @board.root, path.names) is some(task)
+        and task.run_ended_by(report, now) == took
+    }
+  }
+
+  claim if succeeds {
+    any Board.record(_, path, report, now) returned _ {
+      task_at(old @board.root, path.names)?.run_ended_by(report, now) is none
+        or History.learn called
+    }
+  }
+
+  // A holder is only taken to have lived until now if it's the speaker, or the kernel says so.
+  claim before Board.record(board, path, report, _) {
+    if stage is not :planned
+        and not report.doubts_holder
+        and task_at(board.root, path.names) is some(task)
+        and task.stage is :started {
+      task.process is some(holder)
+        and (report.process == holder or processes.is_alive(holder) returned true)
+    }
   }
 
   // Only a `board` command can speak for another process, and only for the holder of its own task.

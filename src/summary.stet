@@ -295,6 +295,13 @@ pub fn summarize(name: Str, node: Node, context: Context, conditions: Conditions
   claim (result.state is :abandoned | :blocked) == has_lost_any_process(node, conditions.alive)
   claim result.name == name and result.done == node.task.done
 
+  // However long its steps usually take, a job that hangs is shown as stalled in the end.
+  claim if context is not :in_line
+      and not has_news_within(node, conditions.now, conditions.stall_after)
+      and not has_quiet_step(node, conditions) {
+    result.state is not :running | :waiting
+  }
+
   // No child is left out, so the claims on Summary cover the whole branch.
   claim result.children.map(child => child.name) == node.children.keys()
 

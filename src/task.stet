@@ -210,7 +210,6 @@ pub fn Task.merge(edit self, report: Report, now: MonotonicTime) {
   }
 
   (stage, planners, process, process_done) = (@stage, @planners.size, @process, @process_done)
-  @key = report.key else @key
   if @should_pass(report) {
     if @stage is :started and @has_lost_holder(report) { @was_cut_short = true }
     @standbys = if @process is some(holder) { [holder] } else { replace(edit @planners, []) }
@@ -227,6 +226,7 @@ pub fn Task.merge(edit self, report: Report, now: MonotonicTime) {
   figures = (@weight, @total, @done)
   if Int(report.stage) > Int(@stage) { @stage = report.stage }
   if @stage is :planned and report.process is some(planner) { @planners.push_unique(planner) }
+  @key = report.key else @key
   @weight = larger(@weight, report.weight)
   @total = larger(@total, report.total)
   @done = max(@done, report.done)
@@ -251,6 +251,13 @@ fn Task.has_lost_holder(self, report: Report) -> Bool { @process is none or repo
 
 // How long the task's run took, if this report ends it and it's one to learn from.
 pub fn Task.run_ended_by(self, report: Report, now: MonotonicTime) -> Duration? {
+  claim (result is not none)
+    == (@stage is :started
+      and report.stage is :finished
+      and @process is not none
+      and not (@was_cut_short or report.doubts_holder))
+  claim if result is some(took) { @started_at is some(start) and took == now - start }
+
   if @stage is not :started or report.stage is not :finished { return none }
   if @was_cut_short or @has_lost_holder(report) { return none }
   now - (try @started_at)
@@ -295,6 +302,23 @@ pub fn order_and_repeats_are_harmless(
   jumbled.merge(second, now)
   jumbled.merge(first, now)
   in_order.has_same_figures(jumbled)
+}
+
+// Once a task has finished, or lost a holder, no report that follows can end a run that counts.
+pub fn a_run_is_learned_once_at_most(
+  task: Task,
+  first: Report,
+  later: Report,
+  now: MonotonicTime,
+) -> Bool {
+  claim result
+
+  is_spent =
+    task.stage is :finished or task.was_cut_short or task.run_ended_by(first, now) is not none
+  after = task.merged(first, now)
+  not is_spent
+    or ((after.stage is :finished or after.was_cut_short)
+      and after.run_ended_by(later, now) is none)
 }
 
 // A stuck script that keeps sending its last report can't hide its stall, or take a task over.

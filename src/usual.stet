@@ -9,6 +9,17 @@ pub data Usual {
 
 // Returns none for a task that has finished, only groups others, or has no runs.
 pub fn Usual.of(task: Task, history: History, now: MonotonicTime) -> Usual? {
+  claim result?.time
+    == if task.stage is :planned | :started and task.key is some(key) {
+      history.usual_time(key)
+    } else {
+      none
+    }
+
+  claim if result is some(usual) {
+    usual.elapsed == if task.started_at is some(start) { now - start } else { none }
+  }
+
   if not task.is_open() { return none }
   Usual {
     time: try history.usual_time(try task.key),
@@ -20,7 +31,11 @@ pub fn Usual.is_overdue(self) -> Bool { @elapsed is some(elapsed) and elapsed > 
 
 // Returns none from twice the usual time on, when this run is plainly not a usual one.
 pub fn Usual.time_left(self) -> Duration? {
-  elapsed = @elapsed else return @time
-  if elapsed - @time >= @time { return none }
-  max(@time - elapsed, 0s)
+  claim (result is none) == (@elapsed is some(elapsed) and elapsed.micros() >= 2 * @time.micros())
+  claim if result is some(left) and (@elapsed else 0s) >= 0s {
+    left.micros() == max(@time.micros() - (@elapsed else 0s).micros(), 0)
+  }
+
+  if @elapsed is some(elapsed) and elapsed - @time >= @time { return none }
+  max(@time - (@elapsed else 0s), 0s)
 }
