@@ -13,7 +13,6 @@ import ./history { Change, History }
 import ./service { Requests }
 
 const header = "progress-board history 1"
-const max_line_bytes = 64 << 10  // The longest path fits, even if all of it is escaped.
 
 // A kill may lose no more than a second's changes.
 const save_every = 250ms
@@ -95,9 +94,10 @@ pub fn Journal.load(edit self) -> History {
 fn Journal.read_into(edit self, edit history: History) {
   path = @file()
   @as_loaded = io.stat(path)
-  size = @as_loaded?.size else return
+  stat = @as_loaded else return
+  if stat.kind is not :file { fail io.error(path, :not_file) }  // A pipe would never end.
   var sound = Extent { bytes: 0, changes: 0 }
-  io.open(path).each_line(max_line_bytes, line => {
+  io.open(path).each_line(line => {
     if sound.bytes == 0 and line == header.bytes {
       sound.bytes = line.size + 1
     } else if decode(line) is some(change) {
@@ -106,7 +106,7 @@ fn Journal.read_into(edit self, edit history: History) {
     }
   })
 
-  if size == 0 or sound.bytes != size {
+  if stat.size == 0 or sound.bytes != stat.size {
     warn("the history in {path.display()} is damaged, so some or all of it is lost")
   } else if @lock is not none {
     @extent = sound

@@ -82,6 +82,13 @@ def a_warning_that_nobody_reads_stops_nothing():
     os.close(writer)
 
 
+def a_pipe_in_place_of_the_file_stops_nothing():
+    os.remove("run/history")
+    os.mkfifo("run/history")
+    with serving(stderr=subprocess.PIPE) as daemon:
+        assert b"history can't be read" in daemon.stderr.readline()
+
+
 def a_full_history_drops_what_finished_longest_ago():
     paths = [f"wide/{n}" for n in range(100_000)]
     with serving():
@@ -115,5 +122,6 @@ def runs_that_end_during_a_rewrite_outlast_a_kill():
 
 a_script_is_learned_unless_it_dies_partway()
 a_warning_that_nobody_reads_stops_nothing()
+a_pipe_in_place_of_the_file_stops_nothing()
 a_full_history_drops_what_finished_longest_ago()
 runs_that_end_during_a_rewrite_outlast_a_kill()
