@@ -3,7 +3,7 @@
 ## Open questions about the spec
 - **May two daemons share a history?** We say no. Two that have different `$XDG_RUNTIME_DIR`s, and no
   `$BOARD_DIR`, have separate boards but one history folder. The second reads the history, warns that it
-  can't save, and keeps what it learns in memory only.
+  can't save, and keeps what it learns in memory, unless the first stops with the file unchanged.
 - **Is a run learned if its holder sends `finish` and dies before the daemon reads that?** We say no,
   since the daemon can't tell when it died. A script that waits for `board finish` never meets this.
 
@@ -108,11 +108,13 @@
   learned when it ends. Listing or clearing a branch that has no history isn't an error.
 - With `--json`, an empty history is an empty list, and not "No history."
 - A clean stop loses no history, and a kill at most the last second's changes. A power cut may lose more.
-- Of a damaged history, the lines that are whole are kept. If history can't be saved, the daemon warns
-  once, and tries again every five seconds and when it stops.
+- Of a damaged history, the lines that are whole are kept, and a file that can't be read is replaced. If
+  history can't be saved, the daemon warns once, and tries again every five seconds and when it stops.
 
 **Limits**
-- History holds 100,000 paths, and drops the one whose last run finished longest ago.
+- History holds 100,000 paths, and drops the one whose last run finished longest ago. With short
+  paths that takes about 30 MB. If all are 8 KB long, it takes 1 GB, and 2 seconds to load. Listing all of
+  that takes 2.5 GB more, and holds up reports and saves for several seconds.
 - The board holds 100,000 tasks, nested up to 32 deep. A name has up to 255 bytes and no control
   characters, and a request up to 64 KiB with its newline. A line that has no newline is dropped.
 - The board is kept in memory only. After a restart, a job that's still running can pass for complete,

@@ -53,6 +53,46 @@ release    [##########..........]   52.5%         very roughly 12s left
   upload   [....................]    0.0%         planned
 ```
 
+## A second run
+The daemon learns how long each task takes, so even steps with nothing to count get estimates. job.sh:
+```sh
+board forget job
+board report job
+board plan job/build
+board plan job/ship
+board report job/build; sleep 4; board finish job/build
+board report job/ship; sleep 2; board finish job/ship
+board finish job
+```
+Its first run has little to go by. A second into the next, `board status` shows:
+```
+0.0% done, about 5s left, finishing at 08:35:00 UTC.
+Held up by job/build: it will finish last (pid 6139).
+
+job      [....................]  0.0%    about 5s left (usually 6s)
+  build  [....................]  0.0%    about 3s left (usually 4s)
+  ship   [....................]  0.0%    planned (usually 2s)
+```
+Afterward, `board history` shows:
+```
+job        usually 6s  2 runs
+job/build  usually 4s  2 runs
+job/ship   usually 2s  2 runs
+```
+A task's usual time is the median of its last five runs, each from its first `report` to its first
+`finish`. Past that time it's shown as overdue. A step with no children and nothing to count is expected
+to be quiet, and doesn't stall until it has had twice its usual time. In JSON, an unfinished task has
+`usual_seconds`, and `"overdue":true` when it is.
+
+- **A task's path must be the same on each run.** One with a date or a version in it never has a usual
+  time.
+- **A run with less to do is overestimated,** as when a build is mostly cached. If a job has changed for
+  good, `board history job --clear` starts it afresh.
+
+History is kept in the file `history`, in `$BOARD_DIR` or else `~/.local/state/progress-board`, and only
+its user can read it. It holds 100,000 paths. A clean stop loses none of it, and a kill at most the last
+second. If it's damaged or can't be saved, the daemon warns on standard error and serves anyway.
+
 ## Commands
 | Command | What it does |
 |-|-|
@@ -62,6 +102,8 @@ release    [##########..........]   52.5%         very roughly 12s left
 | `finish TASK` | Says that the task's own work is over. Nothing else completes a task |
 | `status [TASK] [--json]` | Shows the whole board, or one branch |
 | `forget TASK` | Removes a branch, so that it can run again. It's refused while a living process works there |
+| `history [TASK] [--json]` | Lists the usual times, everywhere or in one branch. `forget` keeps them |
+| `history TASK --clear` | Drops a branch's history, and leaves its tasks on the board |
 
 `plan`, `report` and `finish` take `--weight N` (the task's share beside its siblings', 1 if it's never
 given), `--total N` and `--done N` (the count so far, and not an increment). Any of them may come late.
@@ -93,6 +135,10 @@ each request, and read a line for each reply:
 
     {"type":"report","task":"linux","parent":"release/build","weight":2,"total":60,"done":12}
     {"type":"ok"}
+    {"type":"history","task":"job/ship"}
+    {"type":"history","tasks":[{"task":"job/ship","usual_seconds":2.003587,"runs":2}]}
+    {"type":"history","task":"job","clear":true}
+    {"type":"ok"}
 
 Replies come in order. A client that leaves one waiting for 30 seconds gets no more, though its reports
 still count. The types and fields are those of the commands, and src/protocol.stet has them all. A task
@@ -106,7 +152,8 @@ NOTES.md has the rules that these refer to.
   and every other task stays as it was. The board itself only refuses one that it has no room for.
 - A task's count, total and weight are the largest that were reported. Two reports give the same
   figures and stage in either order, and one that's sent twice in a row changes nothing the second time.
-- A request that's refused leaves the board as it was, and so does a status.
+- A request that's refused leaves the board and the history as they were, and so does a status or a
+  listing of history.
 
 **Forgetting**
 - `forget` removes all of its branch, and nothing else but parents that never reported and are left
@@ -127,6 +174,16 @@ NOTES.md has the rules that these refer to.
   when it reported. One that's only planned is abandoned exactly when all its planners are dead. Neither
   it nor anything above it then has an estimate, even for its own units.
 
+**Learning**
+- A request teaches at most one run, and only by finishing a task that was under way. It's the time since
+  that task's first `report`, and goes under its own path. No later report can end that run again.
+- A run is never learned unless each holder was alive when the task was taken over or finished. That the
+  daemon finds a living holder alive, and so does learn such a run, is only tested.
+- A path that learns a run keeps its last five, and no other path's runs change, though one may be
+  dropped. The usual time of some runs is their median, or the longer of two middle ones.
+- `forget` leaves history as it was, and clearing history leaves the board as it was.
+- What's said here of progress, completion and abandoned tasks holds whatever the history.
+
 **Progress and stalls**
 - A status has every task of the branch that was asked for, each with its own figures.
 - A task is complete exactly when it and everything below it have finished, apart from parents that
@@ -135,18 +192,23 @@ NOTES.md has the rules that these refer to.
 - A branch below the top level that's between steps is stalled exactly when its parent is stalled and
   none of its siblings has anything under way. Otherwise it's waiting, which nothing else ever is.
   Neither it nor anything above it is then complete.
-- Any other branch is stalled exactly when it has begun, isn't complete, has no abandoned task, and has
-  had no news anywhere in it for the daemon's limit. That includes every top-level job.
+- Any other branch is stalled exactly when it has begun, isn't complete, has no abandoned task, has had
+  no news anywhere in it for the daemon's limit, and has no step that's expected to be quiet. No step is
+  once it has had twice its usual time. That includes every top-level job.
 - The status of a branch gives each task the state that it has on the whole board.
 
 **Estimates**
-- A running or stalled task with no children has an estimate exactly when it has a second's worth of
+- A running or stalled task with no children goes by its pace exactly when it has a second's worth of
   counts and a total that it hasn't passed, and the time is under about 36,000 years. That's the time
   that its remaining units take at its pace, less up to one unit's for the time since its last count.
   For a retry, all of that goes by its own counts.
-- A running, waiting or stalled parent has one exactly when it has parts left, and each can be measured or
-  guessed. That's the time of the longest that has begun, plus those that are planned. So it's never
-  earlier than a child's, and if every part is measured, it's no later than the slowest.
+- Otherwise, or if it's planned, its estimate is what's left of any usual time. That's all of it until
+  its first `report`, then runs down to zero, and is ignored from twice that time on. Neither is rough.
+- A parent's parts give a time exactly when some are left, and each can be timed or guessed. That's the
+  time of the longest that has begun, plus those that are planned. If all have begun and are timed, it's
+  no later than the slowest.
+- A parent that can finish takes the longer of that and what's left of its usual time. Once it has begun,
+  it has no estimate if a part can be neither timed nor guessed. It's never earlier than a child's.
 
 **The daemon**
 - No request, however malformed or huge its figures, can fail a run-time check while it's being
@@ -166,18 +228,22 @@ The proofs take the kernel's answers, and the claims of Stet's library, as true.
 - Which task is named as the holdup, and that a waiting branch is passed over while a sibling works.
   Only the choice of the slowest among a task's other parts is proved.
 - That the headline shows a stall, and which of a task's planners is named.
+- Finding a path's runs in the history, which goes by the path's SHA-256. Which paths are listed, cleared
+  or dropped, and when a task is shown as overdue.
+- Saving and loading history.
 - The JSON and the text that's printed, and the exit codes.
 - That a slow or rude client holds up neither the others nor a shutdown. NOTES.md says where that ends.
 
 src/rules.tests sends generated histories to the service, and compares every status with a plain model
-in src/model.tests. In them, tasks change hands and are forgotten, processes die, their IDs are reused,
-and figures run from 0 to the largest. src/subshells.tests does the like for families of processes that
-fork, run programs and end. The scripts in test/ use real processes that are stopped, killed, adopted or
-left as zombies, subshells of sh and bash, rude and concurrent clients, and a board of 100,000 tasks.
+in src/model.tests. In them, tasks change hands, are forgotten and run again, processes die, their IDs are
+reused, and figures run from 0 to the largest. src/subshells.tests does the like for families of processes
+that fork, run programs and end. src/main.tests saves history to a disk that's slow, full or failing. The
+scripts in test/ use real processes that are stopped, killed, adopted or left as zombies, subshells of sh
+and bash, rude and concurrent clients, a board of 100,000 tasks and a history of as many paths.
 Other users and other PID namespaces are only simulated.
 
 ## What's checked at run time
 Outside the answering of a request, what isn't proved safe is checked at run time. If a bug made such a
 check fail as a connection is read or its reply is written, only that connection would end. In a client,
-only that command would. The board is only kept in memory, so it's lost if the daemon is killed or runs
-out of memory.
+only that command would. In loading or saving history, the daemon would. The board is only kept in memory,
+so it's lost if the daemon is killed or runs out of memory.
