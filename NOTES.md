@@ -1,11 +1,9 @@
 # Notes
 
 ## Open questions about the spec
-- **May two daemons share a history?** We say no. Two that have different `$XDG_RUNTIME_DIR`s, and no
-  `$BOARD_DIR`, have separate boards but one history folder. The second reads the history, warns that it
-  can't save, and keeps what it learns in memory, unless the first stops with the file unchanged.
-- **Is a run learned if its holder sends `finish` and dies before the daemon reads that?** We say no,
-  since the daemon can't tell when it died. A script that waits for `board finish` never meets this.
+- **May workers bring a parent's estimate below one of its children's?** We say no. An even share would:
+  with four workers and one 8 s shard left, it's 2 s. That breaks rule 5, so the parent gets 8 s. We take
+  the rule to cover a child whose time is only guessed, and the parent's own units, as well.
 
 ## Rules that must always hold
 1. A parent is never shown as complete, or at 100%, while anything below it is unfinished.
@@ -21,12 +19,15 @@
 9. A waiting branch is never complete, and nor is anything above it.
 10. A run is learned once at most, however reports repeat, and never if its process died partway.
 11. History never changes a percentage, completes a task, or gives a finishing time to blocked work.
+12. Where no number of workers is given, no answer depends on one.
+13. The number of workers never changes a percentage, or completes a task.
+14. Reports leave the same number of workers, in any order and however they repeat.
 
 ## Other rules
 **Progress**
-- The largest count, total and weight that a task was given stand, since a smaller one can't be told
-  from a late report. A retry's count only shows once it passes the earlier one, unless the task was
-  forgotten first.
+- The largest count, total, weight and number of workers that a task was given stand, since a smaller
+  one can't be told from a late report. A retry's count only shows once it passes the earlier one, unless
+  the task was forgotten first.
 - Progress can fall when a total grows or a child appears, and a late child reopens a complete parent.
 - Only `finish` completes a task, since a total can grow and a script can crash after its last unit. A
   count at or past its total shows as 99.9%, and a task with no total is at 0% until it finishes.
@@ -59,8 +60,12 @@
   pace.
 - A process that takes a task over without raising its count is a retry, and gets a pace of its own.
   Until it catches up, the estimate goes by its own count, starting from the first that's above 0.
-- An estimate covers only the tasks that are known. Running children are taken to run side by side,
-  and planned ones to follow one at a time.
+- An estimate covers only the tasks that are known. Unless their parent has a number of workers, running
+  children are taken to run side by side, and planned ones to follow one at a time.
+- If it has, the time that its unfinished children and its own units have left is shared evenly among
+  the workers, even if more children than that are under way. The parts then give that share, or the
+  longest one's time if that's longer. A task with no children makes no use of the number.
+- A number of workers is for that task's own children. It isn't passed down, or kept in history.
 - A child with no estimate is guessed from its weight and its siblings' times, and shown as "very
   roughly". With nothing to guess from, or once it outlasts the guess, there's no estimate.
 - Estimates allow for no break or head start, beyond a retry's own pace. A retried step's time includes
@@ -115,6 +120,12 @@
 - History holds 100,000 paths, and drops the one whose last run finished longest ago. With short
   paths that takes about 30 MB. If all are 8 KB long, it takes 1 GB, and 2 seconds to load. Listing all of
   that takes 2.5 GB more, and holds up reports and saves for several seconds.
+- Two daemons can't share a history. Two that have different `$XDG_RUNTIME_DIR`s, and no `$BOARD_DIR`,
+  have separate boards but one history folder. The second reads the history, warns that it can't save,
+  and keeps what it learns in memory, unless the first stops with the file unchanged.
+- A run isn't learned if its holder sends `finish` and dies before the daemon reads that, since the
+  daemon can't tell when it died. A script that waits for `board finish` never meets this.
+- A last round that leaves workers idle can take longer than estimated.
 - The board holds 100,000 tasks, nested up to 32 deep. A name has up to 255 bytes and no control
   characters, and a request up to 64 KiB with its newline. A line that has no newline is dropped.
 - The board is kept in memory only. After a restart, a job that's still running can pass for complete,
