@@ -9,7 +9,7 @@ import ./daemon
 import ./display
 import ./processes { Pid }
 import ./protocol { Branch, HistoryQuery, Query, Reporter, Request, Update }
-import ./task { Units, Weight }
+import ./task { Units, Weight, Workers }
 
 // Combines progress reports from nested, parallel scripts.
 data Options {
@@ -43,10 +43,11 @@ data HistoryOptions {
 type Patience = Duration where it > 0s, "has to be more than zero"
 
 data Figures {
-  weight: Weight?,  // the task's share of its parent, beside its siblings' (1 if never given)
-  total: Units?,    // how many units it has
-  done: Units = 0,  // how many are done so far, in all
-  pid: Pid?,        // the process that does the work, if not the one that ran this command
+  weight: Weight?,    // the task's share of its parent, beside its siblings' (1 if never given)
+  total: Units?,      // how many units it has
+  done: Units = 0,    // how many are done so far, in all
+  workers: Workers?,  // how many of its children run at once
+  pid: Pid?,          // the process that does the work, if not the one that ran this command
 }
 
 Options is cli.Cli { parent as "--parent PATH", command as "COMMAND" }
@@ -78,7 +79,7 @@ fn own_script() -> Reporter {
 
 fn Figures.update(self, task: Str, parent: Str) -> Update {
   process: Reporter = if @pid is some(pid) { :pid(pid) } else { own_script() }
-  Update { task, parent, process, weight: @weight, total: @total, done: @done }
+  Update { task, parent, process, weight: @weight, total: @total, done: @done, workers: @workers }
 }
 
 fn complain(exit_code: u8, message: Str) -> u8 {

@@ -606,3 +606,43 @@ test "whatever the disk does, a daemon serves, and saves all that it learned onc
     expect restart(first).stderr() == "" and learned_tasks() == ["a", "b", "c", "d", "e"]
   })
 }
+
+fn shows_workers(task: Str) -> Bool {
+  run_command("status --json {task}").stdout.contains("workers")
+}
+
+test "a number of workers is a whole number, and at least 1" with scenarios {
+  with_daemon(() => {
+    for bad in ["0", "-1", "1.5"] { expect run_command("plan z --workers {bad}").exit_code == 2 }
+    daemon = net.connect_at("run/socket")
+    daemon.add(`{"type":"plan","task":"z","workers":0}` + "\n")
+    expect read_replies(daemon, 1) is [:refused(_)]
+    expect run_command("status").stdout == "No tasks.\n"
+
+    daemon.add(`{"type":"plan","task":"z","workers":2}` + "\n")
+    expect read_replies(daemon, 1) is [:ok]
+    expect run_command("status --json z").stdout.contains(`"workers":2`)
+  })
+}
+
+test "any command gives its own task workers, which only the JSON shows, until it's forgotten"
+    with scenarios {
+  with_daemon(() => {
+    verb = each("plan", "report", "finish")
+    play("report a/b/c; {verb} a/b")
+    rows = run_command("status").stdout
+    play("{verb} a/b --workers 2")
+    expect tree("a/b").workers == 2 and tree("a").workers is none and not shows_workers("a/b/c")
+    expect run_command("status").stdout == rows
+
+    play("finish a/b/c; finish a/b; forget a; report a/b")
+    expect not shows_workers("")
+  })
+}
+
+test "clients that give workers at once leave the largest number" with scenarios {
+  with_daemon(() => {
+    _ = tasks.map_index(24, n => play("{["plan", "report"][n % 2]} a --workers {1 + n % 7}"))
+    expect tree("a").workers == 7
+  })
+}

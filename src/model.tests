@@ -1,7 +1,7 @@
 // A plain model of the board, written from NOTES.md. It has no tree, and shares no logic with the
 // program.
 import ./processes { ProcessId }
-import ./task { Units, Weight }
+import ./task { Units, Weight, Workers }
 
 pub const longest = 1us * (1 << 60)
 pub const stall_after = 30s
@@ -21,7 +21,14 @@ pub table Place | path: Str {
 pub type Kind = plan | report | finish
 
 // `process` is none if it was already dead.
-pub data Message { kind: Kind, process: ProcessId?, weight: Weight?, total: Units?, done: Units }
+pub data Message {
+  kind: Kind,
+  process: ProcessId?,
+  weight: Weight?,
+  total: Units?,
+  done: Units,
+  workers: Workers?,
+}
 
 // Times are counted from the start of the history.
 pub data News { at: Duration, has_begun: Bool }
@@ -45,6 +52,7 @@ pub fn History.has(self, kind: Kind) -> Bool { @messages.any(message => message.
 pub fn History.done(self) -> Int { @messages.map(message => message.done).max() else 0 }
 pub fn History.total(self) -> Int? { @messages.filter_map(message => message.total).max() }
 pub fn History.weight(self) -> Int? { @messages.filter_map(message => message.weight).max() }
+pub fn History.workers(self) -> Int? { @messages.filter_map(message => message.workers).max() }
 fn History.furthest(self) -> Int { @messages.map(message => Int(message.kind)).max() else -1 }
 fn History.is_waiting(self) -> Bool { @messages.all(message => message.kind is :plan) }
 
@@ -94,7 +102,7 @@ fn History.add(edit self, message: Message, now: Duration) {
 
 fn History.figures(self) -> List<Int?> {
   planners = if @is_waiting() { @planners().size } else { 0 }
-  [@furthest(), planners, @done(), @total(), @weight(), @holders_count]
+  [@furthest(), planners, @done(), @total(), @weight(), @workers(), @holders_count]
 }
 
 pub fn History.has_units(self) -> Bool { @total() is not none or @done() > 0 }

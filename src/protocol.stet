@@ -4,7 +4,7 @@ import time
 import ./holdup { Holdup }
 import ./processes { Family, Pid }
 import ./summary { Summary }
-import ./task { Units, Weight }
+import ./task { Units, Weight, Workers }
 
 // This has room for the longest path, even if all of it is escaped.
 pub const max_request_bytes = 64 << 10
@@ -24,6 +24,7 @@ pub data Update {
   weight: Weight? = none,
   total: Units? = none,
   done: Units = 0,
+  workers: Workers? = none,
 }
 
 // The process that an update speaks for. The sender is whichever one opened the connection.

@@ -13,7 +13,7 @@ import ./processes { ProcessId }
 import ./protocol { Branch, HistoryQuery, Query, Reply, Request, Status, Update, UsualTime }
 import ./service { Service }
 import ./summary { Summary, whole }
-import ./task { Units, Weight }
+import ./task { Units, Weight, Workers }
 
 type Small = Int where 1 <= it <= 9
 type Milliseconds = Int where 0 <= it <= 1_000_000_000
@@ -40,6 +40,7 @@ data Sent {
   weight: Figure?,
   total: Figure?,
   done: Figure?,
+  workers: Figure? = none,
 }
 
 type Step =
@@ -81,11 +82,12 @@ fn Trial.send(edit self, sent: Sent) {
   weight = Weight.of(sent.weight?.units() else 0)
   total = sent.total?.units()
   done = sent.done?.units() else 0
+  workers = Workers.of(sent.workers?.units() else 0)
   process = @model.alive.filter(each => each.pid == worker).first()
-  @model.send(place.path, Message { kind, process, weight, total, done })
+  @model.send(place.path, Message { kind, process, weight, total, done, workers })
   @sent.push(sent)
 
-  update = Update { task: place.path, process: :pid(worker), weight, total, done }
+  update = Update { task: place.path, process: :pid(worker), weight, total, done, workers }
   reply = @ask(match kind {
     :plan => :plan(update)
     :report => :report(update)
@@ -199,6 +201,7 @@ fn check(summary: Summary, path: Str, model: Model) {
   expect (summary.state is :complete) == is_complete
   expect (summary.millionths == whole) == is_complete
   expect summary.done == history.done() and summary.total == history.total()
+  expect summary.workers == history.workers()
   expect summary.weight == (history.weight() else 1) and summary.pid == model.process(path)?.pid
   expect (summary.state is :abandoned) == abandoned.has(path)
   expect summary.state.cannot_finish() == (abandoned.size > 0)

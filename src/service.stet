@@ -71,8 +71,8 @@ fn Service.record(edit self, stage: ReportedStage, update: Update, sender: Sende
 
   claim before Board.record(_, path, report, _) {
     TaskPath.parse(update.parent, update.task) returned path
-      and (report.stage, report.weight, report.total, report.done)
-        == (stage, update.weight, update.total, update.done)
+      and (report.stage, report.weight, report.total, report.done, report.workers)
+        == (stage, update.weight, update.total, update.done, update.workers)
       and report.key == path.key()
   }
 
@@ -133,6 +133,7 @@ fn Service.record(edit self, stage: ReportedStage, update: Update, sender: Sende
     weight: update.weight,
     total: update.total,
     done: update.done,
+    workers: update.workers,
     key: path.key(),
     doubts_holder: stage is not :planned
       and known is some(node)

@@ -23,16 +23,18 @@ test "a report shows in the status" {
   expect status.tree.name == "a/b" and status.tree.weight == 2 and status.tree.millionths == 250_000
 }
 
-table BadRequest | line: Str                                | reason: Str {
-  not_json       | "50%"                                    | "bad request"
-  unknown_type   | `{"type":"boast","task":"a"}`            | "bad request"
-  misspelled     | `{"type":"report","task":"a","totl":5}`  | "totl"
-  negative       | `{"type":"report","task":"a","done":-1}` | "can't be negative"
-  weightless     | `{"type":"plan","task":"a","weight":0}`  | "at least 1"
+table BadRequest | line: Str                                  | reason: Str {
+  not_json       | "50%"                                      | "bad request"
+  unknown_type   | `{"type":"boast","task":"a"}`              | "bad request"
+  misspelled     | `{"type":"report","task":"a","totl":5}`    | "totl"
+  negative       | `{"type":"report","task":"a","done":-1}`   | "can't be negative"
+  weightless     | `{"type":"plan","task":"a","weight":0}`    | "at least 1"
+  no_workers     | `{"type":"plan","task":"z","workers":0}`   | "at least 1"
+  half_a_worker  | `{"type":"plan","task":"z","workers":1.5}` | "workers"
   too_large      | `{"type":"report","task":"a","done":99999999999999999999}` | "done"
-  no_name        | `{"type":"finish","task":""}`            | "can't be empty"
-  missing        | `{"type":"status","task":"a"}`           | "there's no task a"
-  clear_all      | `{"type":"history","clear":true}`        | "needs a task"
+  no_name        | `{"type":"finish","task":""}`              | "can't be empty"
+  missing        | `{"type":"status","task":"a"}`             | "there's no task a"
+  clear_all      | `{"type":"history","clear":true}`          | "needs a task"
 }
 
 test "a bad request is refused with its reason, and changes nothing" {

@@ -7,7 +7,7 @@ import ./board { Node, node_at }
 import ./estimate { Estimate, Outlook, Part, combine, for_parent, slowest }
 import ./history { History }
 import ./processes { Pid, ProcessId }
-import ./task { Stage, Task, Units, Weight }
+import ./task { Stage, Task, Units, Weight, Workers }
 import ./usual { Usual }
 
 pub const whole = 1_000_000
@@ -50,6 +50,7 @@ pub type Summary {
   pub readonly millionths: Millionths,
   pub readonly done: Units,
   pub readonly total: Units?,
+  pub readonly workers: Workers?,
   pub readonly since_start: time.Seconds?,   // since work began anywhere in the branch
   pub readonly since_change: time.Seconds?,  // since there was news from anywhere in it
   pub readonly own_left: time.Seconds?,      // what its own units have left, if it has a pace
@@ -183,6 +184,7 @@ spec fn has_figures_of(summary: Summary, task: Task) -> Bool {
       or any planner in task.planners { summary.pid == planner.pid })
     and summary.done == task.done
     and summary.total == task.total
+    and summary.workers == task.workers
     and summary.weight == (task.weight else 1)
     and (summary.state is :complete
       or summary.millionths == min(weighted_mean(task, summary.children), whole - 1))
@@ -373,6 +375,7 @@ pub fn summarize(name: Str, node: Node, context: Context, conditions: Conditions
     millionths: if state is :complete { whole } else { min(progress(task, children), whole - 1) },
     done: task.done,
     total: task.total,
+    workers: task.workers,
     since_start: time_since_start(task, children, now),
     since_change,
     own_left: if state is :running | :stalled and task.stage is :started {

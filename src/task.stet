@@ -8,6 +8,7 @@ import ./processes { ProcessId }
 
 pub type Units = Int where 0 <= it, "can't be negative"
 pub type Weight = Int where 1 <= it, "has to be at least 1"
+pub type Workers = Int where 1 <= it, "has to be at least 1"
 
 // How far a task has got. It only ever moves down this list.
 pub type Stage =
@@ -24,6 +25,7 @@ pub data Report {
   weight: Weight? = none,
   total: Units? = none,
   done: Units = 0,
+  workers: Workers? = none,
   key: PathKey? = none,
   doubts_holder: Bool = false,  // The kernel was asked, and didn't say that the holder is alive.
 }
@@ -36,6 +38,7 @@ pub type Task {
   pub readonly weight: Weight? = none,
   pub readonly total: Units? = none,
   pub readonly done: Units = 0,
+  pub readonly workers: Workers? = none,  // how many of its children run at once
   pub readonly started_at: MonotonicTime? = none,
   pub readonly changed_at: MonotonicTime? = none,  // when a report last had any news
   pub readonly was_cut_short: Bool = false,        // A holder died before the task left its hands.
@@ -60,6 +63,7 @@ pub type Task {
 pub fn Task.new() -> Task {
   claim result.stage is :implied and result.process is none
   claim result.done == 0 and result.total is none and result.weight is none
+  claim result.workers is none
 
   Task {}
 }
@@ -137,6 +141,7 @@ spec fn is_news(report: Report, task: Task) -> Bool {
     or report.done > task.done
     or (report.total else -1) > (task.total else -1)
     or (report.weight else 0) > (task.weight else 0)
+    or (report.workers else 0) > (task.workers else 0)
     or (report.process == task.process and report.done > task.process_done)
 }
 
@@ -147,6 +152,7 @@ pub fn Task.merge(edit self, report: Report, now: MonotonicTime) {
   claim Int(@stage) == max(Int(old @stage), Int(report.stage))
   claim is_largest(@total, old @total, report.total)
   claim is_largest(@weight, old @weight, report.weight)
+  claim is_largest(@workers, old @workers, report.workers)
 
   // The task changes hands just when NOTES.md says, and then goes to the report's own process.
   claim @process == if takes_over(report, old self) { report.process } else { old @process }
@@ -223,16 +229,17 @@ pub fn Task.merge(edit self, report: Report, now: MonotonicTime) {
 
   if report.process == @process { @process_done = max(@process_done, report.done) }
 
-  figures = (@weight, @total, @done)
+  figures = (@weight, @total, @done, @workers)
   if Int(report.stage) > Int(@stage) { @stage = report.stage }
   if @stage is :planned and report.process is some(planner) { @planners.push_unique(planner) }
   @key = report.key else @key
   @weight = larger(@weight, report.weight)
   @total = larger(@total, report.total)
   @done = max(@done, report.done)
+  @workers = larger(@workers, report.workers)
   if @process_done == @done { @is_catching_up = false }
 
-  has_news = (@weight, @total, @done) != figures
+  has_news = (@weight, @total, @done, @workers) != figures
     or (@stage, @planners.size, @process, @process_done) != (stage, planners, process, process_done)
   if not has_news or stage is :finished { return }
 
@@ -283,6 +290,7 @@ fn Task.has_same_figures(self, other: Task) -> Bool {
     and @weight == other.weight
     and @total == other.total
     and @done == other.done
+    and @workers == other.workers
 }
 
 // Two reports leave the same figures in either order, and however often they come.

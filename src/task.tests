@@ -19,6 +19,12 @@ test "a total can come late, and can grow" {
   expect merged([20, 10].map(total => Report { stage: :started, total })).total == 20
 }
 
+test "the largest number of workers stands, and only a larger one is news" {
+  given: List<Workers?> = [none, 2, 3, 3, 1, none]
+  task = merged(given.map(workers => Report { stage: :started, workers }))
+  expect task.workers == 3 and task.changed_at == second(2)
+}
+
 test "a late report doesn't reopen a finished task" {
   expect merged([Report { stage: :finished }, count(3), Report { stage: :planned }]).stage
     == :finished
