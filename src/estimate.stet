@@ -2,7 +2,7 @@
 import json { Json }
 import time
 import ./pace { max_micros }
-import ./task { Weight }
+import ./task { Weight, Workers }
 
 // An estimate is rough if some of it is guessed from weights, and not taken from counts or history.
 pub data Estimate { left: time.Seconds, is_rough: Bool = false } where left >= 0s
@@ -78,9 +78,10 @@ spec fn is_guessed(part: Part) -> Bool {
     or (part.outlook is :measured(_, estimate) | :expected(estimate) and estimate.is_rough)
 }
 
-// Parts that are under way are taken to run side by side, and those that are planned to follow them
-// one at a time. Returns none if no part is left, or if one can be neither measured nor guessed.
-pub fn combine(parts: [Part]) -> Estimate? {
+// With a number of workers, the parts' time is shared among them. Otherwise those that are under
+// way are taken to run side by side, and those that are planned to follow them one at a time.
+// Returns none if no part is left, or if one can be neither measured nor guessed.
+pub fn combine(parts: [Part], workers: Workers? = none) -> Estimate? {
   claim if result is some(overall) {
     every part in parts {
       if part.outlook is :measured(_, estimate) | :expected(estimate) {
@@ -110,7 +111,7 @@ pub fn combine(parts: [Part]) -> Estimate? {
   if parts.all(part => part.outlook is :finished(_)) { return none }
 
   evidence = Evidence.of(parts)
-  var under_way = 0s, to_follow = 0s, is_rough = false
+  var under_way = 0s, to_follow = 0s, longest = 0s, work: i128 = 0, is_rough = false
   for at, part in parts {
     invariant to_follow >= 0s
 
@@ -143,14 +144,25 @@ pub fn combine(parts: [Part]) -> Estimate? {
       under_way = max(under_way, own.left)
     }
 
+    longest = max(longest, own.left)
+    work += own.left.micros()
     is_rough = is_rough or own.is_rough
   }
 
-  Estimate { left: under_way + to_follow, is_rough }
+  count = workers else return Estimate { left: under_way + to_follow, is_rough }
+  share = 1us * Int(min(work / count, max_micros))
+
+  // Idle workers can't hurry a part along, and a parent never finishes before its child.
+  Estimate { left: max(share, longest), is_rough }
 }
 
 // The longer of what a parent's usual time leaves it and what its parts give.
-pub fn for_parent(parts: [Part], by_usual_time: Duration?, has_begun: Bool) -> Estimate? {
+pub fn for_parent(
+  parts: [Part],
+  workers: Workers?,
+  by_usual_time: Duration?,
+  has_begun: Bool,
+) -> Estimate? {
   proved require (by_usual_time else 0s) >= 0s
   spec is_unknown = parts.any(part => micros_left(part, parts) is none)
   claim if is_unknown and has_begun { result is none }
@@ -159,7 +171,7 @@ pub fn for_parent(parts: [Part], by_usual_time: Duration?, has_begun: Bool) -> E
   }
 
   claim if not is_unknown {
-    match (combine(parts), by_usual_time) {
+    match (combine(parts, workers), by_usual_time) {
       (some(by_parts), some(left)) => result
         == if by_parts.left >= left { by_parts } else { Estimate { left } }
       (none, some(left)) => result == Estimate { left }
@@ -177,7 +189,7 @@ pub fn for_parent(parts: [Part], by_usual_time: Duration?, has_begun: Bool) -> E
     }
   }
 
-  var by_parts = combine(parts)
+  var by_parts = combine(parts, workers)
   if by_parts is none and parts.any(part => part.outlook is not :finished(_)) {
     if has_begun { return none }
 

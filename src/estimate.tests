@@ -200,3 +200,69 @@ test "a parent's usual time covers the gap between its steps, and ends at its fi
   bench.finish("job")
   expect bench.overall().estimate == Estimate { left: 3s }
 }
+
+// Plans a child of job for each of these usual times.
+fn shards(times: [Duration], workers: Workers) -> Bench {
+  var bench = Bench.new()
+  bench.plan("job", workers: workers)
+  for at, time in times {
+    bench.learn("job/{at}", time)
+    bench.plan("job/{at}")
+  }
+
+  bench
+}
+
+test "workers never bring a parent in before its longest child, planned or under way" {
+  var bench = shards([1s, 8s, 1s], each(2, 4, Int.max_value()))
+  if each(false, true) { bench.report("job/1") }
+  expect bench.at("job").estimate == Estimate { left: 8s }
+}
+
+test "workers never bring a parent in before a child that's only guessed" {
+  var bench = shards([2s], 4)
+  bench.plan("job/new", weight: 5)
+  expect bench.at("job").estimate == Estimate { left: 10s, is_rough: true }
+}
+
+test "more children under way than there are workers still share them" {
+  var bench = shards([2s, 3s], 1)
+  for path in ["job/0", "job/1"] { bench.report(path) }
+  expect bench.at("job").estimate == Estimate { left: 5s }
+}
+
+test "a parent's own units take a worker, as one more child would" {
+  var bench = shards([4s, 4s], 2)
+  bench.report("job", 0, 3)
+  bench.wait(2s)
+  bench.report("job", 1)
+  expect bench.at("job").estimate == Estimate { left: 6s }
+  bench.report("job", 1, 11)
+  expect bench.at("job").estimate == Estimate { left: 20s }
+}
+
+test "workers aren't passed down, and a branch takes only one of them" {
+  var bench = shards([3s, 3s], 2)
+  for path in ["job/pair/a", "job/pair/b"] {
+    bench.learn(path, 2s)
+    bench.plan(path)
+  }
+
+  expect bench.at("job/pair").estimate == Estimate { left: 4s }
+  expect bench.at("job").estimate == Estimate { left: 5s }
+}
+
+test "workers give no estimate to a parent that's blocked, or has a child beyond guessing" {
+  var bench = shards([2s], 2)
+  bench.switch_to(2)
+  bench.report("job/new")
+  expect bench.at("job").estimate == Estimate { left: 2s, is_rough: true }
+  if each(false, true) { bench.kill(2) } else { bench.wait(3s) }
+  expect bench.at("job").estimate is none
+}
+
+test "work that's too long for a Duration is shared out before it's cut off" {
+  half = 1us * (max_micros / 2)
+  expect shards([half; 6], 4).at("job").estimate == Estimate { left: half + half / 2 }
+  expect shards([half; 6], 2).at("job").estimate == Estimate { left: half * 2 }
+}

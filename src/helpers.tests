@@ -4,7 +4,7 @@ import ./history { History }
 import ./paths { TaskPath }
 import ./processes { Pid, ProcessId }
 import ./summary { Conditions, Context, Summary, summarize }
-import ./task { Report, Units, Weight }
+import ./task { Report, Units, Weight, Workers }
 
 pub type Bench {
   board: Board = Board.new(),
@@ -39,8 +39,8 @@ fn Bench.conditions(self) -> Conditions {
   Conditions { now: @now, alive: @alive, stall_after: 30s, history: @history }
 }
 
-pub fn Bench.plan(edit self, path: Str, weight: Weight? = none) {
-  @send(path, Report { stage: :planned, weight })
+pub fn Bench.plan(edit self, path: Str, weight: Weight? = none, workers: Workers? = none) {
+  @send(path, Report { stage: :planned, weight, workers })
 }
 
 pub fn Bench.report(edit self, path: Str, done: Units = 0, total: Units? = none) {

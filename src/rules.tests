@@ -175,7 +175,13 @@ fn check_estimate(summary: Summary, path: Str, model: Model) {
   if timed.size == parts.size and timed.size > 0 {
     side_by_side = timed.filter(part => not part.0).filter_map(part => part.1).max() else 0.0
     in_turn = timed.filter(part => part.0).filter_map(part => part.1).sum()
-    var seconds = min(side_by_side + in_turn, longest.float_seconds())
+    var seconds = side_by_side + in_turn
+    if summary.children.size > 0 and history.workers() is some(workers) {
+      times = timed.filter_map(part => part.1)
+      seconds = max(times.sum() / F64(workers), times.max() else 0.0)  // Rule 5 sets the floor.
+    }
+
+    seconds = min(seconds, longest.float_seconds())
     if summary.children.size > 0 and usual is some(left) {
       seconds = max(seconds, left.float_seconds())
     }
@@ -368,6 +374,34 @@ test "the rules hold when a job is run again" (steps: List<Step>, seed: u32) {
 
   for step in steps.first_items(6) { job.append([:wait(1 + rng.below(6)), step]) }
   run(job)
+}
+
+// Few histories time all of a parent's children, so this one learns them first, and plans them
+// again.
+test "the rules hold when steps share workers" (steps: List<Step>, seed: u32) {
+  set_time_limit(120s)
+  var rng = random.new(seed), job = List<Step>()
+  leaves: List<Place> = [:a_b_a, :a_b_d_e, :a_c_d]
+  for place in leaves {
+    job.append([plain(place, :report, 101), :wait(1 + rng.below(9)), plain(place, :finish, 101)])
+  }
+
+  job.push(:forget(:a))
+  for place in Place.all {
+    kind: Kind = if rng.below(2) == 0 { :plan } else { :report }
+    workers = Figure.other(rng.below(4))
+    job.push(:send(Sent {
+      place,
+      kind,
+      worker: 101,
+      weight: none,
+      total: none,
+      done: none,
+      workers,
+    }))
+  }
+
+  run(job + steps.first_items(5))
 }
 
 test "the rules hold at the limits of each figure" {

@@ -323,6 +323,7 @@ pub fn summarize(name: Str, node: Node, context: Context, conditions: Conditions
   claim if result.state is :planned | :running | :waiting | :stalled and result.children.size > 0 {
     result.estimate == for_parent(
       parts_of(node.task, result.children, conditions.now),
+      node.task.workers,
       usual_left,
       result.state is not :planned,
     )
@@ -386,7 +387,7 @@ pub fn summarize(name: Str, node: Node, context: Context, conditions: Conditions
     estimate: if children.is_empty() {
       combine(parts) else by_usual_time.map(left => Estimate { left })
     } else {
-      for_parent(parts, by_usual_time, has_begun: state is not :planned)
+      for_parent(parts, task.workers, by_usual_time, has_begun: state is not :planned)
     },
     usual: usual?.time,
     overdue: if usual?.is_overdue() is some(true) { true } else { none },
