@@ -73,6 +73,23 @@ spec fn micros_to_follow(part: Part, parts: [Part]) -> Int {
   if part.outlook is :planned | :expected(_) { micros_left(part, parts) else 0 } else { 0 }
 }
 
+spec fn known_micros(part: Part, parts: [Part]) -> Int { micros_left(part, parts) else 0 }
+
+spec fn longest_of(some_parts: [Part], parts: [Part]) -> Int {
+  claim every part in some_parts { known_micros(part, parts) <= result }
+
+  last = some_parts.last() else return 0
+  max(longest_of(some_parts[..some_parts.size - 1], parts), known_micros(last, parts))
+}
+
+spec fn micros_for_all(parts: [Part], workers: Workers?) -> Int {
+  if workers is some(count) {
+    max(parts.sum(part => known_micros(part, parts)) / count, longest_of(parts, parts))
+  } else {
+    longest_under_way(parts, parts) + parts.sum(part => micros_to_follow(part, parts))
+  }
+}
+
 spec fn is_guessed(part: Part) -> Bool {
   part.outlook is :planned | :unmeasured(_)
     or (part.outlook is :measured(_, estimate) | :expected(estimate) and estimate.is_rough)
@@ -94,18 +111,25 @@ pub fn combine(parts: [Part], workers: Workers? = none) -> Estimate? {
     == (parts.any(part => part.outlook is not :finished(_))
       and parts.all(part => micros_left(part, parts) is not none))
   claim if result is some(overall) {
-    overall.left.micros() == min(
-      longest_under_way(parts, parts) + parts.sum(part => micros_to_follow(part, parts)),
-      max_micros,
-    ) and overall.is_rough == parts.any(is_guessed)
+    overall.left.micros() == min(micros_for_all(parts, workers), max_micros)
+      and overall.is_rough == parts.any(is_guessed)
   }
 
-  // With nothing to guess, there's always an estimate, and it's no later than the slowest part's.
+  // No number of workers promises a finish before even a guessed part's, or one that's later than
+  // if the parts took turns.
+  claim if workers is not none and result is some(overall) {
+    overall.left.micros() <= parts.sum(part => known_micros(part, parts))
+      and every part in parts { known_micros(part, parts) <= overall.left.micros() }
+  }
+
+  // With nothing to guess, there's always an estimate. Unless the parts have to share workers, it's
+  // no later than the slowest part's.
   claim if parts.all(part => part.outlook is :measured(..) | :finished(_))
       and parts.any(part => part.outlook is :measured(..)) {
-    result is some(overall) and any part in parts {
-      part.outlook is :measured(_, estimate) and overall.left <= max(estimate.left, 0s)
-    }
+    result is some(overall)
+      and (workers is not none or any part in parts {
+        part.outlook is :measured(_, estimate) and overall.left <= max(estimate.left, 0s)
+      })
   }
 
   if parts.all(part => part.outlook is :finished(_)) { return none }
@@ -128,6 +152,9 @@ pub fn combine(parts: [Part], workers: Workers? = none) -> Estimate? {
     invariant under_way.micros() == longest_under_way(parts[..at], parts) and under_way >= 0s
     invariant to_follow.micros()
       == min(parts[..at].sum(earlier => micros_to_follow(earlier, parts)), max_micros)
+    invariant longest.micros() == longest_of(parts[..at], parts)
+    invariant work == parts[..at].sum(earlier => known_micros(earlier, parts))
+    invariant 0 <= longest.micros() <= work <= at * max_micros
     invariant is_rough == parts[..at].any(is_guessed)
     invariant if parts.all(each => each.outlook is :measured(..) | :finished(_)) {
       to_follow == 0s
