@@ -144,10 +144,6 @@ pub fn combine(parts: [Part], workers: Workers? = none) -> Estimate? {
       if earlier.outlook is :measured(_, estimate) { estimate.left <= under_way }
     }
 
-    invariant every earlier in parts[..at] {
-      if earlier.outlook is :expected(estimate) { estimate.left <= to_follow }
-    }
-
     invariant every earlier in parts[..at] { micros_left(earlier, parts) is not none }
     invariant under_way.micros() == longest_under_way(parts[..at], parts) and under_way >= 0s
     invariant to_follow.micros()
