@@ -93,6 +93,41 @@ History is kept in the file `history`, in `$BOARD_DIR` or else `~/.local/state/p
 its user can read it. It holds 100,000 paths. A clean stop loses none of it, and a kill at most the last
 second. If it's damaged or can't be saved, the daemon warns on standard error and serves anyway.
 
+## Steps that run at once
+Planned steps are taken to follow one at a time. If a task runs several of its children at once, say how
+many with `--workers`. shards.sh:
+```sh
+board forget test
+board report test --workers 4
+for n in $(seq 8); do board plan test/$n; done
+seq 8 | xargs -P 4 -n 1 sh -c 'board report test/$0; sleep 3; board finish test/$0'
+board finish test
+```
+A second into its second run, the shards have 20s left between them, and `board status` shows:
+```
+0.0% done, about 5s left, finishing at 09:06:16 UTC.
+Held up by test/2: it will finish last (pid 6840).
+
+test  [....................]  0.0%    about 5s left (usually 6s)
+  1   [....................]  0.0%    about 2s left (usually 3s)
+  2   [....................]  0.0%    about 2s left (usually 3s)
+  3   [....................]  0.0%    about 2s left (usually 3s)
+  4   [....................]  0.0%    about 2s left (usually 3s)
+  5   [....................]  0.0%    planned (usually 3s)
+  6   [....................]  0.0%    planned (usually 3s)
+  7   [....................]  0.0%    planned (usually 3s)
+  8   [....................]  0.0%    planned (usually 3s)
+```
+The time that the unfinished children have left is shared evenly among the workers, though a task is
+never expected before its longest child. The largest number that it was given stands until it's
+forgotten, and is `workers` in its JSON. Like any task that's been planned or reported, it then needs a
+`finish` of its own.
+
+- **A last round that leaves workers idle can take longer than estimated.** Five shards of 4s on four
+  workers are estimated at 5s, and take 8s.
+- **A parent still takes its usual time if that's longer,** as it may be after you add workers.
+  `board history test --clear` starts it afresh, along with its children.
+
 ## Commands
 | Command | What it does |
 |-|-|
@@ -106,7 +141,8 @@ second. If it's damaged or can't be saved, the daemon warns on standard error an
 | `history TASK --clear` | Drops a branch's history, and leaves its tasks on the board |
 
 `plan`, `report` and `finish` take `--weight N` (the task's share beside its siblings', 1 if it's never
-given), `--total N` and `--done N` (the count so far, and not an increment). Any of them may come late.
+given), `--total N`, `--done N` (the count so far, and not an increment) and `--workers N` (how many of
+its children run at once, at least 1). Any of them may come late.
 
 TASK is a path below `--parent`, or else below `$BOARD_PARENT`. A task belongs to the process that ran
 `board`, and is abandoned if that dies first. From a wrapper that ends sooner, such as `timeout`, `xargs`
@@ -150,8 +186,9 @@ NOTES.md has the rules that these refer to.
 **Reports**
 - A report that's accepted is merged once into the task that it names. Its missing ancestors are added,
   and every other task stays as it was. The board itself only refuses one that it has no room for.
-- A task's count, total and weight are the largest that were reported. Two reports give the same
-  figures and stage in either order, and one that's sent twice in a row changes nothing the second time.
+- A task's count, total, weight and number of workers are the largest that were reported. Two reports
+  give the same figures and stage in either order, and one that's sent twice in a row changes nothing
+  the second time.
 - A request that's refused leaves the board and the history as they were, and so does a status or a
   listing of history.
 
@@ -188,7 +225,8 @@ NOTES.md has the rules that these refer to.
 - A status has every task of the branch that was asked for, each with its own figures.
 - A task is complete exactly when it and everything below it have finished, apart from parents that
   never reported and only group others. Nothing else has a progress of 100%.
-- Any other task's progress is the weighted mean of its parts', rounded down and kept below 100%.
+- Any other task's progress is the weighted mean of its parts', rounded down and kept below 100%. No
+  number of workers has a part in that, or in whether a task is complete.
 - A branch below the top level that's between steps is stalled exactly when its parent is stalled and
   none of its siblings has anything under way. Otherwise it's waiting, which nothing else ever is.
   Neither it nor anything above it is then complete.
@@ -204,9 +242,12 @@ NOTES.md has the rules that these refer to.
   For a retry, all of that goes by its own counts.
 - Otherwise, or if it's planned, its estimate is what's left of any usual time. That's all of it until
   its first `report`, then runs down to zero, and is ignored from twice that time on. Neither is rough.
-- A parent's parts give a time exactly when some are left, and each can be timed or guessed. That's the
-  time of the longest that has begun, plus those that are planned. If all have begun and are timed, it's
-  no later than the slowest.
+- A parent's parts give a time exactly when some are left, and each can be timed or guessed. With no
+  number of workers, that's the time of the longest that has begun, plus those that are planned. If all
+  have begun and are timed, it's then no later than the slowest.
+- With a number of workers, it's the sum of the parts' times divided by that, or the longest part's if
+  that's longer, even a guessed one's. It's never more than their sum. Either way, it stops at about
+  36,000 years, and is rough exactly when a part is guessed or rough.
 - A parent that can finish takes the longer of that and what's left of its usual time. Once it has begun,
   it has no estimate if a part can be neither timed nor guessed. It's never earlier than a child's.
 
@@ -239,8 +280,8 @@ in src/model.tests. In them, tasks change hands, are forgotten and run again, pr
 reused, and figures run from 0 to the largest. src/subshells.tests does the like for families of processes
 that fork, run programs and end. src/main.tests saves history to a disk that's slow, full or failing. The
 scripts in test/ use real processes that are stopped, killed, adopted or left as zombies, subshells of sh
-and bash, rude and concurrent clients, a board of 100,000 tasks and a history of as many paths.
-Other users and other PID namespaces are only simulated.
+and bash, shards under `xargs -P`, rude and concurrent clients, a board of 100,000 tasks and a history of
+as many paths. Other users and other PID namespaces are only simulated.
 
 ## What's checked at run time
 Outside the answering of a request, what isn't proved safe is checked at run time. If a bug made such a
