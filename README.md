@@ -181,43 +181,47 @@ still count. The types and fields are those of the commands, and src/protocol.st
 belongs to the process that connected, unless the request has `"process":{"pid":123}`.
 
 ## What's proved
-NOTES.md has the rules that these refer to.
+NOTES.md has the full rules. A task is *under way* from its first `report` until its `finish`. Its
+*holder* is the one process that it belongs to then, which changes if another takes it over. A parent's
+*parts* are its children, and any units that it counts itself.
 
 **Reports**
 - A report that's accepted is merged once into the task that it names. Its missing ancestors are added,
   and every other task stays as it was. The board itself only refuses one that it has no room for.
 - A task's count, total, weight and number of workers are the largest that were reported. Two reports
-  give the same figures and stage in either order, and one that's sent twice in a row changes nothing
-  the second time.
+  leave the same figures in either order, and the task just as far along: planned, under way or finished.
+  One that's sent twice in a row changes nothing the second time.
 - A request that's refused leaves the board and the history as they were, and so does a status or a
   listing of history.
 
 **Forgetting**
 - `forget` removes all of its branch, and nothing else but parents that never reported and are left
   empty. It frees exactly the room that they took.
-- The board refuses it exactly when a living process has started work there and not finished it, so such
-  work is never removed. A task that's only planned can be.
+- The board refuses it exactly when a task there is under way and its holder is alive. So it can remove a
+  task that's only planned, or one that a helper took over from a living script before the helper ended.
 
 **Processes**
 - A task changes hands exactly as NOTES.md says, and only to the process that the report speaks for.
 - A report never speaks for a process other than its own, except that a `board` command's may speak for
-  the task's living holder. That it does so just from one of the holder's subshells is only tested.
+  the task's living holder. That it does so from the holder's subshells, and from nowhere else, isn't
+  proved, and has exceptions. NOTES.md and REVIEWS.md list those that are known.
 - A status or a `forget` asks the kernel about the holder or the planners of every unfinished task in
   its branch. One only counts as dead if the kernel says that its ID is unused, or has another start
   time.
 - Once a connection's process has been found, its reports never go to a later one with the same ID,
   and only count as a dead process's if the kernel says that it has died or is dying.
-- A task that has started is abandoned exactly when it's unfinished and its process is dead, or was
-  when it reported. One that's only planned is abandoned exactly when all its planners are dead. Neither
-  it nor anything above it then has an estimate, even for its own units.
+- A task that's under way is abandoned exactly when its holder is dead, even if the script that began it
+  lives. One that's only planned is abandoned exactly when all the processes that planned it are dead.
+  An abandoned task has no estimate, even for its own units, and nor does anything above it.
 
 **Learning**
 - A request teaches at most one run, and only by finishing a task that was under way. It's the time since
   that task's first `report`, and goes under its own path. No later report can end that run again.
 - A run is never learned unless each holder was alive when the task was taken over or finished. That the
   daemon finds a living holder alive, and so does learn such a run, is only tested.
-- A path that learns a run keeps its last five, and no other path's runs change, though one may be
-  dropped. The usual time of some runs is their median, or the longer of two middle ones.
+- A path that learns a run keeps its last five. Any other path keeps its runs as they were, or is dropped
+  whole. That paths are only dropped to make room in a full history is only tested.
+- A usual time is the median of a path's runs, or the longer of two middle ones.
 - `forget` leaves history as it was, and clearing history leaves the board as it was.
 - What's said here of progress, completion and abandoned tasks holds whatever the history.
 
@@ -227,29 +231,34 @@ NOTES.md has the rules that these refer to.
   never reported and only group others. Nothing else has a progress of 100%.
 - Any other task's progress is the weighted mean of its parts', rounded down and kept below 100%. No
   number of workers has a part in that, or in whether a task is complete.
-- A branch below the top level that's between steps is stalled exactly when its parent is stalled and
-  none of its siblings has anything under way. Otherwise it's waiting, which nothing else ever is.
-  Neither it nor anything above it is then complete.
-- Any other branch is stalled exactly when it has begun, isn't complete, has no abandoned task, has had
-  no news anywhere in it for the daemon's limit, and has no step that's expected to be quiet. No step is
-  once it has had twice its usual time. That includes every top-level job.
+- A branch can only be stalled or waiting if it has begun, isn't complete and has no abandoned task.
+- If such a branch is below the top level and has nothing under way, it's stalled exactly when its parent
+  is stalled and none of its siblings has anything under way. Otherwise it's waiting, which nothing else
+  ever is. Nothing above it is complete.
+- Any other such branch, including a top-level job, is stalled exactly when nothing in it has had news for
+  `--stall-after`, and no step in it is expected to be quiet. A step stops being expected to be quiet
+  once it has had twice its usual time.
 - The status of a branch gives each task the state that it has on the whole board.
 
 **Estimates**
+
+These rules are proved for each task's own calculation, given its children's estimates. That a status
+shows the results of those calculations is only tested. A pace that comes to over about 36,000 years is
+ignored, and a sum stops there.
 - A running or stalled task with no children goes by its pace exactly when it has a second's worth of
-  counts and a total that it hasn't passed, and the time is under about 36,000 years. That's the time
-  that its remaining units take at its pace, less up to one unit's for the time since its last count.
-  For a retry, all of that goes by its own counts.
+  counts and a total that it hasn't passed. Its estimate is the time that its remaining units take at that
+  pace. Between counts it runs down, by at most one unit's time. A retry goes by its own counts.
 - Otherwise, or if it's planned, its estimate is what's left of any usual time. That's all of it until
   its first `report`, then runs down to zero, and is ignored from twice that time on. Neither is rough.
 - A parent's parts give a time exactly when some are left, and each can be timed or guessed. With no
   number of workers, that's the time of the longest that has begun, plus those that are planned. If all
   have begun and are timed, it's then no later than the slowest.
 - With a number of workers, it's the sum of the parts' times divided by that, or the longest part's if
-  that's longer, even a guessed one's. It's never more than their sum. Either way, it stops at about
-  36,000 years, and is rough exactly when a part is guessed or rough.
+  that's longer, even a guessed one's. It's never more than their sum. With or without workers, it's rough
+  exactly when a part is guessed or rough.
 - A parent that can finish takes the longer of that and what's left of its usual time. Once it has begun,
-  it has no estimate if a part can be neither timed nor guessed. It's never earlier than a child's.
+  it has no estimate if a part can be neither timed nor guessed. Its estimate is never shorter than a
+  child's.
 
 **The daemon**
 - No request, however malformed or huge its figures, can fail a run-time check while it's being
