@@ -68,3 +68,67 @@ Each of these follows README.md or NOTES.md. I saw each, and it could hurt a use
 - **A job can read "100.0% done, all complete" while it's running:** after a restart of the daemon, when
   it's rerun without `forget`, or between unplanned steps of a parent that never reported. You've
   accepted these.
+
+## 2027-01-07, second review, at 65bbb42
+I read the program again, and ran the built one where the first review hadn't. The code is unchanged, so
+that review's bugs are still open. I tried 21 ways of calling `board` in each of dash and bash, `make`,
+scripts with no `#!` line, odd options and folders, a folder removed under a running daemon, clients that
+leave without their replies, and a restart during a job. I checked the holdup and rule 5 in 26,000 steps of
+random jobs. For history, I tried a limit on file size, and kills and stops just after loading a damaged
+file of 100,000 paths, short or 8 KB long. I found no panic, and no history lost.
+
+### Bugs
+**1. A killed script isn't abandoned, and its run is learned, if bash ran it and it has no `#!` line.**
+child.sh is executable and, like the README's scripts, has no such line:
+```sh
+board report build --done 1
+kill -9 $$
+```
+In bash:
+```bash
+board report build --total 3
+./child.sh
+board status build
+board finish build; board history
+```
+- Right: ABANDONED with the child's pid, and then "No history.", by SPEC.md and rules 3 and 10. The child
+  is a younger script of its own, with its own `$$`, so it takes the task over. That's the answer if the
+  caller is dash, or if child.sh begins with `#!/bin/bash`.
+- Seen: "still running" with the caller's pid, and then `build  usually 0s  1 run`.
+
+**2. A restart of the daemon during a task saves the tail of its run as a whole run.** With no history,
+run this, and after 5 s stop the daemon with SIGTERM and start it again:
+```sh
+board report copy --total 20
+for n in $(seq 20); do sleep 0.3; board report copy --total 20 --done $n || true; done
+board finish copy
+```
+- Right: 6 s, or no run at all. README.md says that a run lasts from the first `report` to the first
+  `finish`. It warns that a restart spoils the board, but not the history, which outlasts the job.
+- Seen: `copy  usually 1s  1 run`, with no warning. The next run starts at "0/20  about 1s left", which
+  isn't marked as rough, and is "overdue" at 4/20.
+
+**3. Looking up each task's usual time in a large history takes over a minute.** On one connection, report
+and finish j/case0 to j/case89999. Then send `history` for each, as a test runner might to order its cases.
+- Right: a few seconds. Learning them all took 5 s, and listing them all at once took 0.1 s.
+- Seen: 81 s. Clearing every second one took 31 s. The answers were right.
+
+### For the owner to decide
+Each of these follows README.md or NOTES.md, or isn't settled there. I saw each, and it could hurt a user.
+- **A planned step's finishing time ignores all that comes before it.** With job/build abandoned,
+  `status job` says "can't finish", but `status job/ship` says "about 2s left, finishing at 10:14:04" from
+  its usual time. Rule 4 could be read to forbid that. It does the same while job/build is still running.
+- **A total that's discovered late inflates the estimate.** Report `copy`, scan for 10 s, give
+  `--total 100`, and count ten a second. At 10/100 it says "about 1m 40s left", not rough, with 9 s to go.
+  The scan counts as part of the pace, though SPEC.md names late totals as a case to cope with.
+- **Skipping a later step can halve the estimate.** job/build is running, job/test/lint and job/test/unit
+  are planned, and build and unit usually take 4 s. Finishing lint early, as when it's cached, takes job
+  from "about 9s left" to "about 5s left". job/test is then waiting, and is timed as if it ran beside build.
+- **A task that's reported with `--pid $!` is never learned** in the usual form,
+  `work & board report step --pid $!; wait; board finish step`, since its holder ends before the `finish`.
+- **Capturing an error, or adding `|| true` in a Makefile, abandons a task at once.** In bash,
+  `err=$(board report x 2>&1)` does, though it doesn't in dash or without the `2>&1`. In a recipe,
+  `board report x` belongs to `make`, but with the README's `|| true` it belongs to a shell that then ends.
+  README.md's advice on `--pid $$` names neither form.
+- **A step that its script redoes after a child's death stays ABANDONED,** if it has nothing to count.
+  After `sh -c 'board report w; :'; board report w`, the board "can't finish", and `forget w` isn't refused.
