@@ -726,3 +726,35 @@ test "workers don't shorten a task that has no children" with scenarios {
     expect times_left(["copy"]) == [1.5s]
   })
 }
+
+fn count_copy(first: Int, last: Int, options: Str) {
+  for done in first..=last { play("0.2s; report copy --done {done}{options}") }
+}
+
+test "a scan before a late total is part of the run, but not of the pace" with scenarios {
+  with_daemon(() => {
+    play("report copy; 3s; report copy --total 20")
+    count_copy(1, 10, " --total 20")
+    expect times_left(["copy"]) == [2s]
+    count_copy(11, 20, " --total 20")
+    play("finish copy")
+    expect learned() == [("copy", 7s, 1)]
+  })
+}
+
+test "setup after the total was given is part of the pace" with scenarios {
+  with_daemon(() => {
+    play("report copy --total 20; 3s; report copy --total 20")
+    count_copy(1, 10, " --total 20")
+    expect times_left(["copy"]) == [5s]
+  })
+}
+
+test "a task that's already counting keeps its pace when its total comes" with scenarios {
+  with_daemon(() => {
+    play("report copy")
+    count_copy(1, 10, "")
+    play("report copy --total 20")
+    expect times_left(["copy"]) == [2s]
+  })
+}
