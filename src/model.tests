@@ -43,7 +43,7 @@ pub data History {
   holders_count: Int = 0,
   is_behind: Bool = false,  // The holder came after another, and hasn't yet reached its count.
   news: List<News> = [],
-  counts: List<Count> = [],    // those of the latest attempt
+  counts: List<Count> = [],    // those of the latest attempt, since any scan
   began_at: Duration? = none,  // its first `report`, unless a `finish` came first
   lost_a_holder: Bool = false,
 }
@@ -90,6 +90,9 @@ fn History.add(edit self, message: Message, now: Duration) {
     if @is_behind or @done() == before.done() { @counts.clear() }
     @is_behind = before.has(:report)
   }
+
+  // Until it counts, a task that's given more to do was only finding out how much there is.
+  if before.is_under_way() and before.done() == 0 and @total() != before.total() { @counts.clear() }
 
   if message.process == @holder { @holders_count = max(@holders_count, message.done) }
   @is_behind = @is_behind and @holders_count < @done()

@@ -404,6 +404,22 @@ test "the rules hold when steps share workers" (steps: List<Step>, seed: u32) {
   run(job + steps.first_items(5))
 }
 
+// Few histories count after a late total, so this one begins with scans that may find some work.
+test "the rules hold when totals come late" (steps: List<Step>, seed: u32) {
+  set_time_limit(120s)
+  var rng = random.new(seed), job = List<Step>()
+  place = Place.all[rng.below(Place.all.size)]
+  for _ in 0..5 {
+    kind: Kind = if rng.below(3) == 0 { :plan } else { :report }
+    total: Figure? = if rng.below(2) == 0 { none } else { :other(rng.below(12)) }
+    done = Figure.other(if rng.below(4) == 0 { rng.below(3) } else { 0 })
+    job.push(:send(Sent { place, kind, worker: 101 + rng.below(2), weight: none, total, done }))
+    job.push(:wait(1 + rng.below(9)))
+  }
+
+  run(job + [:count(place, 101), :count(place, 101)] + steps.first_items(5))
+}
+
 test "the rules hold at the limits of each figure" {
   limits: List<Figure> = [:zero, :small(1), :power_of_ten(12), :largest]
   start = Sent {

@@ -344,3 +344,21 @@ pub fn a_repeat_changes_nothing(
   twice.merge(report, later)
   twice == once
 }
+
+// However long a task was under way with no total and no count, its pace has none of that time.
+pub proof fn a_scan_is_never_part_of_the_pace(task: Task, report: Report, now: MonotonicTime) {
+  require task.stage is :started and task.total is none and task.done == 0
+  require report.total is not none
+  claim task.merged(report, now).pace == Pace.new(Sample { at: now, done: report.done })
+}
+
+// However late a repeat comes, the holder's pace carries on. `task` has already had these figures.
+pub proof fn a_repeat_never_restarts_a_pace(task: Task, report: Report, now: MonotonicTime) {
+  require task.stage is :started and report.stage is not :finished
+  require report.done <= task.done and (report.total else -1) <= (task.total else -1)
+
+  spec after = task.merged(report, now)
+  claim if task.pace is some(was) and after.process == task.process {
+    after.pace is some(pace) and pace.follows(was, pace.latest)
+  }
+}
