@@ -4,6 +4,9 @@
 - **May workers bring a parent's estimate below one of its children's?** We say no. An even share would:
   with four workers and one 8 s shard left, it's 2 s. That breaks rule 5, so the parent gets 8 s. We take
   the rule to cover a child whose time is only guessed, and the parent's own units, as well.
+- **Is it a repeat if a process sends its old report again after losing the task?** We say no. If it's
+  alive and younger than the holder, it takes the task back as a retry, with a pace of its own, since that
+  can't be told from starting again. Rule 15 covers every repeat that leaves the task in the same hands.
 
 ## Rules that must always hold
 1. A parent is never shown as complete, or at 100%, while anything below it is unfinished.
@@ -22,6 +25,8 @@
 12. Where no number of workers is given, no answer depends on one.
 13. The number of workers never changes a percentage, or completes a task.
 14. Reports leave the same number of workers, in any order and however they repeat.
+15. The time before a task's first total never slows its pace, unless it was already counting. Repeating
+    a report never restarts a pace.
 
 ## Other rules
 **Progress**
@@ -58,6 +63,8 @@
 - A task's pace comes from its last one to two minutes of counts, and needs a second's worth. A longer
   gap between counts is part of it until a minute after the gap ends. A count past the total gives no
   pace.
+- If a task that's under way and has counted nothing is given a first or larger total, even by `plan`, its
+  pace starts again from then, and from any count that comes with the total. Its run doesn't.
 - A process that takes a task over without raising its count is a retry, and gets a pace of its own.
   Until it catches up, the estimate goes by its own count, starting from the first that's above 0.
 - An estimate covers only the tasks that are known. Unless their parent has a number of workers, running

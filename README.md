@@ -144,6 +144,10 @@ forgotten, and is `workers` in its JSON. Like any task that's been planned or re
 given), `--total N`, `--done N` (the count so far, and not an increment) and `--workers N` (how many of
 its children run at once, at least 1). Any of them may come late.
 
+A task can scan for its work before it gives a total. If it has counted nothing yet, its pace starts from
+its first total, or from a larger one. **Setup after the total was given still counts toward the pace,**
+so give the total just before the counting begins.
+
 TASK is a path below `--parent`, or else below `$BOARD_PARENT`. A task belongs to the process that ran
 `board`, and is abandoned if that dies first. From a wrapper that ends sooner, such as `timeout`, `xargs`
 or `sudo`, pass `--pid $$`.
@@ -250,6 +254,8 @@ ignored, and a sum stops there.
   pace. Between counts it runs down, by at most one unit's time. A retry goes by its own counts.
 - Otherwise, or if it's planned, its estimate is what's left of any usual time. That's all of it until
   its first `report`, then runs down to zero, and is ignored from twice that time on. Neither is rough.
+- If a task is under way and has counted nothing, a first or larger total starts its pace afresh, with no
+  earlier time in it. A repeated report never does, unless it takes the task over from another process.
 - A parent's parts give a time exactly when some are left, and each can be timed or guessed. With no
   number of workers, that's the time of the longest that has begun, plus those that are planned. If all
   have begun and are timed, it's then no later than the slowest.

@@ -65,9 +65,9 @@ test "only the whole is shown as 100%" (millionths: Millionths) {
 
 test "a far-off finish has its date, however far" {
   var bench = Bench.new()
-  bench.report("a")
+  bench.report("a", 0, 100_001)
   bench.wait(1s)
-  bench.report("a", 1, 100_001)
+  bench.report("a", 1)
   expect bench.headline().contains("about 1d 3h left, finishing at 03:46:40 UTC on 1970-01-02.")
   bench.report("a", 1, each(300_000_000_000, 1_152_921_504_607, Int.max_value()))
   expect bench.headline().starts_with("0.0% done")

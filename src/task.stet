@@ -205,10 +205,11 @@ pub fn Task.merge(edit self, report: Report, now: MonotonicTime) {
     == (@process_done < @done
       and if takes_over(report, old self) { old @stage is :started } else { old @is_catching_up })
 
-  // The pace is measured from when an attempt starts, and hears of every count.
+  // The pace is measured from when an attempt starts or its scan ends, and hears of every count.
   claim if @stage is :started and @pace is some(pace) {
     sample = Sample { at: now, done: if @is_catching_up { @process_done } else { @done } }
-    if old @pace is some(was) and not is_new_attempt(report, old self) {
+    is_late_total = old @done == 0 and @total != old @total
+    if old @pace is some(was) and not (is_new_attempt(report, old self) or is_late_total) {
       pace.follows(was, sample)
     } else {
       pace == Pace.new(sample)
@@ -228,6 +229,9 @@ pub fn Task.merge(edit self, report: Report, now: MonotonicTime) {
   }
 
   if report.process == @process { @process_done = max(@process_done, report.done) }
+
+  // A task that finds more to do before it has counted anything was only scanning until now.
+  if @stage is :started and @done == 0 and larger(@total, report.total) != @total { @pace = none }
 
   figures = (@weight, @total, @done, @workers)
   if Int(report.stage) > Int(@stage) { @stage = report.stage }
