@@ -180,6 +180,33 @@ def a_wrapper_or_another_scripts_subshell_takes_over():
             assert "ABANDONED" in board("status").stdout, (shell, line)
 
 
+def a_piped_loop_plans_for_the_script_that_holds_the_job():
+    for branch in ["job", "job/test"]:
+        with Script(f"""
+            board report job
+            seq 2 | while read n; do board plan {branch}/$n; done
+            pause
+        """) as script:
+            script.paused()
+            expect("job", "running", 0, script.pid)
+            for n in [1, 2]:
+                expect(f"{branch}/{n}", "planned", 0, script.pid)
+            kill(script.pid)
+            for n in [1, 2]:
+                expect(f"{branch}/{n}", "abandoned", 0, script.pid)
+
+
+def any_other_plan_or_a_first_report_speaks_for_itself():
+    for line in [
+        "seq 2 | while read n; do board plan job/$n; done",
+        """board report job; sh -c '"$PROGRAM" plan job/1; :'""",
+        "board report job; board plan job/1; (board report job/1; :)",
+    ]:
+        with Script(f"{line}; pause") as script:
+            script.paused()
+            assert "ABANDONED" in board("status", "job/1").stdout, (shell, line)
+
+
 for shell in ["sh", "bash"]:
     a_piped_loop_counts_for_its_script()
     a_nested_subshell_does_too_but_a_separate_script_takes_over()
@@ -189,3 +216,5 @@ for shell in ["sh", "bash"]:
     a_subshell_is_known_after_the_one_that_made_it_has_ended()
     a_subshell_is_known_after_its_holder_has_run_another_program()
     a_wrapper_or_another_scripts_subshell_takes_over()
+    any_other_plan_or_a_first_report_speaks_for_itself()
+    a_piped_loop_plans_for_the_script_that_holds_the_job()
