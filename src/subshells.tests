@@ -16,8 +16,15 @@ with Fs, Disk, FileInfo, FileControl = FakeDisk.new(),
 
 const init: Pid = 1
 
+table Place | path: Str {
+  job       | "copy"
+  branch    | "copy/photos"
+  leaf      | "copy/photos/1"
+  other     | "copy/music"
+}
+
 // Each number picks one of the living processes, counting back from the youngest.
-type Step = fork(u8) | run_program(u8) | exec(u8) | end(u8) | count(u8) | command(u8, Kind)
+type Step = fork(u8) | run_program(u8) | exec(u8) | end(u8) | count(u8) | command(u8, Kind, Place)
 
 data Shell {
   parent: Pid,
@@ -72,8 +79,8 @@ fn ask(edit service: Service, request: Request) -> Reply {
   service.answer(json.encode(request), Sender { own: :gone, parent: :gone })
 }
 
-fn shown(edit service: Service) -> Summary? {
-  :status(status) = ask(edit service, :status(Query { task: "copy" })) else return none
+fn shown(edit service: Service, path: Str = "copy") -> Summary? {
+  :status(status) = ask(edit service, :status(Query { task: path })) else return none
   status.tree
 }
 
@@ -87,8 +94,8 @@ fn Trial.speaker(self, script: Pid, holder: Pid) -> Pid {
   if is_cut_off and not is_original { script } else { holder }
 }
 
-fn request(kind: Kind, process: Reporter, done: Int) -> Request {
-  update = Update { task: "copy", process, done }
+fn request(kind: Kind, process: Reporter, done: Int, path: Str = "copy") -> Request {
+  update = Update { task: path, process, done }
   match kind {
     :plan => :plan(update)
     :report => :report(update)
@@ -96,14 +103,26 @@ fn request(kind: Kind, process: Reporter, done: Int) -> Request {
   }
 }
 
-fn Trial.command(edit self, script: Pid, kind: Kind, units: Int) {
-  task = shown(edit @twin)
-  done = (task?.done else 0) + units
-  holder = if task?.stage is some(:started | :finished) { task?.pid } else { none }
-  speaker = if holder is some(pid) { @speaker(script, pid) } else { script }
+// The process whose subshells speak for it in a command, if it's alive.
+fn Trial.holder(edit self, kind: Kind, path: Str) -> Pid? {
+  task = shown(edit @twin, path)
+  if task?.stage is some(:started | :finished) { return task?.pid }
+  if kind is not :plan { return none }
+  var above = path
+  while above.has('/') {
+    above = above.cut_last('/').0
+    if shown(edit @twin, above) is some(job) and job.stage is :started { return job.pid }
+  }
+
+  none
+}
+
+fn Trial.command(edit self, script: Pid, kind: Kind, path: Str, units: Int) {
+  done = (shown(edit @twin, path)?.done else 0) + units
+  speaker = if @holder(kind, path) is some(pid) { @speaker(script, pid) } else { script }
   family = Family { command: id(@next_number()), script: id(script) }
-  expect ask(edit @service, request(kind, :family(family), done))
-    == ask(edit @twin, request(kind, :pid(speaker), done))
+  expect ask(edit @service, request(kind, :family(family), done, path))
+    == ask(edit @twin, request(kind, :pid(speaker), done, path))
 }
 
 fn Trial.pick(self, choice: u8) -> Pid { @shells.keys().reversed()[Int(choice) % @shells.size] }
@@ -121,8 +140,8 @@ fn Trial.take_step(edit self, step: Step) {
       @put(pid, Shell { parent: @shells[pid].parent, program })
     }
     :end(choice) => @end(@pick(choice))
-    :count(choice) => @command(@pick(choice), :report, 1)
-    :command(choice, kind) => @command(@pick(choice), kind, 0)
+    :count(choice) => @command(@pick(choice), :report, "copy", 1)
+    :command(choice, kind, place) => @command(@pick(choice), kind, place.path, 0)
   }
 }
 
@@ -132,8 +151,11 @@ fn run(steps: [Step]) {
   for step in steps {
     if trial.shells.is_empty() { trial.run_program(init) }
     trial.take_step(step)
-    (task, expected) = (shown(edit trial.service), shown(edit trial.twin))
-    expect (task?.state, task?.pid, task?.done) == (expected?.state, expected?.pid, expected?.done)
+    for place in Place.all {
+      task = shown(edit trial.service, place.path)
+      wanted = shown(edit trial.twin, place.path)
+      expect (task?.state, task?.pid, task?.done) == (wanted?.state, wanted?.pid, wanted?.done)
+    }
   }
 }
 
@@ -155,6 +177,29 @@ test "subshells are known whichever of the processes above them end or run other
   ]
   first: Step = each(:fork(0), :run_program(0))
   run([first, :count(0), :fork(0), :fork(0), :fork(0), each(changes), each(changes), :count(0)])
+}
+
+// A script, its subshell and another script each may have a task above the step that's then named.
+test "a subshell plans for the holder of the nearest task above that's under way" {
+  var steps: List<Step> = [:fork(0), :run_program(1)]
+  for place in [Place.job, Place.branch] {
+    kind: Kind? = each(none, :plan, :report, :finish)
+    if kind is some(sent) { steps.push(:command(each(0, 1, 2), sent, place)) }
+  }
+
+  steps.append([:fork(each(0, 1, 2)), :command(0, each(:plan, :report), :leaf), :end(0)])
+  run(steps + [:end(2), :end(1)])
+}
+
+test "a subshell doesn't plan for a holder that has died, or for one further up" {
+  run([
+    :count(0),
+    :fork(0),
+    :command(0, :report, :branch),
+    :fork(0),
+    :end(1),
+    :command(0, :plan, :leaf),
+  ])
 }
 
 const script_pid: Pid = 101
