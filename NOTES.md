@@ -15,7 +15,8 @@
 4. No finishing time is offered for anything that an abandoned task blocks.
 5. A parent is never expected to finish before one of its children.
 6. A bad or slow client can't spoil the board or hold up the others, and other users can't use it.
-7. A task is never abandoned just because a subshell of its living holder ended.
+7. A task is never abandoned just because a subshell of its living holder ended. When a subshell speaks
+   for a living holder, its ending never abandons a task, and the holder's death still does.
 8. An unfinished job that has begun and then goes wholly quiet is shown as stalled, unless something in
    it is abandoned, and one of its tasks is named. That's at the latest once both the stall limit and
    twice its quiet steps' usual times have passed.
@@ -53,6 +54,8 @@
 - While a task's holder lives, a `board` command from one of its subshells speaks for it on that task.
   A subshell is a copy of a process, or of one of its subshells, that hasn't run a program of its own.
   Otherwise it's a process like any other: if it reports first or outlives the holder, it gets the task.
+- A `plan` of a step that has no holder looks to the nearest task above that's under way, and no further.
+  From a subshell of that task's living holder, it speaks for that holder, which becomes the planner.
 - An abandoned task stops blocking when it's taken over, finished by anyone, or forgotten.
 - A zombie is dead, and a stopped process is alive. A reused process ID doesn't revive a task.
 - A `board` command speaks for the script that ran it, even if either dies before the daemon reads the

@@ -160,6 +160,12 @@ board report copy --total 3
 seq 3 | while read n; do board report copy --done "$n"; done
 board finish copy
 ```
+A subshell also plans for its script, if the script holds the nearest task above the step that's under way.
+So report the job before you plan its steps in a loop:
+```sh
+board report job
+seq 2 | while read n; do board plan "job/$n"; done
+```
 
 A branch below the top level that has begun, and has nothing under way in it, is shown as `waiting`.
 It's only stalled once its parent is, with nothing under way beside it. Reporting on a branch itself,
@@ -207,8 +213,9 @@ NOTES.md has the full rules. A task is *under way* from its first `report` until
 **Processes**
 - A task changes hands exactly as NOTES.md says, and only to the process that the report speaks for.
 - A report never speaks for a process other than its own, except that a `board` command's may speak for
-  the task's living holder. That it does so from the holder's subshells, and from nowhere else, isn't
-  proved, and has exceptions. NOTES.md and REVIEWS.md list those that are known.
+  the task's living holder. If the task has no holder, a `plan` may speak for the living holder of the
+  nearest task above that's under way. That they do so from the holder's subshells, and from nowhere else,
+  isn't proved, and has exceptions. NOTES.md and REVIEWS.md list those that are known.
 - A status or a `forget` asks the kernel about the holder or the planners of every unfinished task in
   its branch. One only counts as dead if the kernel says that its ID is unused, or has another start
   time.

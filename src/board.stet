@@ -252,6 +252,32 @@ pub fn Node.find(self, names: [Text]) -> read Node? {
   (try @children.get(name)).find(names[1..])
 }
 
+spec fn is_under_way_at(node: Node, names: [Text]) -> Bool {
+  task_at(node, names) is some(task) and task.stage is :started
+}
+
+// The holder of the nearest task above `names` that's under way. It may have died.
+pub fn Node.holder_above(self, names: [Text]) -> ProcessId? {
+  claim never panics except ["deep recursion"]
+  claim result is none or any depth in 0..names.size { is_under_way_at(self, names[..depth]) }
+  claim every depth in 0..names.size {
+    if is_under_way_at(self, names[..depth])
+        and every deeper in depth + 1..names.size { not is_under_way_at(self, names[..deeper]) } {
+      result == task_at(self, names[..depth])?.process
+    }
+  }
+
+  for depth in reverse 0..names.size {
+    invariant every deeper in depth..names.size { not is_under_way_at(self, names[..deeper]) }
+
+    if @find(names[..depth]) is some(node) and node.task.stage is :started {
+      return node.task.process
+    }
+  }
+
+  none
+}
+
 pub spec fn depends_on(node: Node, process: ProcessId) -> Bool {
   node.task.relies_on(process) or any _, child in node.children { depends_on(child, process) }
 }

@@ -38,7 +38,7 @@ pub type Reporter =
   | pid(Pid)
 
 // A `board` command sends these. If its script is a subshell of the task's holder, it speaks for
-// the holder.
+// the holder. For a step that's being planned, that's the holder of a task above.
 pub fn Reporter.is_script(self) -> Bool { self is :family(_) | :senders_script }
 
 // With no task, a query is about the whole board.

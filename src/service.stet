@@ -58,6 +58,10 @@ fn Service.carry_out(edit self, request: Request, sender: Sender) -> Reply {
   }
 }
 
+spec fn relevant_holder(root: Node, names: [Text], stage: ReportedStage) -> ProcessId? {
+  task_at(root, names)?.process else if stage is :planned { root.holder_above(names) } else { none }
+}
+
 fn Service.record(edit self, stage: ReportedStage, update: Update, sender: Sender) -> Reply {
   // An update that's accepted goes on the board once, with its own path, figures and process.
   claim if succeeds { Board.record.calls.size == 1 }
@@ -104,13 +108,14 @@ fn Service.record(edit self, stage: ReportedStage, update: Update, sender: Sende
     }
   }
 
-  // Only a `board` command can speak for another process, and only for the holder of its own task.
+  // Only a `board` command can speak for another process, and only for the holder of its own task,
+  // or of the nearest one under way above a step that it plans.
   claim before Board.record(board, path, report, _) {
     any identify(reporter, asker) returned named {
       (reporter, asker) == (update.process, sender)
         and if reporter is :family(_) | :senders_script
             and named is some(script)
-            and task_at(board.root, path.names)?.process is some(holder) {
+            and relevant_holder(board.root, path.names, stage) is some(holder) {
               processes.find_speaker(script, holder) returned report.process
             } else {
               report.process == named
@@ -121,10 +126,10 @@ fn Service.record(edit self, stage: ReportedStage, update: Update, sender: Sende
   var process = identify(update.process, sender)
   path = TaskPath.parse(update.parent, update.task)
   known = @board.root.find(path.names)
-  if update.process.is_script()
-      and process is some(script)
-      and known?.task.process is some(holder) {
-    process = processes.find_speaker(script, holder)
+  if update.process.is_script() and process is some(script) {
+    var holder = known?.task.process
+    if holder is none and stage is :planned { holder = @board.root.holder_above(path.names) }
+    if holder is some(found) { process = processes.find_speaker(script, found) }
   }
 
   report = Report {
