@@ -3,6 +3,7 @@
 import contextlib
 import json
 import os
+import shutil
 import signal
 import subprocess
 import time
@@ -73,6 +74,7 @@ class Script:
         self.process.communicate()
         self.daemon.terminate()
         self.daemon.wait(20)
+        shutil.rmtree("run")
 
     def paused(self):
         return int(self.process.stdout.readline())
@@ -207,6 +209,43 @@ def any_other_plan_or_a_first_report_speaks_for_itself():
             assert "ABANDONED" in board("status", "job/1").stdout, (shell, line)
 
 
+def a_background_step_keeps_its_task_when_it_counts_through_a_substitution():
+    # The pause lets `seq` end, which leaves its loop with no parent.
+    loop = ">(while read n; do sleep 0.1; board report copy --done $n; done; echo $BASHPID >&4)"
+    for line in [f"(seq 3; sleep 1) | tee {loop} >/dev/null", f"seq 3 > {loop}"]:
+        for is_killed in [False, True]:
+            with Script(f"""
+                exec 4>&1
+                step() {{ board report copy --total 3; pause; {line}; pause; board finish copy; pause; }}
+                step &
+                wait
+            """) as script:
+                step = script.paused()
+                [counter] = {script.resume(), script.paused()} - {step}
+                eventually(lambda: has_died(counter))
+                expect("copy", "running", 3, step)
+                if is_killed:
+                    kill(step)
+                    expect("copy", "abandoned", 3, step)
+                    assert board("finish", "copy").returncode == 0
+                else:
+                    script.resume()
+                runs = [each["runs"] for each in json.loads(board("history", "--json").stdout)["tasks"]]
+                assert runs == ([] if is_killed else [1]), (line, runs)
+
+
+def a_subshell_takes_over_from_its_sibling():
+    with Script("""
+        ( board report s --total 3; sleep 600; : ) &
+        until board status s >/dev/null 2>&1; do sleep 0.1; done
+        ( board report s --done 1; pause ) &
+        wait
+    """) as script:
+        second = script.paused()
+        kill(second)
+        expect("s", "abandoned", 1, second)
+
+
 for shell in ["sh", "bash"]:
     a_piped_loop_counts_for_its_script()
     a_nested_subshell_does_too_but_a_separate_script_takes_over()
@@ -218,3 +257,7 @@ for shell in ["sh", "bash"]:
     a_wrapper_or_another_scripts_subshell_takes_over()
     any_other_plan_or_a_first_report_speaks_for_itself()
     a_piped_loop_plans_for_the_script_that_holds_the_job()
+    a_subshell_takes_over_from_its_sibling()
+
+shell = "bash"
+a_background_step_keeps_its_task_when_it_counts_through_a_substitution()
