@@ -86,12 +86,18 @@ fn shown(edit service: Service, path: Str = "copy") -> Summary? {
 
 fn Trial.speaker(self, script: Pid, holder: Pid) -> Pid {
   Shell { origins, program, .. } = @shells[script]
-  (some(held), some(at)) = (@shells.get(holder), origins.find(holder)) else return script
+  (some(held), some(original)) = (@shells.get(holder), origins.last()) else return script
+  is_same_program = held.program == program
 
   // NOTES.md has this gap: a subshell that's cut off is only known by the program that it copies.
-  is_cut_off = origins[..at].any(between => @shells.get(between)?.program != program)
-  is_original = held.origins.is_empty() and held.program == program
-  if is_cut_off and not is_original { script } else { holder }
+  if origins.find(holder) is some(at) {
+    is_cut_off = origins[..at].any(between => @shells.get(between)?.program != program)
+    return if is_cut_off and not is_same_program { script } else { holder }
+  }
+
+  // It isn't the holder's, but the holder has the benefit of any doubt.
+  is_traced = origins.all(each => @shells.has(each)) and @shells[original].program == program
+  if is_same_program and not is_traced { holder } else { script }
 }
 
 fn request(kind: Kind, process: Reporter, done: Int, path: Str = "copy") -> Request {
@@ -177,6 +183,21 @@ test "subshells are known whichever of the processes above them end or run other
   ]
   first: Step = each(:fork(0), :run_program(0))
   run([first, :count(0), :fork(0), :fork(0), :fork(0), each(changes), each(changes), :count(0)])
+}
+
+test "a subshell only takes a task from its sibling if it can be traced to their script" {
+  changes: List<Step> = [
+    :end(1),
+    :end(2),
+    :end(4),
+    :exec(1),
+    :exec(2),
+    :exec(3),
+    :exec(4),
+    :count(3),
+  ]
+  family: List<Step> = [:fork(0), :count(0), :fork(1), :fork(0), :fork(0)]
+  run(family + [each(changes), each(changes), :count(0), :end(0)])
 }
 
 // A script, its subshell and another script each may have a task above the step that's then named.
