@@ -148,11 +148,15 @@
   passes for a dead script's.
 - A supervisor that passes for a killed subshell in that way can also take a task from its living holder,
   if it raises the count twice. The script's death then only shows as a stall. `--pid $$` avoids it.
-- In `( ( … ) & )`, the inner subshell loses its parent, and is then known by its stack's random address.
-  That fails if the holder is itself a subshell, has since run `exec`, or is root's under another user's
-  daemon. The inner one then takes the task over, against rule 7, unless it passes `--pid`. The other
-  way round, another script's orphaned subshell passes for the holder's if the holder adopts it in the
-  same session, or if addresses aren't random and the two match. Its crash then shows as a stall.
+- In `( ( … ) & )` or `>( … )`, a subshell is cut off from its parent, and is then known as a copy of its
+  script by its stack's random address. That fails if the holder has since run `exec`, or is root's under
+  another user's daemon. It also fails for a background step if the script adopts orphans itself, as
+  process 1 of a container does. The subshell then takes the task over, against rule 7, unless it passes
+  `--pid`.
+- The other way round, a subshell that isn't the holder's passes for one if it's a copy of the same script
+  and can't be traced to it, as README.md says. So does another script's orphaned subshell if the holder
+  adopts it in the same session, or if addresses aren't random and the two match. Its crash is then
+  hidden, against rules 3 and 10: at most it shows as a stall, and the run can still be learned.
 - A subshell that has died by the time its report is read speaks for nobody. Its figures still count.
 - Connections aren't limited, since only the daemon's user and root can make them. But each unread
   status of a full board holds about 35 MB for up to 30 seconds, and 150 at once take 5 GB and delay a

@@ -167,6 +167,12 @@ board report job
 seq 2 | while read n; do board plan "job/$n"; done
 ```
 
+It can't always be told whose a subshell is. So **any subshell of the same script speaks for a living
+holder, unless its parents lead back to the script without passing through that holder.** That lets a
+background step count through `tee >(…)` or `> >(…)`. The limit is that one background step can pass for
+another that holds the same task, once the script or a subshell in between has ended, or the script has run
+`exec`. Its crash then isn't shown as abandoned. With `--pid $BASHPID`, it speaks for itself.
+
 A branch below the top level that has begun, and has nothing under way in it, is shown as `waiting`.
 It's only stalled once its parent is, with nothing under way beside it. Reporting on a branch itself,
 as build.sh does, keeps it watched between its steps: it then stalls after any long silence.

@@ -119,17 +119,22 @@ pub fn find_parent(child: Pid) -> Sighting {
   if own.true_parent() is some(parent) { Sighting.of(parent.pid) } else { :gone }
 }
 
-fn Lineage.is_subshell_of(self, origin: Pid) -> Bool {
+// The trail to the holder may be cut, by a subshell in between that has ended or run a program. So
+// a copy of the same script is taken for the holder's, unless its trail leads to that script
+// without passing through the holder.
+fn Lineage.is_subshell_of(self, holder: Pid) -> Bool {
+  if not @is_subshell { return false }
+
+  // A program's stack is put at a random address, which only its copies share.
+  is_same_script = @stack != 0 and read_lineage(holder)?.stack == @stack
   var ancestor = self
-  while ancestor.is_subshell {
+  while ancestor.is_subshell or is_same_script {
     ancestor = ancestor.true_parent() else break
-    if ancestor.pid == origin { return true }
+    if ancestor.pid == holder { return true }
+    if ancestor.is_original_of(self) { return false }
   }
 
-  // The trail may have been cut, by a subshell in between that has ended or run a program. But a
-  // program's stack is put at a random address, which only its copies share.
-  if @stack == 0 or ancestor.is_original_of(self) { return false }
-  read_lineage(origin) is some(other) and other.is_original_of(self)
+  is_same_script
 }
 
 fn Lineage.is_original_of(self, subshell: Lineage) -> Bool {
