@@ -758,3 +758,27 @@ test "a task that's already counting keeps its pace when its total comes" with s
     expect times_left(["copy"]) == [2s]
   })
 }
+
+fn headline(task: Str) -> Text { run_command("status {task}").stdout.lines()[0] }
+
+test "a step is only given a finishing time once it has started" with scenarios {
+  with_daemon(() => {
+    play("report job/ship; 1.6s; finish job/ship; forget job; plan job/ship")
+    unstarted = "0.0% done, about 2s left once it starts."
+    for task in ["", "job", "job/ship"] { expect headline(task) == unstarted }
+
+    run_ok("report job/build --pid 78")  // There's no such process.
+    expect headline("job") == "0.0% done, and can't finish." and headline("job/ship") == unstarted
+    expect row("job/ship").ends_with(" planned (usually 2s)")
+
+    play("report job/ship")
+    expect headline("job/ship").starts_with("0.0% done, about 2s left, finishing at 09:00:")
+  })
+}
+
+test "a planned branch's guess is still called rough" with scenarios {
+  with_daemon(() => {
+    play("report job/ship; 1.6s; finish job/ship; forget job; plan job/ship; plan job/test")
+    expect headline("job") == "0.0% done, very roughly 4s left once it starts."
+  })
+}
