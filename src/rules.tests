@@ -233,14 +233,19 @@ fn check(summary: Summary, path: Str, model: Model) {
   for child in summary.children { check(child, below(path, child.name), model) }
 }
 
-// The client can read the reply, and its first line promises no more than the daemon did.
-fn check_printed(status: Status) {
+// The client can read the reply, and its first line promises no more than the daemon did. Nobody
+// knows when work will start, so only what has begun can have a clock time.
+fn check_printed(status: Status, has_begun: Bool) {
   :status(received) = json.decode<Reply>(Reply.status(status).encode()) else panic("not a status")
   shown = display.show(received, Moment.epoch(), Zone.new_utc())
   headline = shown.cut('\n').0
   expect headline.starts_with("100.0%") == (status.tree.state is :complete)
   expect headline.contains("complete") == (status.tree.state is :complete)
-  expect headline.contains("finishing at") == (status.tree.estimate is not none)
+  expect headline.contains("finishing at") == (status.tree.estimate is not none and has_begun)
+  expect headline.contains(":") == headline.contains("finishing at")
+  expect headline.ends_with(" left once it starts.")
+    == (status.tree.estimate is not none and not has_begun)
+  expect headline.contains("very roughly") == (status.tree.estimate?.is_rough == true)
   expect headline.contains("if the stall ends now")
     == (status.tree.estimate is not none and has_stall(status.tree))
 }
@@ -258,7 +263,7 @@ fn Trial.check_status(edit self, path: Str) {
   expect (reply is :status(_)) == (path.is_empty() or @model.inside(path).size > 0)
   :status(status) = reply else return
   check(status.tree, path, @model)
-  check_printed(status)
+  check_printed(status, has_begun: @model.age(path) is not none)
 
   // There's always an unfinished task to blame, and it's an abandoned one if there is one.
   unfinished = @model.unfinished(path)
