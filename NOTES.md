@@ -12,7 +12,7 @@
 1. A parent is never shown as complete, or at 100%, while anything below it is unfinished.
 2. A report that's repeated or comes late never counts units twice, and never takes any back.
 3. A task whose process died is shown as abandoned, and one whose process is alive never is.
-4. No finishing time is offered for anything that an abandoned task blocks.
+4. No finishing time is offered for anything that an abandoned task blocks, or that's only planned.
 5. A parent is never expected to finish before one of its children.
 6. A bad or slow client can't spoil the board or hold up the others, and other users can't use it.
 7. A task is never abandoned just because a subshell of its living holder ended. When a subshell speaks

@@ -84,6 +84,9 @@ A task's usual time is the median of its last five runs, each from its first `re
 to be quiet, and doesn't stall until it has had twice its usual time. In JSON, an unfinished task has
 `usual_seconds`, and `"overdue":true` when it is.
 
+Nobody knows when a planned step will start, so its own status has no clock time. Above, `board status
+job/ship` begins "0.0% done, about 2s left once it starts." A planned branch or board is worded alike.
+
 - **A task's path must be the same on each run.** One with a date or a version in it never has a usual
   time.
 - **A run with less to do is overestimated,** as when a build is mostly cached. If a job has changed for

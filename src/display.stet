@@ -51,6 +51,7 @@ fn outlook(status: Status, now: Moment, local: Zone) -> Text {
   if status.tree.state is :complete { return "all complete" }
   if status.tree.state.cannot_finish() { return "and can't finish" }
   estimate = status.tree.estimate else return "no estimate"
+  if status.tree.state is :planned { return "{time_left(estimate)} once it starts" }
   condition = if status.holdup?.reason is some(:stalled) { " if the stall ends now" } else { "" }
   "{time_left(estimate)}, finishing at {clock_time(now, estimate.left, local)}{condition}"
 }
