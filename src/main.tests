@@ -1,4 +1,5 @@
 // These tests run the daemon and its clients on a simulated machine.
+import io
 import json
 import net
 import sockets { Credentials }
@@ -6,8 +7,8 @@ import streams
 import tasks
 import unix { FakeMachine, ProcessInfo }
 import server/scenarios {
-  CommandResult, HostProcess, main_host, read_file, remove_file, run_command, start_command,
-  write_file,
+  CommandResult, HostProcess, main_host, read_file, read_file_bytes, remove_file, run_command,
+  start_command, write_file,
 }
 import ./protocol { Branch, Query, Reply, Request, Update }
 import ./summary { Summary }
@@ -780,5 +781,33 @@ test "a planned branch's guess is still called rough" with scenarios {
   with_daemon(() => {
     play("report job/ship; 1.6s; finish job/ship; forget job; plan job/ship; plan job/test")
     expect headline("job") == "0.0% done, very roughly 4s left once it starts."
+  })
+}
+
+// The files in the daemon's folder that hold just these bytes.
+fn files_holding(contents: [u8]) -> List<Text> {
+  paths = io.list_names("run").filter(name => name != "socket").map(name => "run/{name}")
+  paths.filter(path => read_file_bytes(path) is some(found) and found == contents)
+}
+
+fn is_named_by(daemon: HostProcess, path: Str) -> Bool { daemon.stderr().words().has(path) }
+
+test "a user's own file named history is moved aside, each time to a new name" with scenarios {
+  with_machine(() => {
+    write_file("run/history", "my own notes\n")
+    var daemon = start_impatient_daemon()
+    expect files_holding("my own notes\n") is [first] and is_named_by(daemon, first)
+    expect daemon.stderr().lines().size == 1
+
+    play("report a; 1s; finish a")
+    daemon = restart(daemon)
+    expect daemon.stderr() == "" and learned() == [("a", 1s, 1)]
+
+    daemon.signal(:term)
+    expect daemon.wait_for_exit(1s) == 0
+    write_file("run/history", "more notes\n")
+    daemon = start_impatient_daemon()
+    expect files_holding("more notes\n") is [second] and is_named_by(daemon, second)
+    expect files_holding("my own notes\n").size == 1
   })
 }
