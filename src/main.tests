@@ -811,3 +811,71 @@ test "a user's own file named history is moved aside, each time to a new name" w
     expect files_holding("my own notes\n").size == 1
   })
 }
+
+const history_start = "progress-board history 1\n"
+
+type Offset = Int where 0 <= it < 25  // a place in `history_start`
+
+// Most of these are as like the daemon's own file as they can be.
+type Notes = bytes(List<u8>) | cut_at(Offset) | changed_at(Offset) | same_size | quoting_history
+
+fn Notes.contents(self, saved: [u8]) -> List<u8> {
+  match self {
+    :bytes(bytes) => bytes
+    :cut_at(at) => copy history_start.bytes[..at]
+    :changed_at(at) => concat([history_start[..at], "#", saved[min(at + 1, saved.size)..]])
+    :same_size => List.filled(saved.size, u8('x'))
+    :quoting_history => concat(["A copy:\n", saved])
+  }
+}
+
+type FolderStep = write(Notes) | run_task | clear_task | stop_and_start | kill_and_start
+
+test "whenever a user writes a file named history, the daemon never destroys it" (
+  steps: List<FolderStep>,
+) with scenarios {
+  set_time_limit(120s)
+  with_machine(() => {
+    var daemon = start_impatient_daemon(), users_files = List<List<u8>>()
+    for step in steps.first_items(8) + [:run_task, :stop_and_start] {
+      match step {
+        :write(notes) => {
+          replaced = read_file_bytes("run/history") else []
+          if users_files.find(replaced) is some(at) { _ = users_files.remove(at) }
+          contents = notes.contents(replaced)
+          write_file("run/history", contents)
+          if not (contents.is_empty() or contents.starts_with(history_start)) {
+            users_files.push(contents)
+          }
+        }
+        :run_task => play("forget a; report a; finish a; 1s")
+        :clear_task => play("history a --clear; 1s")
+        :stop_and_start => daemon = restart(daemon)
+        :kill_and_start => {
+          daemon.signal(:kill)
+          daemon = start_impatient_daemon()
+        }
+      }
+
+      for contents in users_files {
+        expect files_holding(contents).size == users_files.count(other => other == contents)
+      }
+    }
+
+    // None of that kept it from saving.
+    expect daemon.stderr() == "" and learned_tasks() == ["a"]
+  })
+}
+
+test "a user's file outlasts any fault or crash as the daemon starts" with scenarios {
+  with_machine(() => {
+    write_file("run/history", "my own notes\n")
+    simulate(() => {
+      daemon = start_impatient_daemon()
+      daemon.signal(:term)
+      _ = daemon.wait_for_exit(1m)
+    })
+
+    expect files_holding("my own notes\n").size == 1
+  })
+}
