@@ -28,6 +28,7 @@
 14. Reports leave the same number of workers, in any order and however they repeat.
 15. The time before a task's first total never slows its pace, unless it was already counting. Repeating
     a report never restarts a pace.
+16. The daemon never overwrites a file named `history` that isn't empty and doesn't begin as its own do.
 
 ## Other rules
 **Progress**
@@ -123,8 +124,11 @@
   learned when it ends. Listing or clearing a branch that has no history isn't an error.
 - With `--json`, an empty history is an empty list, and not "No history."
 - A clean stop loses no history, and a kill at most the last second's changes. A power cut may lose more.
-- Of a damaged history, the lines that are whole are kept, and a file that can't be read is replaced. If
+- Of a damaged history, the lines that are whole are kept, even if the file is then moved aside. If
   history can't be saved, the daemon warns once, and tries again every five seconds and when it stops.
+- A file named `history` is moved aside unless it's empty or begins with the line `progress-board history 1`.
+  So is one whose start can't be read, and a link that leads out of the folder. That's checked at the start
+  and at each save. A pipe or a broken link there is replaced, and a folder keeps history from being saved.
 
 **Limits**
 - History holds 100,000 paths, and drops the one whose last run finished longest ago. With short
@@ -133,6 +137,7 @@
 - Two daemons can't share a history. Two that have different `$XDG_RUNTIME_DIR`s, and no `$BOARD_DIR`,
   have separate boards but one history folder. The second reads the history, warns that it can't save,
   and keeps what it learns in memory, unless the first stops with the file unchanged.
+- A file that's put at `history` in the instant between the daemon's check and its save can still be lost.
 - A run isn't learned if its holder sends `finish` and dies before the daemon reads that, since the
   daemon can't tell when it died. A script that waits for `board finish` never meets this.
 - A last round that leaves workers idle can take longer than estimated.

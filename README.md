@@ -96,6 +96,16 @@ History is kept in the file `history`, in `$BOARD_DIR` or else `~/.local/state/p
 its user can read it. It holds 100,000 paths. A clean stop loses none of it, and a kill at most the last
 second. If it's damaged or can't be saved, the daemon warns on standard error and serves anyway.
 
+The daemon takes these names in that folder, so keep your own files clear of them:
+
+| Name | What it's for | If a file of yours has that name |
+|-|-|-|
+| `history` | The saved history | It's moved, unchanged, and a warning says where. If it can't be, it's left alone and no history is saved |
+| `history.moved.1`, `.2` and so on | Where such a file is moved to | The next name is used |
+| `history.new`, `.history.new.*.saving~` | A history that's being written | **It's overwritten or removed** |
+| `history.lock` | Keeps out a second daemon | It's locked, and left as it is |
+| `socket` | The socket, if it's in that folder | The daemon doesn't start |
+
 ## Steps that run at once
 Planned steps are taken to follow one at a time. If a task runs several of its children at once, say how
 many with `--workers`. shards.sh:
@@ -288,6 +298,8 @@ ignored, and a sum stops there.
   the tree is proved to be at most 32 deep.
 - No request is answered unless the kernel says that it's from the daemon's user or root. Unless it's
   run by root, a command only sends its request to its own user's daemon.
+- A new history is only renamed into place after the daemon has checked that it may replace what's there,
+  and lines are only added to a file after its first line has passed. Those checks are only tested.
 - Once a reply is lost, the daemon ends its side of that connection, and sends nothing more on it.
 
 The proofs take the kernel's answers, and the claims of Stet's library, as true.
@@ -302,17 +314,18 @@ The proofs take the kernel's answers, and the claims of Stet's library, as true.
 - That the headline shows a stall, and which of a task's planners is named.
 - Finding a path's runs in the history, which goes by the path's SHA-256. Which paths are listed, cleared
   or dropped, and when a task is shown as overdue.
-- Saving and loading history.
+- Saving and loading history, and telling a user's file from a history and moving it aside.
 - The JSON and the text that's printed, and the exit codes.
 - That a slow or rude client holds up neither the others nor a shutdown. NOTES.md says where that ends.
 
-src/rules.tests sends generated histories to the service, and compares every status with a plain model
-in src/model.tests. In them, tasks change hands, are forgotten and run again, processes die, their IDs are
+src/rules.tests sends generated histories to the service, and compares every status with a plain model in
+src/model.tests. In them, tasks change hands, are forgotten and run again, processes die, their IDs are
 reused, and figures run from 0 to the largest. src/subshells.tests does the like for families of processes
-that fork, run programs and end. src/main.tests saves history to a disk that's slow, full or failing. The
-scripts in test/ use real processes that are stopped, killed, adopted or left as zombies, subshells of sh
-and bash, shards under `xargs -P`, rude and concurrent clients, a board of 100,000 tasks and a history of
-as many paths. Other users and other PID namespaces are only simulated.
+that fork, run programs and end. src/main.tests saves history to a disk that's slow, full or failing, and
+puts users' files in its place. The scripts in test/ use real processes that are stopped, killed, adopted
+or left as zombies, subshells of sh and bash, shards under `xargs -P`, rude and concurrent clients, a
+board of 100,000 tasks and a history of as many paths. Other users and other PID namespaces are only
+simulated.
 
 ## What's checked at run time
 Outside the answering of a request, what isn't proved safe is checked at run time. If a bug made such a

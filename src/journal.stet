@@ -3,6 +3,9 @@
 // After its header, the file has a line for each change, which begins with a checksum. Changes are
 // added at the end in the background, so that no report waits for the disk. Once most of the lines
 // are out of date, the file is rewritten.
+//
+// The folder may be the user's too. So the header is checked before each change to the file, and a
+// file that lacks it is moved out of the way.
 import crc
 import error
 import io
@@ -76,6 +79,37 @@ fn decode(line: [u8]) -> Change? {
   if sum == checksum(body).bytes { json.try_decode<Change>(try body.utf8()) } else { none }
 }
 
+fn has_header(file: io.File) -> Bool {
+  file.read_exact(0, header.size + 1) is some(start) and start == "{header}\n".bytes
+}
+
+// False if `path` may hold something of the user's, as it may if it can't be read.
+fn may_replace(path: Path) -> Bool {
+  {
+    stat = io.stat(path) else return true
+    stat.kind is not :file or stat.size == 0 or has_header(io.open(path))
+  } catch _ {
+    false
+  }
+}
+
+// Moves any file of the user's out of the history's place.
+fn Journal.make_way(self, path: Path) {
+  claim if succeeds { last may_replace(path) returned true }
+
+  var number = 0
+  while not may_replace(path) {
+    number += 1
+    aside: Path = "{@own_folder()}/history.moved.{number}"
+    io.rename_new(path, aside) catch e {
+      if e.reason is :exists { continue }
+      fail error.other("another file has its name, and can't be moved to {aside.display()}: {e}")
+    }
+
+    warn("the file named history can't be read as one, so it was moved to {aside.display()}")
+  }
+}
+
 // Returns as much of the history as can be read, and warns of whatever is wrong.
 pub fn Journal.load(edit self) -> History {
   var history = History.new()
@@ -86,6 +120,10 @@ pub fn Journal.load(edit self) -> History {
 
   if @folder is not none {
     @read_into(edit history) catch e { warn("history can't be read: {e}") }
+  }
+
+  if @lock is not none {
+    @make_way(@file()) catch e { @note_failure("{e}") }
   }
 
   history
@@ -107,7 +145,9 @@ fn Journal.read_into(edit self, edit history: History) {
   })
 
   if stat.size == 0 or sound.bytes != stat.size {
-    warn("the history in {path.display()} is damaged, so some or all of it is lost")
+    if may_replace(path) {
+      warn("the history in {path.display()} is damaged, so some or all of it is lost")
+    }
   } else if @lock is not none {
     @extent = sound
   }
@@ -142,8 +182,10 @@ fn Journal.append(edit self, changes: [Change]) {
 }
 
 fn add_to(path: Path, extent: Extent, changes: [Change]) -> Extent {
+  claim before io.File.write_at(_, _, _) { has_header returned true }
+
   file = io.open_to_write(path, create: false, durable: false)
-  if file.size() != extent.bytes { fail file.error(:changed) }
+  if file.size() != extent.bytes or not has_header(file) { fail file.error(:changed) }
   text = encode(changes)
   file.write_at(extent.bytes, text)
   file.close()
@@ -161,6 +203,8 @@ fn Journal.rewrite(edit self) {
 }
 
 fn Journal.replace_file(edit self) {
+  claim before io.rename(_, replaced, _) { last may_replace(replaced) returned true }
+
   path = @file()
   if @lock is none {
     lock = @take_lock()
@@ -171,6 +215,9 @@ fn Journal.replace_file(edit self) {
   draft: Path = "{@own_folder()}/history.new"
   {
     extent = @prepare(draft)
+
+    // A check that was canceled would take the daemon's own file for one that can't be read.
+    tasks.uncanceled(forever, () => @make_way(path))
     io.rename(draft, path, durable: false)
     @extent = extent
   } catch e {

@@ -879,3 +879,32 @@ test "a user's file outlasts any fault or crash as the daemon starts" with scena
     expect files_holding("my own notes\n").size == 1
   })
 }
+
+test "a user's file that can't be moved is left alone, and nothing is saved" with scenarios {
+  with_machine(() => {
+    write_file("run/history", "my own notes\n")
+    main_host().edit_disk(disk => disk.denied = ["run/history.moved.1"])
+    daemon = start_impatient_daemon()
+    play("report a; 1s; finish a; 20s")
+    expect learned() == [("a", 1s, 1)]
+    daemon.signal(:term)
+    expect daemon.wait_for_exit(1s) == 0
+    expect daemon.stderr().lines() is [warning] and warning.contains("history can't be saved")
+    expect files_holding("my own notes\n") == ["run/history"]
+  })
+}
+
+test "only a file that doesn't begin as a history is moved, and its whole lines are still read"
+    with scenarios {
+  with_machine(() => {
+    var daemon = start_impatient_daemon()
+    play("report a; 1s; finish a; 1s")
+    saved = read_file("run/history") else panic("nothing was saved")
+    (damaged, copies) = each(("", 0), (saved + "junk", 0), ("#" + saved, 1))
+    write_file("run/history", damaged)
+    daemon = restart(daemon)
+    expect files_holding(damaged).count(path => path != "run/history.lock") == copies
+    expect daemon.stderr().count("damaged") == 1 - copies
+    expect learned().size == if damaged.is_empty() { 0 } else { 1 }
+  })
+}

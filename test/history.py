@@ -82,6 +82,23 @@ def a_warning_that_nobody_reads_stops_nothing():
     os.close(writer)
 
 
+def a_users_file_or_link_is_moved_to_an_unused_name():
+    with open("notes", "w") as notes:
+        notes.write("my own notes\n")
+    for number, make in [(2, os.link), (3, os.symlink)]:
+        make(os.path.abspath("notes"), "run/mine")
+        os.replace("run/mine", "run/history")
+        with serving(stderr=subprocess.PIPE, text=True) as daemon:
+            run_all(["a"])
+            daemon.terminate()
+            assert f"moved to run/history.moved.{number}\n" in daemon.communicate(timeout=20)[1]
+        assert os.path.samefile(f"run/history.moved.{number}", "notes")
+        with serving():
+            assert learned() == {"a": 1}
+    with open("notes") as notes, open("run/history.moved.1", "rb") as earlier:
+        assert notes.read() == "my own notes\n" and earlier.read() == bytes(range(256))
+
+
 def a_pipe_in_place_of_the_file_stops_nothing():
     os.remove("run/history")
     os.mkfifo("run/history")
@@ -122,6 +139,7 @@ def runs_that_end_during_a_rewrite_outlast_a_kill():
 
 a_script_is_learned_unless_it_dies_partway()
 a_warning_that_nobody_reads_stops_nothing()
+a_users_file_or_link_is_moved_to_an_unused_name()
 a_pipe_in_place_of_the_file_stops_nothing()
 a_full_history_drops_what_finished_longest_ago()
 runs_that_end_during_a_rewrite_outlast_a_kill()
