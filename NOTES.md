@@ -1,19 +1,19 @@
 # Notes
 
 ## Open questions about the spec
-- **May workers bring a parent's estimate below one of its children's?** We say no. An even share would:
-  with four workers and one 8 s shard left, it's 2 s. That breaks rule 5, so the parent gets 8 s. We take
-  the rule to cover a child whose time is only guessed, and the parent's own units, as well.
 - **Is it a repeat if a process sends its old report again after losing the task?** We say no. If it's
   alive and younger than the holder, it takes the task back as a retry, with a pace of its own, since that
   can't be told from starting again. Rule 15 covers every repeat that leaves the task in the same hands.
 
 ## Rules that must always hold
+The limits at the end have the known exceptions.
+
 1. A parent is never shown as complete, or at 100%, while anything below it is unfinished.
 2. A report that's repeated or comes late never counts units twice, and never takes any back.
 3. A task whose process died is shown as abandoned, and one whose process is alive never is.
 4. No finishing time is offered for anything that an abandoned task blocks, or that's only planned.
-5. A parent is never expected to finish before one of its children.
+5. A parent is never expected to finish before one of its children. No number of workers brings it below
+   a child, a child whose time is only guessed, or its own units.
 6. A bad or slow client can't spoil the board or hold up the others, and other users can't use it.
 7. A task is never abandoned just because a subshell of its living holder ended. When a subshell speaks
    for a living holder, its ending never abandons a task, and the holder's death still does.
@@ -43,7 +43,7 @@
 - `plan` or `report` on a finished task doesn't reopen it. It prints a warning, and exits with 0.
 - `forget` leaves nothing but history, so a report that comes after it starts the task afresh.
 - A planned task can be forgotten while its planner lives, so that a script can drop a step. Its parent
-  can then be complete without it. Only work that has started is protected.
+  can then be complete without it. Only work that has started is protected, and only while its holder lives.
 
 **Processes**
 - A planned task belongs to every process that planned it until someone reports on it, and is
@@ -55,6 +55,7 @@
 - While a task's holder lives, a `board` command from one of its subshells speaks for it on that task.
   A subshell is a copy of a process, or of one of its subshells, that hasn't run a program of its own.
   Otherwise it's a process like any other: if it reports first or outlives the holder, it gets the task.
+  The limits below say when one is mistaken for the other.
 - A `plan` of a step that has no holder looks to the nearest task above that's under way, and no further.
   From a subshell of that task's living holder, it speaks for that holder, which becomes the planner.
 - An abandoned task stops blocking when it's taken over, finished by anyone, or forgotten.
@@ -71,8 +72,9 @@
   pace starts again from then, and from any count that comes with the total. Its run doesn't.
 - A process that takes a task over without raising its count is a retry, and gets a pace of its own.
   Until it catches up, the estimate goes by its own count, starting from the first that's above 0.
-- An estimate covers only the tasks that are known. Unless their parent has a number of workers, running
-  children are taken to run side by side, and planned ones to follow one at a time.
+- An estimate covers only the tasks that are known. Unless their parent has a number of workers, children
+  that have begun are taken to run side by side, even if they're waiting, and planned ones to follow one
+  at a time.
 - If it has, the time that its unfinished children and its own units have left is shared evenly among
   the workers, even if more children than that are under way. The parts then give that share, or the
   longest one's time if that's longer. A task with no children makes no use of the number.
@@ -95,14 +97,15 @@
 - A pace or a guess that comes to over 36,000 years is treated as unknown, and a sum stops there.
 - The holdup is an abandoned task, or else the longest stall, or else the one that will finish last.
   Among abandoned tasks, one that had started comes before one that was only planned, and a child
-  before its parent. If a stalled branch has nothing under way, its next planned task is named.
+  before its parent. If a stalled branch has nothing under way, its next planned task is named, or
+  the branch itself if that was planned.
 - Nothing in a waiting branch is the holdup while a sibling has something under way. Otherwise it can
   be, by its next planned task, as "not started". If the branch was planned itself, that comes last.
 
 **Usual times**
-- A run lasts from a task's first `report` to its first `finish`. It doesn't count if the `finish` came
-  first, or if a holder died before the task was finished or taken over. Nor does it if the kernel
-  wouldn't say whether the holder lived, though the report still counts.
+- A run lasts from the first `report` of a task that this daemon has had, to its first `finish`. It doesn't
+  count if the `finish` came first, or if a holder died before the task was finished or taken over. Nor
+  does it if the kernel wouldn't say whether the holder lived, though the report still counts.
 - A task's usual time is the median of the last five runs at its full path, or the longer of two middle
   ones. A parent that only groups others neither learns nor uses one.
 - By its usual time, a task has all of that left until its first `report`. That then runs down with the
@@ -126,9 +129,10 @@
 - A clean stop loses no history, and a kill at most the last second's changes. A power cut may lose more.
 - Of a damaged history, the lines that are whole are kept, even if the file is then moved aside. If
   history can't be saved, the daemon warns once, and tries again every five seconds and when it stops.
-- A file named `history` is moved aside unless it's empty or begins with the line `progress-board history 1`.
-  So is one whose start can't be read, and a link that leads out of the folder. That's checked at the start
-  and at each save. A pipe or a broken link there is replaced, and a folder keeps history from being saved.
+- A file named `history` is moved aside unless it's empty or begins with the line `progress-board history
+  1`. So is one whose start can't be read, and a link that leads out of the folder. That's checked at the
+  start and at each save. A pipe or a broken link there is replaced, and a folder keeps history from being
+  saved.
 
 **Limits**
 - History holds 100,000 paths, and drops the one whose last run finished longest ago. With short
@@ -138,13 +142,39 @@
   have separate boards but one history folder. The second reads the history, warns that it can't save,
   and keeps what it learns in memory, unless the first stops with the file unchanged.
 - A file that's put at `history` in the instant between the daemon's check and its save can still be lost.
+  So is any file named `history.new`.
 - A run isn't learned if its holder sends `finish` and dies before the daemon reads that, since the
   daemon can't tell when it died. A script that waits for `board finish` never meets this.
+- Nor is a run learned in `work & board report step --pid $!; wait; board finish step`, since its holder
+  ends before the `finish`.
+- Each request that lists or clears a branch's history looks at every path. With 90,000 paths, asking for
+  each in turn takes over a minute, where listing them all at once takes 0.1 s.
+- Each `forget` looks at all of the task's siblings. Dropping half of 90,000 planned steps, one at a time,
+  takes minutes.
 - A last round that leaves workers idle can take longer than estimated.
+- Finishing a later branch's step early, as when it's cached, can make the estimate too short. That branch
+  has then begun, so it's timed as if it ran beside the one that's running.
+- A branch that was planned itself, as by `plan --workers`, is named as the holdup when it stalls between
+  steps, and the step that's due isn't.
+- A forgotten child's news goes with it, so forgetting one that has just finished can stall its parent at
+  once.
+- A healthy retry can look stalled. If a script starts its own count again, it has no news until it passes
+  the old one, and can't forget the task. A new process that redoes a step gets none of its usual time
+  again, so it can show "about 0s left" as it starts, and stall before it's due.
+- A step that its script redoes after a child's death stays abandoned, if it has nothing to count, until
+  it's finished. Meanwhile it can be forgotten.
+- A helper that reports on a living script's task, as from `sh -c`, takes it over. When the helper ends,
+  the task is abandoned, and can be forgotten while the script works.
+- `err=$(board report x 2>&1)` in bash, and `|| true` in a Makefile, leave the task with a process that
+  ends at once, so it's abandoned.
+- Under bash, a child script with no `#!` line passes for a subshell, unless it gives `--pid $$`. If it's
+  killed on its caller's task, that isn't abandoned and its run can be learned, against rules 3 and 10.
 - The board holds 100,000 tasks, nested up to 32 deep. A name has up to 255 bytes and no control
   characters, and a request up to 64 KiB with its newline. A line that has no newline is dropped.
 - The board is kept in memory only. After a restart, a job that's still running can pass for complete,
-  until its quiet tasks report again.
+  until its quiet tasks report again. A restart in mid-task can also save the tail of a run as a whole run.
+- A running job can also pass for complete if it's run again without `forget`, or between unplanned steps
+  of a parent that never reported.
 - `--pid $$` isn't required, which leaves a gap. If a script dies in its command's first few
   milliseconds, the process that adopts the command can pass for the script. That takes a supervisor in
   the same session, or `setsid`, and a plan or a first report. The task then stalls and isn't abandoned,
@@ -163,6 +193,8 @@
   adopts it in the same session, or if addresses aren't random and the two match. Its crash is then
   hidden, against rules 3 and 10: at most it shows as a stall, and the run can still be learned.
 - A subshell that has died by the time its report is read speaks for nobody. Its figures still count.
+- A client that never reads its replies has its own reports held up for 30 seconds, once the socket is
+  full.
 - Connections aren't limited, since only the daemon's user and root can make them. But each unread
   status of a full board holds about 35 MB for up to 30 seconds, and 150 at once take 5 GB and delay a
   report by 9 seconds. If idle connections use up the hard limit on open files, other requests are

@@ -7,7 +7,9 @@ Build it with `stet release -o out/board`, put out/ on your PATH, and start the 
     board serve &
 
 The board is only kept in memory. **If the daemon is restarted in the middle of a job, the job can look
-complete when it isn't,** because its unfinished tasks are missing until they report again.
+complete when it isn't,** because its unfinished tasks are missing until they report again. **A restart in
+mid-task can also save the tail of a run as a whole run,** which makes its usual time too short.
+`board history TASK --clear` drops it, along with the task's other runs.
 
 ## An example
 release.sh:
@@ -149,7 +151,7 @@ forgotten, and is `workers` in its JSON. Like any task that's been planned or re
 | `report TASK` | Says that the calling script is working on a task |
 | `finish TASK` | Says that the task's own work is over. Nothing else completes a task |
 | `status [TASK] [--json]` | Shows the whole board, or one branch |
-| `forget TASK` | Removes a branch, so that it can run again. It's refused while a living process works there |
+| `forget TASK` | Removes a branch, so that it can run again. It's refused while a living process holds a task that's under way there |
 | `history [TASK] [--json]` | Lists the usual times, everywhere or in one branch. `forget` keeps them |
 | `history TASK --clear` | Drops a branch's history, and leaves its tasks on the board |
 
@@ -164,6 +166,11 @@ so give the total just before the counting begins.
 TASK is a path below `--parent`, or else below `$BOARD_PARENT`. A task belongs to the process that ran
 `board`, and is abandoned if that dies first. From a wrapper that ends sooner, such as `timeout`, `xargs`
 or `sudo`, pass `--pid $$`.
+
+- **`err=$(board report x 2>&1)` in bash, and `|| true` in a Makefile, leave the task with a process that
+  ends at once,** so it's abandoned. Pass `--pid $$` in bash, or `--pid $$PPID` in a recipe to name `make`.
+- **Under bash, a child script with no `#!` line passes for a subshell, unless it gives `--pid $$`.** If it's
+  killed while it reports on its caller's task, that task isn't abandoned, and its run can be learned.
 
 A subshell, such as a piped loop, speaks for its script on a task that the script already holds. If the
 subshell is the first to report, even on a task that the script planned, the task is its own and is
@@ -191,7 +198,8 @@ It's only stalled once its parent is, with nothing under way beside it. Reportin
 as build.sh does, keeps it watched between its steps: it then stalls after any long silence.
 
 The exit code is 1 if a request is refused, 2 for a bad option, and 3 if no daemon answers within ten
-seconds. Add `|| true` where a script should carry on without its board.
+seconds. Add `|| true` where a script should carry on without its board, with a `--pid` if that's in a
+Makefile.
 
 ## The socket
 It's named `socket`, and is in `$BOARD_DIR`, or else `$XDG_RUNTIME_DIR/progress-board`, or else
@@ -205,9 +213,9 @@ each request, and read a line for each reply:
     {"type":"history","task":"job","clear":true}
     {"type":"ok"}
 
-Replies come in order. A client that leaves one waiting for 30 seconds gets no more, though its reports
-still count. The types and fields are those of the commands, and src/protocol.stet has them all. A task
-belongs to the process that connected, unless the request has `"process":{"pid":123}`.
+Replies come in order. A client that leaves one waiting for 30 seconds gets no more. Its reports are held
+up meanwhile, but still count. The types and fields are those of the commands, and src/protocol.stet has
+them all. A task belongs to the process that connected, unless the request has `"process":{"pid":123}`.
 
 ## What's proved
 NOTES.md has the full rules. A task is *under way* from its first `report` until its `finish`. Its
@@ -234,7 +242,7 @@ NOTES.md has the full rules. A task is *under way* from its first `report` until
 - A report never speaks for a process other than its own, except that a `board` command's may speak for
   the task's living holder. If the task has no holder, a `plan` may speak for the living holder of the
   nearest task above that's under way. That they do so from the holder's subshells, and from nowhere else,
-  isn't proved, and has exceptions. NOTES.md and REVIEWS.md list those that are known.
+  isn't proved, and has exceptions. NOTES.md lists those that are known.
 - A status or a `forget` asks the kernel about the holder or the planners of every unfinished task in
   its branch. One only counts as dead if the kernel says that its ID is unused, or has another start
   time.
