@@ -182,7 +182,7 @@ fn Journal.append(edit self, changes: [Change]) {
 }
 
 fn add_to(path: Path, extent: Extent, changes: [Change]) -> Extent {
-  claim before io.File.write_at(_, _, _) { has_header returned true }
+  claim before io.File.write_at(written, _, _) { has_header(written) returned true }
 
   file = io.open_to_write(path, create: false, durable: false)
   if file.size() != extent.bytes or not has_header(file) { fail file.error(:changed) }
