@@ -1,10 +1,5 @@
 # Notes
 
-## Open questions about the spec
-- **Is it a repeat if a process sends its old report again after losing the task?** We say no. If it's
-  alive and younger than the holder, it takes the task back as a retry, with a pace of its own, since that
-  can't be told from starting again. Rule 15 covers every repeat that leaves the task in the same hands.
-
 ## Rules that must always hold
 The limits at the end have the known exceptions.
 
@@ -27,7 +22,7 @@ The limits at the end have the known exceptions.
 13. The number of workers never changes a percentage, or completes a task.
 14. Reports leave the same number of workers, in any order and however they repeat.
 15. The time before a task's first total never slows its pace, unless it was already counting. Repeating
-    a report never restarts a pace.
+    a report never restarts a pace, unless it takes the task back from another process.
 16. The daemon never overwrites a file named `history` that isn't empty and doesn't begin as its own do.
 
 ## Other rules
@@ -72,6 +67,8 @@ The limits at the end have the known exceptions.
   pace starts again from then, and from any count that comes with the total. Its run doesn't.
 - A process that takes a task over without raising its count is a retry, and gets a pace of its own.
   Until it catches up, the estimate goes by its own count, starting from the first that's above 0.
+- A process that takes a task back by sending its old report again is a retry too, since that can't be
+  told from starting again.
 - An estimate covers only the tasks that are known. Unless their parent has a number of workers, children
   that have begun are taken to run side by side, even if they're waiting, and planned ones to follow one
   at a time.
