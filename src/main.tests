@@ -14,33 +14,106 @@ import ./protocol { Branch, Query, Reply, Request, Update }
 import ./summary { Summary }
 
 // A simulated command has no parent, so one that needs a living script names this one.
+const script_pid = 77
 const script = ProcessInfo { name: "sh", parent: 1, memory: none, start_time: 1 }
 
-with Machine = FakeMachine { processes: Map.of_pairs([(77, script)]) }
+with Machine = FakeMachine { processes: Map.of_pairs([(script_pid, script)]) }
 
-fn with_machine(scene: fn()) {
-  scenarios.run(main, autostart: false, settings: ["BOARD_DIR=run"], scene: scene)
+fn with_machine(settings: [Str] = ["BOARD_DIR=run"], scene: fn()) {
+  scenarios.run(main, autostart: false, settings: settings, scene: scene)
 }
 
-fn start_daemon() -> HostProcess {
-  process = start_command("serve")
+fn start_daemon(stall_after: Duration? = none) -> HostProcess {
+  daemon =
+    start_command(if stall_after is some(limit) { "serve --stall-after {limit}" } else { "serve" })
   _ = tasks.sleep(1s)
-  process
+  daemon
 }
 
-fn with_daemon(scene: fn()) {
+fn stop_cleanly(daemon: HostProcess) {
+  daemon.signal(:term)
+  expect daemon.wait_for_exit(1s) == 0
+}
+
+fn with_daemon(stall_after: Duration? = none, scene: fn()) {
   with_machine(() => {
-    _ = start_daemon()
+    _ = start_daemon(stall_after)
     scene()
   })
 }
 
 fn run_ok(arguments: Str) { expect run_command(arguments) == CommandResult {} }
 
+// Makes a `plan`, a `report` or a `finish` speak for the living script.
+fn from_script(command: Str) -> Text { "{command} --pid {script_pid}" }
+
+// Runs the script's commands and pauses, such as "report a; 2s; finish a".
+fn play(steps: Str) {
+  for step in steps.split_text("; ") {
+    if step.trim_suffix("s").to_float() is some(seconds) {
+      _ = tasks.sleep(Duration.from_float_seconds(seconds) else panic("not a pause: {step}"))
+    } else if step.cut(' ').0 is "plan" | "report" | "finish" {
+      run_ok(from_script(step))
+    } else {
+      run_ok(step)
+    }
+  }
+}
+
+// A job whose two steps take 4 seconds and 2.
+const job_start = "forget job; report job; plan job/build; plan job/ship; report job/build"
+const job_end = "finish job/build; report job/ship; 2s; finish job/ship; finish job"
+
+fn run_job() { play("{job_start}; 4s; {job_end}") }
+
+// What `status` prints, for a branch that isn't complete.
+data Screen { headline: Text, holdup: Text, rows: List<Text> }
+
+fn screen(task: Str) -> Screen {
+  printed = run_command("status {task}").stdout
+  lines = printed.lines()
+  [headline, holdup, "", ..] = lines else panic("not a status with a holdup: {printed}")
+  Screen { headline, holdup, rows: lines[3..].map(row => copy row) }
+}
+
 fn tree(task: Str) -> Summary {
   printed = run_command("status --json {task}").stdout
   some(:status(status)) = json.try_decode<Reply>(printed) else panic("not a status: {printed}")
   status.tree
+}
+
+fn states(paths: [Str]) -> Text { paths.map(path => tree(path).state.name).join(" ") }
+
+fn tenths(time: Duration) -> Duration { (time + 50ms).round_down(100ms) }
+
+// Each task's time left. None of them may be rough.
+fn times_left(paths: [Str]) -> List<Duration?> {
+  estimates = paths.map(path => tree(path).estimate)
+  expect estimates.all(estimate => estimate?.is_rough != true)
+  estimates.map(estimate => estimate.map(known => tenths(known.left)))
+}
+
+// Each path that has runs, with its usual time and their number.
+fn learned(task: Str = "") -> List<(Text, Duration, Int)> {
+  printed = run_command("history --json {task}").stdout
+  some(:history(listing)) = json.try_decode<Reply>(printed) else panic("not a history: {printed}")
+  listing.tasks.map(each => (each.task, tenths(each.usual_seconds), each.runs))
+}
+
+// Reads until the daemon hangs up or has sent `wanted` replies, and fails if it does neither.
+fn read_replies(daemon: net.Conn, wanted: Int) -> List<Reply> {
+  var lines = streams.LineReader.new(1 << 20), replies = List<Reply>()
+  while replies.size < wanted {
+    has_line = tasks.limit_waits(1m, () => daemon.next_line(edit lines)) catch e {
+      if e.cause is not :gone { fail e }
+      false
+    }
+
+    if not has_line { break }
+    replies.push(json.decode<Reply>(lines.line()))
+  }
+
+  replies
 }
 
 test "a parent comes from the option, or else from the environment" with scenarios {
@@ -79,19 +152,15 @@ test "a second daemon refuses to start, until the first has gone" with scenarios
     first.signal(:kill)
     second = start_daemon()
     run_ok("plan a")
-    second.signal(:term)
-    expect second.wait_for_exit(1s) == 0
+    stop_cleanly(second)
   })
 }
 
 test "the daemon is told how long a silence makes a stall" with scenarios {
-  with_machine(() => {
-    _ = start_command("serve --stall-after 5m")
-    _ = tasks.sleep(1s)
-    run_ok("report a --pid 77")
-    _ = tasks.sleep(4m)
+  with_daemon(stall_after: 5m, () => {
+    play("report a; 240s")
     expect tree("a").state == :running
-    _ = tasks.sleep(1m)
+    play("60s")
     expect tree("a").state == :stalled
   })
 }
@@ -107,23 +176,21 @@ test "a status shows just the branch that was asked for" with scenarios {
 
 test "a task is run again by forgetting it, and a script that doesn't is warned" with scenarios {
   with_daemon(() => {
-    run_ok("forget a")
-    run_ok("report a --done 9 --pid 77")
+    play("forget a; report a --done 9")
     expect run_command("forget a").exit_code == 1
     run_ok("finish a")
     run_ok("finish a")
-    again = run_command("report a --done 1 --pid 77")
+    again = run_command(from_script("report a --done 1"))
     expect again.exit_code == 0 and again.stderr.contains("already finished")
 
-    run_ok("forget a")
-    run_ok("report a --done 1 --pid 77")
+    play("forget a; report a --done 1")
     expect tree("a").state == :running and tree("a").done == 1
   })
 }
 
 test "each command passes on its stage, its weight and its parent" with scenarios {
   with_daemon(() => {
-    run_ok("plan b --parent a --weight 3 --pid 77")
+    play("plan b --parent a --weight 3")
     run_ok("finish a/c")
     expect tree("a/b").state == :planned and tree("a").millionths == 250_000
     run_ok("forget c --parent a")
@@ -135,7 +202,7 @@ test "clients that forget while others report never remove live work" with scena
   with_daemon(() => {
     run_ok("finish all/old")
     _ = tasks.map_index(24, n => match n % 3 {
-      0 => run_ok("report all/t{n} --done 1 --pid 77")
+      0 => play("report all/t{n} --done 1")
       1 => run_ok("forget all/old")
       else => _ = run_command("forget all")  // It's only refused if it comes after a report.
     })
@@ -146,7 +213,7 @@ test "clients that forget while others report never remove live work" with scena
 
 test "neither the daemon nor a client deals with another user" with scenarios {
   with_daemon(() => {
-    root = Credentials { process: 77, user: 0, group: 0 }
+    root = Credentials { process: script_pid, user: 0, group: 0 }
 
     // The client checks first, and then the daemon.
     Sockets.peer_credentials.answer_next(:known(root))
@@ -158,22 +225,6 @@ test "neither the daemon nor a client deals with another user" with scenarios {
     expect run_command("finish a").exit_code == 3
     expect tree("").children.is_empty()
   })
-}
-
-// Reads until the daemon hangs up or has sent `wanted` replies, and fails if it does neither.
-fn read_replies(daemon: net.Conn, wanted: Int) -> List<Reply> {
-  var lines = streams.LineReader.new(1 << 20), replies = List<Reply>()
-  while replies.size < wanted {
-    has_line = tasks.limit_waits(1m, () => daemon.next_line(edit lines)) catch e {
-      if e.cause is not :gone { fail e }
-      false
-    }
-
-    if not has_line { break }
-    replies.push(json.decode<Reply>(lines.line()))
-  }
-
-  replies
 }
 
 test "a client that's slow to read a long status isn't left waiting for the rest" with scenarios {
@@ -222,35 +273,24 @@ test "a command tells why its connection was refused, however much it has sent" 
   with_daemon(() => {
     user = each(0, 1000)
     name = "x".repeat(each(1, 60_000, 70_000, 300_000))
-    root = Credentials { process: 77, user: 0, group: 0 }
+    root = Credentials { process: script_pid, user: 0, group: 0 }
     Sockets.peer_credentials.answer_next(:known(root))
     Sockets.peer_credentials.answer_next(:known(Credentials { ..root, user }))
 
     // If the user is let in, the daemon then fails to look its process up.
     Machine.process.answer_next(:failed(:too_many))
-    refused = run_command("finish {name} --pid 77")
+    refused = run_command(from_script("finish {name}"))
     expect refused.exit_code == 1
     expect refused.stderr.contains(if user == 0 { "can't check on" } else { "another user's" })
   })
 }
 
-fn headlines(task: Str) -> Text { run_command("status {task}").stdout.lines()[..2].join(" ") }
-fn states(paths: [Str]) -> Text { paths.map(path => tree(path).state.name).join(" ") }
-
 // Runs `scene` once ci/test has counted half of its units, between ci/env's two steps.
 fn with_half_a_test(reported: [Str], scene: fn()) {
-  with_machine(() => {
-    _ = start_command("serve --stall-after 2s")
-    _ = tasks.sleep(1s)
-    for task in reported { run_ok("report {task} --pid 77") }
-    run_ok("plan ci/env/teardown --pid 77")
-    run_ok("finish ci/env/setup --pid 77")
-    run_ok("report ci/test --total 20 --pid 77")
-    for done in 1..=10 {
-      _ = tasks.sleep(400ms)
-      run_ok("report ci/test --done {done} --pid 77")
-    }
-
+  with_daemon(stall_after: 2s, () => {
+    for task in reported { play("report {task}") }
+    play("plan ci/env/teardown; finish ci/env/setup; report ci/test --total 20")
+    for done in 1..=10 { play("0.4s; report ci/test --done {done}") }
     scene()
   })
 }
@@ -260,71 +300,38 @@ test "a branch that waits its turn is only stalled once the job hangs between st
   with_half_a_test(["ci"], () => {
     expect states(["ci", "ci/env", "ci/test"]) == "running waiting running"
     expect tree("ci").millionths == 500_000 and tree("ci/env").millionths == 500_000
-    expect headlines("").contains("Held up by ci/test:")
-    expect not headlines("").contains("if the stall ends now")
-    expect headlines("ci/env").ends_with("Held up by ci/env/teardown: not started.")
-    expect run_command("status").stdout.lines()[4].ends_with(" waiting")
+    expect screen("").holdup.starts_with("Held up by ci/test:")
+    expect not screen("").headline.contains("if the stall ends now")
+    expect screen("ci/env").holdup == "Held up by ci/env/teardown: not started."
+    expect screen("").rows[1].ends_with(" waiting")
     expect run_command("status --json ci/env").stdout.contains(`"state":"waiting"`)
 
-    _ = tasks.sleep(3s)
+    play("3s")
     expect states(["ci", "ci/env", "ci/test"]) == "stalled waiting stalled"
-    expect headlines("").contains("Held up by ci/test: stalled")
+    expect screen("").holdup.starts_with("Held up by ci/test: stalled")
 
-    run_ok("finish ci/test --pid 77")
+    play("finish ci/test")
     expect states(["ci", "ci/env"]) == "running waiting" and tree("ci").millionths == 750_000
 
-    _ = tasks.sleep(3s)
+    play("3s")
     expect states(["ci", "ci/env"]) == "stalled stalled"
     expect tree("ci").children[0].state == :stalled
-    expect headlines(each("", "ci/env")).contains("Held up by ci/env/teardown: stalled")
+    expect screen(each("", "ci/env")).holdup.starts_with("Held up by ci/env/teardown: stalled")
   })
 }
 
 test "a branch that has reported is watched between its steps" with scenarios {
   with_half_a_test(["ci", "ci/env"], () => {
     expect states(["ci", "ci/env"]) == "running stalled"
-    expect headlines("").contains("Held up by ci/env: stalled")
+    expect screen("").holdup.starts_with("Held up by ci/env: stalled")
   })
-}
-
-// Runs commands and pauses, such as "report a; 2s; finish a". Reports speak for process 77.
-fn play(steps: Str) {
-  for step in steps.split_text("; ") {
-    if step.trim_suffix("s").to_float() is some(seconds) {
-      _ = tasks.sleep(Duration.from_float_seconds(seconds) else panic("not a pause: {step}"))
-    } else {
-      run_ok(if step.cut(' ').0 is "plan" | "report" | "finish" { "{step} --pid 77" } else { step })
-    }
-  }
-}
-
-fn start_impatient_daemon() -> HostProcess {
-  process = start_command("serve --stall-after 1s")
-  _ = tasks.sleep(1s)
-  process
-}
-
-fn with_impatient_daemon(scene: fn()) {
-  with_machine(() => {
-    _ = start_impatient_daemon()
-    scene()
-  })
-}
-
-fn tenths(time: Duration) -> Duration { (time + 50ms).round_down(100ms) }
-
-// Each path that has runs, with its usual time and their number.
-fn learned(task: Str = "") -> List<(Text, Duration, Int)> {
-  printed = run_command("history --json {task}").stdout
-  some(:history(listing)) = json.try_decode<Reply>(printed) else panic("not a history: {printed}")
-  listing.tasks.map(each => (each.task, tenths(each.usual_seconds), each.runs))
 }
 
 test "a run lasts from the first report to the first finish, and outlasts its task" with scenarios {
-  with_impatient_daemon(() => {
+  with_daemon(stall_after: 1s, () => {
     expect run_command("history") == CommandResult { stdout: "No history.\n" }
     play("report g/a; 1s; report g/a; 1s; finish g/a; 1s; finish g/a; finish g/b")
-    expect run_command("report g/b --pid 77").exit_code == 0
+    expect run_command(from_script("report g/b")).exit_code == 0
     play("finish g/b; forget g")
     expect learned() == [("g/a", 2s, 1)]
     expect run_command("history").stdout == "g/a  usually 2s  1 run\n"
@@ -332,7 +339,7 @@ test "a run lasts from the first report to the first finish, and outlasts its ta
 }
 
 test "the usual time follows the last five runs" with scenarios {
-  with_impatient_daemon(() => {
+  with_daemon(stall_after: 1s, () => {
     var seen = List<(Text, Duration, Int)>()
     for took in ["1.8s", "0.2s", "0.6s", "1.2s", "2.4s", "0.2s"] {
       play("report a; {took}; finish a; forget a")
@@ -363,40 +370,26 @@ test "clients that finish the same tasks at once teach each run once" with scena
   })
 }
 
-const job_start = "forget job; report job; plan job/build; plan job/ship; report job/build"
-const job_end = "finish job/build; report job/ship; 2s; finish job/ship; finish job"
-
-fn run_job() { play("{job_start}; 4s; {job_end}") }
-
-// Each task's time left. None of them may be rough.
-fn times_left(paths: [Str]) -> List<Duration?> {
-  estimates = paths.map(path => tree(path).estimate)
-  expect estimates.all(estimate => estimate?.is_rough != true)
-  estimates.map(estimate => estimate.map(known => tenths(known.left)))
-}
-
-fn row(task: Str) -> Text { run_command("status {task}").stdout.lines()[3] }
-
 test "a second run has estimates from the start, and its quiet steps don't stall" with scenarios {
-  with_impatient_daemon(() => {
+  with_daemon(stall_after: 1s, () => {
     play("{job_start}; 3s")
     expect states(["job/build"]) == "stalled"
     expect not run_command("status --json").stdout.contains("usual")
     play("1s; {job_end}; {job_start}; 1s")
     expect tree("job").millionths == 0 and states(["job/ship"]) == "planned"
     expect times_left(["job", "job/build", "job/ship"]) == [5s, 3s, 2s]
-    expect row("job/build").ends_with(" (usually 4s)")
+    expect screen("job/build").rows[0].ends_with(" (usually 4s)")
     printed = run_command("status --json job/build").stdout
     expect printed.contains(`"usual_seconds":4`) and not printed.contains("overdue")
 
     play("2s")
     expect states(["job", "job/build", "job/ship"]) == "running running planned"
-    expect headlines("").contains("Held up by job/build: it will finish last")
+    expect screen("").holdup.starts_with("Held up by job/build: it will finish last")
   })
 }
 
 test "a parent's usual time covers steps that weren't planned" with scenarios {
-  with_impatient_daemon(() => {
+  with_daemon(stall_after: 1s, () => {
     run_job()
     play("forget job; report job; report job/build; 1s")
     expect tree("job").children.size == 1 and times_left(["job", "job/build"]) == [5s, 3s]
@@ -404,25 +397,25 @@ test "a parent's usual time covers steps that weren't planned" with scenarios {
 }
 
 test "a step that hangs is overdue, and then stalled" with scenarios {
-  with_impatient_daemon(() => {
+  with_daemon(stall_after: 1s, () => {
     run_job()
     play("{job_start}; 5s")
     expect states(["job/build"]) == "running" and times_left(["job", "job/build"]) == [2s, 0s]
-    expect row("job/build").ends_with(" (overdue, usually 4s)")
+    expect screen("job/build").rows[0].ends_with(" (overdue, usually 4s)")
     expect run_command("status --json job/build").stdout.contains(`"overdue":true`)
 
     play("4s")
     expect states(["job", "job/build"]) == "stalled stalled"
     expect times_left(["job", "job/build"]) == [none, none]
-    expect headlines("").contains("Held up by job/build: stalled")
+    expect screen("").holdup.starts_with("Held up by job/build: stalled")
   })
 }
 
 test "a run that's killed has no estimate, and isn't learned" with scenarios {
-  with_impatient_daemon(() => {
+  with_daemon(stall_after: 1s, () => {
     run_job()
     play("{job_start}; 1s")
-    _ = Machine.processes.swap_remove(77)
+    _ = Machine.processes.swap_remove(script_pid)
     expect states(["job", "job/build", "job/ship"]) == "abandoned abandoned abandoned"
     expect times_left(["", "job", "job/build", "job/ship"]) == [none, none, none, none]
 
@@ -433,7 +426,7 @@ test "a run that's killed has no estimate, and isn't learned" with scenarios {
 }
 
 test "a task that counts goes by its pace once it has one, and still stalls" with scenarios {
-  with_impatient_daemon(() => {
+  with_daemon(stall_after: 1s, () => {
     play("report copy; 4s; finish copy; forget copy; report copy --total 10")
     expect times_left(["copy"]) == [4s]
     for done in 1..=5 { play("0.3s; report copy --done {done}") }
@@ -445,7 +438,7 @@ test "a task that counts goes by its pace once it has one, and still stalls" wit
 
 test "clearing takes a usual time from a running task at once, and its run is still learned"
     with scenarios {
-  with_impatient_daemon(() => {
+  with_daemon(stall_after: 1s, () => {
     run_job()
     play("{job_start}; 3s; history job/build --clear")
     expect states(["job/build"]) == "stalled" and tree("job/build").usual is none
@@ -454,20 +447,18 @@ test "clearing takes a usual time from a running task at once, and its run is st
   })
 }
 
-// Stops the daemon cleanly, and starts another.
 fn restart(daemon: HostProcess) -> HostProcess {
-  daemon.signal(:term)
-  expect daemon.wait_for_exit(1s) == 0
-  start_impatient_daemon()
+  stop_cleanly(daemon)
+  start_daemon()
 }
 
 test "history outlasts a kill and a clean stop, and junk only loses it" with scenarios {
   with_machine(() => {
-    var daemon = start_impatient_daemon()
+    var daemon = start_daemon()
     run_job()
     play("report jobs; 1s; finish jobs; 2s")
     daemon.signal(:kill)
-    daemon = start_impatient_daemon()
+    daemon = start_daemon()
     expect run_command("status").stdout == "No tasks.\n"
     expect learned() == [("job", 6s, 1), ("job/build", 4s, 1), ("job/ship", 2s, 1), ("jobs", 1s, 1)]
 
@@ -478,7 +469,7 @@ test "history outlasts a kill and a clean stop, and junk only loses it" with sce
     daemon.signal(:int)
     expect daemon.wait_for_exit(1s) == 0
     write_file("run/history", each("junk", "junk\n", "", "\0".repeat(100_000)))
-    daemon = start_impatient_daemon()
+    daemon = start_daemon()
     expect daemon.stderr().contains("history") and run_command("history").stdout == "No history.\n"
     play("report jobs; 3s; finish jobs")
     daemon = restart(daemon)
@@ -488,12 +479,12 @@ test "history outlasts a kill and a clean stop, and junk only loses it" with sce
 
 test "damage to one line of the history loses only that line" with scenarios {
   with_machine(() => {
-    var daemon = start_impatient_daemon()
+    var daemon = start_daemon()
     play("report a; report b; 1s; finish a; finish b; 1s")
     daemon.signal(:kill)
     saved = read_file("run/history") else panic("nothing was saved")
     write_file("run/history", each(saved.replace(`"b"`, `"c"`), copy saved[..saved.size - 9]))
-    daemon = start_impatient_daemon()
+    daemon = start_daemon()
     expect daemon.stderr().contains("damaged") and learned() == [("a", 1s, 1)]
     play("report d; 1s; finish d")
     daemon = restart(daemon)
@@ -503,7 +494,7 @@ test "damage to one line of the history loses only that line" with scenarios {
 
 test "a daemon whose disk is full warns once, serves, and saves when there's room" with scenarios {
   with_machine(() => {
-    daemon = start_impatient_daemon()
+    daemon = start_daemon()
     main_host().edit_disk(disk => disk.free_bytes = 0)
     play("report a; 1s; finish a; 20s")
     expect daemon.stderr().count("history can't be saved") == 1 and learned() == [("a", 1s, 1)]
@@ -516,22 +507,18 @@ test "a daemon whose disk is full warns once, serves, and saves when there's roo
     }
 
     _ = daemon.wait_for_exit(1s)
-    expect start_impatient_daemon().stderr() == "" and learned() == [("a", 1s, 1)]
+    expect start_daemon().stderr() == "" and learned() == [("a", 1s, 1)]
   })
 }
 
 test "history is kept under HOME, where a second daemon doesn't overwrite it" with scenarios {
-  scenarios.run(main, autostart: false, settings: ["HOME=/home/ann"], () => {
+  with_machine(settings: ["HOME=/home/ann"], () => {
     first = start_command("XDG_RUNTIME_DIR=/run/ann serve")
     play("1s")
     second = start_command("serve")
     play("1s; report b; finish b")
-    for verb in ["report", "finish"] { run_ok("XDG_RUNTIME_DIR=/run/ann {verb} a --pid 77") }
-    for daemon in [first, second] {
-      daemon.signal(:term)
-      expect daemon.wait_for_exit(1s) == 0
-    }
-
+    for verb in ["report", "finish"] { run_ok(from_script("XDG_RUNTIME_DIR=/run/ann {verb} a")) }
+    for daemon in [first, second] { stop_cleanly(daemon) }
     expect first.stderr() == "" and second.stderr().contains("another daemon keeps its own")
     expect read_file("/home/ann/.local/state/progress-board/history") is not none
     _ = start_daemon()
@@ -540,7 +527,7 @@ test "history is kept under HOME, where a second daemon doesn't overwrite it" wi
 }
 
 test "with nowhere to keep history, the daemon warns and serves" with scenarios {
-  scenarios.run(main, autostart: false, settings: ["XDG_RUNTIME_DIR=/run/ann"], () => {
+  with_machine(settings: ["XDG_RUNTIME_DIR=/run/ann"], () => {
     daemon = start_daemon()
     play("report a; 1s; finish a")
     expect learned() == [("a", 1s, 1)]
@@ -551,7 +538,7 @@ test "with nowhere to keep history, the daemon warns and serves" with scenarios 
 // Runs the tasks t0 to t2 in turn, each for no time.
 fn run_briefly(daemon: net.Conn, runs: Int) {
   for n in 0..runs {
-    update = Update { task: "t{n % 3}", process: :pid(77) }
+    update = Update { task: "t{n % 3}", process: :pid(script_pid) }
     requests: List<Request> = [
       :report(update),
       :finish(update),
@@ -564,7 +551,7 @@ fn run_briefly(daemon: net.Conn, runs: Int) {
 
 test "a history's file doesn't grow with every run" with scenarios {
   with_machine(() => {
-    first = start_impatient_daemon()
+    first = start_daemon()
     play("report old; 2s; finish old")
     run_briefly(net.connect_at("run/socket"), 1100)
     play("1s")
@@ -581,9 +568,9 @@ fn learned_tasks() -> List<Text> { learned().map(((task, _, _)) => task) }
 // A fault may also keep the daemon from checking on a process. It then refuses, and is asked again.
 fn run_despite_faults(task: Str) {
   for verb in ["report", "finish"] {
-    var outcome = run_command("{verb} {task} --pid 77")
+    var outcome = run_command(from_script("{verb} {task}"))
     while outcome.stderr.contains("can't check on") {
-      outcome = run_command("{verb} {task} --pid 77")
+      outcome = run_command(from_script("{verb} {task}"))
     }
 
     expect outcome == CommandResult {}
@@ -595,7 +582,7 @@ fn run_despite_faults(task: Str) {
 test "whatever the disk does, a daemon serves, and saves all that it learned once it can"
     with scenarios {
   with_machine(() => {
-    first = start_impatient_daemon()
+    first = start_daemon()
     play("report a; finish a; 1s")
     simulate(only: [:error, :slow], () => {
       run_despite_faults("b")
@@ -679,7 +666,7 @@ test "shards share their parent's workers, whether they're planned or under way"
     play_shards("report", 4)
     play("1s")
     expect times_left(["job/test", "job"]) == [3s, 4s]
-    expect [1, 2, 3, 4].any(n => headlines("").contains("Held up by job/test/{n}:"))
+    expect [1, 2, 3, 4].any(n => screen("").holdup.starts_with("Held up by job/test/{n}:"))
   })
 }
 
@@ -760,27 +747,26 @@ test "a task that's already counting keeps its pace when its total comes" with s
   })
 }
 
-fn headline(task: Str) -> Text { run_command("status {task}").stdout.lines()[0] }
-
 test "a step is only given a finishing time once it has started" with scenarios {
   with_daemon(() => {
     play("report job/ship; 1.6s; finish job/ship; forget job; plan job/ship")
     unstarted = "0.0% done, about 2s left once it starts."
-    for task in ["", "job", "job/ship"] { expect headline(task) == unstarted }
+    for task in ["", "job", "job/ship"] { expect screen(task).headline == unstarted }
 
     run_ok("report job/build --pid 78")  // There's no such process.
-    expect headline("job") == "0.0% done, and can't finish." and headline("job/ship") == unstarted
-    expect row("job/ship").ends_with(" planned (usually 2s)")
+    expect screen("job").headline == "0.0% done, and can't finish."
+      and screen("job/ship").headline == unstarted
+    expect screen("job/ship").rows[0].ends_with(" planned (usually 2s)")
 
     play("report job/ship")
-    expect headline("job/ship").starts_with("0.0% done, about 2s left, finishing at 09:00:")
+    expect screen("job/ship").headline.starts_with("0.0% done, about 2s left, finishing at 09:00:")
   })
 }
 
 test "a planned branch's guess is still called rough" with scenarios {
   with_daemon(() => {
     play("report job/ship; 1.6s; finish job/ship; forget job; plan job/ship; plan job/test")
-    expect headline("job") == "0.0% done, very roughly 4s left once it starts."
+    expect screen("job").headline == "0.0% done, very roughly 4s left once it starts."
   })
 }
 
@@ -795,7 +781,7 @@ fn is_named_by(daemon: HostProcess, path: Str) -> Bool { daemon.stderr().words()
 test "a user's own file named history is moved aside, each time to a new name" with scenarios {
   with_machine(() => {
     write_file("run/history", "my own notes\n")
-    var daemon = start_impatient_daemon()
+    var daemon = start_daemon()
     expect files_holding("my own notes\n") is [first] and is_named_by(daemon, first)
     expect daemon.stderr().lines().size == 1
 
@@ -803,10 +789,9 @@ test "a user's own file named history is moved aside, each time to a new name" w
     daemon = restart(daemon)
     expect daemon.stderr() == "" and learned() == [("a", 1s, 1)]
 
-    daemon.signal(:term)
-    expect daemon.wait_for_exit(1s) == 0
+    stop_cleanly(daemon)
     write_file("run/history", "more notes\n")
-    daemon = start_impatient_daemon()
+    daemon = start_daemon()
     expect files_holding("more notes\n") is [second] and is_named_by(daemon, second)
     expect files_holding("my own notes\n").size == 1
   })
@@ -836,7 +821,7 @@ test "whenever a user writes a file named history, the daemon never destroys it"
 ) with scenarios {
   set_time_limit(120s)
   with_machine(() => {
-    var daemon = start_impatient_daemon(), users_files = List<List<u8>>()
+    var daemon = start_daemon(), users_files = List<List<u8>>()
     for step in steps.first_items(8) + [:run_task, :stop_and_start] {
       match step {
         :write(notes) => {
@@ -853,7 +838,7 @@ test "whenever a user writes a file named history, the daemon never destroys it"
         :stop_and_start => daemon = restart(daemon)
         :kill_and_start => {
           daemon.signal(:kill)
-          daemon = start_impatient_daemon()
+          daemon = start_daemon()
         }
       }
 
@@ -871,7 +856,7 @@ test "a user's file outlasts any fault or crash as the daemon starts" with scena
   with_machine(() => {
     write_file("run/history", "my own notes\n")
     simulate(() => {
-      daemon = start_impatient_daemon()
+      daemon = start_daemon()
       daemon.signal(:term)
       _ = daemon.wait_for_exit(1m)
     })
@@ -884,11 +869,10 @@ test "a user's file that can't be moved is left alone, and nothing is saved" wit
   with_machine(() => {
     write_file("run/history", "my own notes\n")
     main_host().edit_disk(disk => disk.denied = ["run/history.moved.1"])
-    daemon = start_impatient_daemon()
+    daemon = start_daemon()
     play("report a; 1s; finish a; 20s")
     expect learned() == [("a", 1s, 1)]
-    daemon.signal(:term)
-    expect daemon.wait_for_exit(1s) == 0
+    stop_cleanly(daemon)
     expect daemon.stderr().lines() is [warning] and warning.contains("history can't be saved")
     expect files_holding("my own notes\n") == ["run/history"]
   })
@@ -897,7 +881,7 @@ test "a user's file that can't be moved is left alone, and nothing is saved" wit
 test "only a file that doesn't begin as a history is moved, and its whole lines are still read"
     with scenarios {
   with_machine(() => {
-    var daemon = start_impatient_daemon()
+    var daemon = start_daemon()
     play("report a; 1s; finish a; 1s")
     saved = read_file("run/history") else panic("nothing was saved")
     (damaged, copies) = each(("", 0), (saved + "junk", 0), ("#" + saved, 1))
