@@ -6,37 +6,16 @@ import json
 import os
 import random
 import signal
-import socket
 import subprocess
-import threading
 import time
 from concurrent.futures import ThreadPoolExecutor
 
-PROGRAM = os.environ["PROGRAM"]
-os.environ["BOARD_DIR"] = "run"
-os.environ.pop("BOARD_PARENT", None)
-OK = {"type": "ok"}
+from helpers import (
+    OK, PROGRAM, ask_all, board, connect, encode, eventually, has_died, send_all, serving,
+    stop_cleanly,
+)
+
 PR_SET_CHILD_SUBREAPER = 36
-
-
-def connect():
-    client = socket.socket(socket.AF_UNIX)
-    client.connect("run/socket")
-    client.settimeout(60)
-    return client
-
-
-def encode(requests):
-    return "".join(json.dumps(request) + "\n" for request in requests).encode()
-
-
-def ask_all(requests):
-    with connect() as client, client.makefile() as replies:
-        writer = threading.Thread(target=client.sendall, args=(encode(requests),))
-        writer.start()
-        answers = [json.loads(replies.readline()) for _ in requests]
-        writer.join()
-        return answers
 
 
 def ask(**request):
@@ -45,13 +24,6 @@ def ask(**request):
 
 def report(task, **figures):
     return {"type": "report", "task": task, **figures}
-
-
-def eventually(condition, seconds=20):
-    deadline = time.monotonic() + seconds
-    while not condition():
-        assert time.monotonic() < deadline
-        time.sleep(0.05)
 
 
 def count_tasks(tree):
@@ -98,15 +70,7 @@ def has_socket(pid):
     return any(file.startswith("socket:") for file in files)
 
 
-def has_died(pid):
-    try:
-        with open(f"/proc/{pid}/stat") as stat:
-            return stat.read().rpartition(")")[2].split()[0] == "Z"
-    except (FileNotFoundError, ProcessLookupError):
-        return True
-
-
-def a_report_that_waits_still_speaks_for_its_script():
+def a_report_that_waits_still_speaks_for_its_script(daemon):
     """Whoever dies before the daemon reads a report, its task is abandoned just if the script did."""
     assert ctypes.CDLL(None).prctl(PR_SET_CHILD_SUBREAPER, 1, 0, 0, 0) == 0  # Adopt orphans.
     cases = itertools.product(["plan", "report"], ["", "setsid"], [False, True], [False, True])
@@ -141,10 +105,9 @@ def the_largest_board_can_be_shown():
     reports = [report(f"{deepest}/{n}", done=1, total=2) for n in range(100)]
     room -= 31 + 100 + 1  # The last is the parent of the rest.
     reports += [report(f"wide/{n}", done=1, total=2) for n in range(room)]
-    assert all(reply == OK for reply in ask_all(reports))
+    send_all(reports)
     assert "full" in ask(**report("one more"))["reason"]
-    shown = subprocess.run([PROGRAM, "status"], capture_output=True, check=True).stdout
-    assert shown.count(b"\n") == 3 + 100_000
+    assert board("status").stdout.count("\n") == 3 + 100_000
 
 
 def hasty_count():
@@ -169,29 +132,25 @@ def a_slow_reader_is_hung_up_on_and_its_reports_count():
         eventually(lambda: hasty_count() == 3000)
 
 
-def a_signal_stops_the_daemon_during_a_backlog():
+def a_signal_stops_the_daemon_during_a_backlog(daemon):
     with connect() as client:
         client.sendall(encode([report("hasty", done=3001), *[{"type": "status"}] * 3000]))
     eventually(lambda: hasty_count() == 3001)
-    daemon.terminate()
-    assert daemon.wait(20) == 0
+    stop_cleanly(daemon)
 
 
-def is_listening():
-    return subprocess.run([PROGRAM, "status"], capture_output=True).returncode == 0
+def main():
+    with serving() as daemon:
+        shuffled_and_repeated_reports_count_once()
+        a_client_may_leave_without_its_replies()
+        rude_clients_hold_nobody_up()
+        a_report_that_waits_still_speaks_for_its_script(daemon)
+
+        # The rest need the full board that this leaves, whose status is long and slow.
+        the_largest_board_can_be_shown()
+        others_are_answered_during_a_backlog()
+        a_slow_reader_is_hung_up_on_and_its_reports_count()
+        a_signal_stops_the_daemon_during_a_backlog(daemon)
 
 
-daemon = subprocess.Popen([PROGRAM, "serve"])
-try:
-    eventually(is_listening)
-    shuffled_and_repeated_reports_count_once()
-    a_client_may_leave_without_its_replies()
-    rude_clients_hold_nobody_up()
-    a_report_that_waits_still_speaks_for_its_script()
-    the_largest_board_can_be_shown()  # The rest need a full board, whose status is long and slow.
-    others_are_answered_during_a_backlog()
-    a_slow_reader_is_hung_up_on_and_its_reports_count()
-    a_signal_stops_the_daemon_during_a_backlog()
-finally:
-    daemon.terminate()
-    assert daemon.wait(20) == 0
+main()

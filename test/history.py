@@ -1,58 +1,19 @@
 #!/usr/bin/env python3
 """Tries the built daemon's history with real scripts, real kills and the most paths that it holds."""
-import contextlib
-import json
 import os
-import socket
 import stat
 import subprocess
-import threading
 import time
+from pathlib import Path
 
-PROGRAM = os.environ["PROGRAM"]
-os.environ["BOARD_DIR"] = "run"
-os.environ.pop("BOARD_PARENT", None)
+from helpers import board, empty_folder, learned, send_all, serving, stop_cleanly
+
 os.umask(0o022)
-
-
-def board(*arguments):
-    return subprocess.run([PROGRAM, *arguments], capture_output=True, text=True)
-
-
-def eventually(condition, seconds=60):
-    deadline = time.monotonic() + seconds
-    while not condition():
-        assert time.monotonic() < deadline
-        time.sleep(0.002)
-
-
-@contextlib.contextmanager
-def serving(**options):
-    """Runs a daemon, and kills it at the end."""
-    daemon = subprocess.Popen([PROGRAM, "serve"], **options)
-    try:
-        eventually(lambda: board("status").returncode == 0)
-        yield daemon
-    finally:
-        daemon.kill()
-        daemon.wait()
-
-
-def learned(*task):
-    listing = json.loads(board("history", "--json", *task).stdout)
-    return {each["task"]: each["runs"] for each in listing["tasks"]}
 
 
 def run_all(tasks):
     verbs = ["report", "finish", "forget"]
-    lines = [json.dumps({"type": verb, "task": task}) + "\n" for task in tasks for verb in verbs]
-    with socket.socket(socket.AF_UNIX) as client, client.makefile() as replies:
-        client.connect("run/socket")
-        client.settimeout(60)
-        writer = threading.Thread(target=client.sendall, args=("".join(lines).encode(),))
-        writer.start()
-        assert all(json.loads(replies.readline()) == {"type": "ok"} for _ in lines)
-        writer.join()
+    send_all([{"type": verb, "task": task} for task in tasks for verb in verbs])
 
 
 def a_script_is_learned_unless_it_dies_partway():
@@ -64,27 +25,28 @@ def a_script_is_learned_unless_it_dies_partway():
             "$PROGRAM" report killed
             kill -KILL $$
         """])
-        assert board("finish", "killed").returncode == 0
-        daemon.terminate()
-        assert daemon.wait(20) == 0
+        board("finish", "killed")
+        stop_cleanly(daemon)
     assert stat.S_IMODE(os.stat("run/history").st_mode) == 0o600
     with serving():
         assert learned() == {"piped": 1}
 
 
 def a_warning_that_nobody_reads_stops_nothing():
-    with open("run/history", "wb") as saved:
-        saved.write(bytes(range(256)))
+    os.mkdir("run", 0o700)
+    Path("run/history").write_bytes(bytes(range(256)))
     reader, writer = os.pipe()
     os.close(reader)
     with serving(stderr=writer):
         assert learned() == {}
     os.close(writer)
+    assert Path("run/history.moved.1").read_bytes() == bytes(range(256))
 
 
 def a_users_file_or_link_is_moved_to_an_unused_name():
-    with open("notes", "w") as notes:
-        notes.write("my own notes\n")
+    os.mkdir("run", 0o700)
+    Path("run/history.moved.1").write_text("moved earlier\n")
+    Path("notes").write_text("my own notes\n")
     for number, make in [(2, os.link), (3, os.symlink)]:
         make(os.path.abspath("notes"), "run/mine")
         os.replace("run/mine", "run/history")
@@ -95,12 +57,12 @@ def a_users_file_or_link_is_moved_to_an_unused_name():
         assert os.path.samefile(f"run/history.moved.{number}", "notes")
         with serving():
             assert learned() == {"a": 1}
-    with open("notes") as notes, open("run/history.moved.1", "rb") as earlier:
-        assert notes.read() == "my own notes\n" and earlier.read() == bytes(range(256))
+    assert Path("notes").read_text() == "my own notes\n"
+    assert Path("run/history.moved.1").read_text() == "moved earlier\n"
 
 
 def a_pipe_in_place_of_the_file_stops_nothing():
-    os.remove("run/history")
+    os.mkdir("run", 0o700)
     os.mkfifo("run/history")
     with serving(stderr=subprocess.PIPE) as daemon:
         assert b"history can't be read" in daemon.stderr.readline()
@@ -116,7 +78,7 @@ def a_full_history_drops_what_finished_longest_ago():
         expected = {**dict.fromkeys(paths[3:] + ["first", "second"], 1), "wide/0": 2}
         assert learned() == expected
         assert board("history").stdout.count("\n") == 100_000
-        assert board("history", "wide", "--clear").returncode == 0
+        board("history", "wide", "--clear")
         time.sleep(1)
     with serving():
         assert learned() == {"first": 1, "second": 1}
@@ -137,9 +99,13 @@ def runs_that_end_during_a_rewrite_outlast_a_kill():
         assert learned("during") == dict.fromkeys(during, 1)
 
 
-a_script_is_learned_unless_it_dies_partway()
-a_warning_that_nobody_reads_stops_nothing()
-a_users_file_or_link_is_moved_to_an_unused_name()
-a_pipe_in_place_of_the_file_stops_nothing()
-a_full_history_drops_what_finished_longest_ago()
-runs_that_end_during_a_rewrite_outlast_a_kill()
+for test in [
+    a_script_is_learned_unless_it_dies_partway,
+    a_warning_that_nobody_reads_stops_nothing,
+    a_users_file_or_link_is_moved_to_an_unused_name,
+    a_pipe_in_place_of_the_file_stops_nothing,
+    a_full_history_drops_what_finished_longest_ago,
+    runs_that_end_during_a_rewrite_outlast_a_kill,
+]:
+    with empty_folder():
+        test()
