@@ -63,6 +63,19 @@ test "only the whole is shown as 100%" (millionths: Millionths) {
   expect bar(millionths).contains(".") == (millionths < whole)
 }
 
+test "a finish that's hours away only has its date from half a day on" {
+  (total, left) = each(
+    (5_401, "about 1h 30m left, finishing at 01:30:00 UTC."),
+    (39_601, "about 11h 0m left, finishing at 11:00:00 UTC."),
+    (46_801, "about 13h 0m left, finishing at 13:00:00 UTC on 1970-01-01."),
+  )
+  var bench = Bench.new()
+  bench.report("a", 0, total)
+  bench.wait(1s)
+  bench.report("a", 1)
+  expect bench.shown().lines()[0] == "0.0% done, {left}"
+}
+
 test "a far-off finish has its date, however far" {
   var bench = Bench.new()
   bench.report("a", 0, 100_001)

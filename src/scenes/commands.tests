@@ -2,8 +2,8 @@
 import tasks
 import server/scenarios { CommandResult, run_command }
 import ../main {
-  from_script, machine_with_script, play, run_ok, start_daemon, stop_cleanly, tree, with_daemon,
-  with_machine,
+  from_script, learned, machine_with_script, play, run_ok, start_daemon, stop_cleanly, tree,
+  with_daemon, with_machine,
 }
 
 with Machine = machine_with_script()
@@ -14,6 +14,20 @@ test "a parent comes from the option, or else from the environment" with scenari
     run_ok("BOARD_PARENT=other finish test --parent release")
     expect tree("release").millionths == 625_000
     expect tree("").children.size == 1
+  })
+}
+
+test "BOARD_PARENT is the parent of a named task, and doesn't narrow the whole board"
+    with scenarios {
+  with_machine(settings: ["BOARD_DIR=run", "BOARD_PARENT=a"], () => {
+    _ = start_daemon()
+    play("report x; finish x; report y --parent ''; finish y --parent ''")
+    expect tree("").children.map(child => child.name) == ["a", "y"]
+    expect tree("").children[0].children.map(child => child.name) == ["x"]
+    expect learned() == [("a/x", 0s, 1), ("y", 0s, 1)]
+    expect tree("x").name == "a/x"
+    expect run_command("status y")
+      == CommandResult { exit_code: 1, stderr: "board: there's no task a/y\n" }
   })
 }
 
@@ -57,6 +71,22 @@ test "each kind of failure has its exit code" with scenarios {
     _ = start_daemon()
     expect run_command("status a")
       == CommandResult { exit_code: 1, stderr: "board: there's no task a\n" }
+  })
+}
+
+test "a bad command line exits with 2, and reports nothing" with scenarios {
+  with_daemon(() => {
+    for arguments in [
+      "serve --stall-after 0s",
+      "report t --pid 0",
+      "report t --total -1",
+      "report t --done 1.5",
+      "forget",
+    ] {
+      expect run_command(arguments).exit_code == 2
+    }
+
+    expect run_command("status") == CommandResult { stdout: "No tasks.\n" }
   })
 }
 
