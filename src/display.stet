@@ -16,7 +16,7 @@ pub fn show(status: Status, now: Moment, local: Zone) -> Text {
   is_whole_board = tree.name.is_empty()
   if is_whole_board and tree.children.is_empty() { return "No tasks.\n" }
 
-  var text = "{percent(tree.millionths)} done, {outlook(status, now, local)}.\n"
+  var text = "{percent(tree.millionths)} done, {forecast(status, now, local)}.\n"
   if status.holdup is some(holdup) { text.add("Held up by {holdup.task}: {explain(holdup)}.\n") }
 
   var rows = List<List<Text>>()
@@ -47,7 +47,7 @@ fn usually(time: Duration) -> Text {
   "usually {seconds / 3600}h {seconds / 60 % 60}m {seconds % 60}s"
 }
 
-fn outlook(status: Status, now: Moment, local: Zone) -> Text {
+fn forecast(status: Status, now: Moment, local: Zone) -> Text {
   if status.tree.state is :complete { return "all complete" }
   if status.tree.state.cannot_finish() { return "and can't finish" }
   estimate = status.tree.estimate else return "no estimate"

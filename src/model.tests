@@ -30,12 +30,12 @@ pub data Message {
   workers: Workers?,
 }
 
-// Times are counted from the start of the history.
+// Times are counted from the start of the test.
 pub data News { at: Duration, has_begun: Bool }
 pub data Count { at: Duration, done: Int }
 
 // All that one task has been told since it was last forgotten.
-pub data History {
+pub data TaskLog {
   messages: List<Message> = [],
   holder: ProcessId? = none,
   last_holders: List<ProcessId> = [],
@@ -48,21 +48,21 @@ pub data History {
   lost_a_holder: Bool = false,
 }
 
-pub fn History.has(self, kind: Kind) -> Bool { @messages.any(message => message.kind == kind) }
-pub fn History.done(self) -> Int { @messages.map(message => message.done).max() else 0 }
-pub fn History.total(self) -> Int? { @messages.filter_map(message => message.total).max() }
-pub fn History.weight(self) -> Int? { @messages.filter_map(message => message.weight).max() }
-pub fn History.workers(self) -> Int? { @messages.filter_map(message => message.workers).max() }
-fn History.furthest(self) -> Int { @messages.map(message => Int(message.kind)).max() else -1 }
-fn History.is_waiting(self) -> Bool { @messages.all(message => message.kind is :plan) }
+pub fn TaskLog.has(self, kind: Kind) -> Bool { @messages.any(message => message.kind == kind) }
+pub fn TaskLog.done(self) -> Int { @messages.map(message => message.done).max() else 0 }
+pub fn TaskLog.total(self) -> Int? { @messages.filter_map(message => message.total).max() }
+pub fn TaskLog.weight(self) -> Int? { @messages.filter_map(message => message.weight).max() }
+pub fn TaskLog.workers(self) -> Int? { @messages.filter_map(message => message.workers).max() }
+fn TaskLog.furthest(self) -> Int { @messages.map(message => Int(message.kind)).max() else -1 }
+fn TaskLog.is_only_planned(self) -> Bool { @messages.all(message => message.kind is :plan) }
 
-fn History.is_under_way(self) -> Bool { @has(:report) and not @has(:finish) }
+fn TaskLog.is_under_way(self) -> Bool { @has(:report) and not @has(:finish) }
 
-fn History.planners(self) -> List<ProcessId> {
+fn TaskLog.planners(self) -> List<ProcessId> {
   Set.of(@messages.filter_map(message => message.process)).keys()
 }
 
-fn History.add(edit self, message: Message, now: Duration) {
+fn TaskLog.add(edit self, message: Message, now: Duration) {
   before = copy self
   is_level = Int(message.kind) == @furthest()
   is_work = message.kind is not :plan
@@ -78,7 +78,7 @@ fn History.add(edit self, message: Message, now: Duration) {
 
   @messages.push(message)
   if takes_over {
-    @last_holders = if before.is_waiting() {
+    @last_holders = if before.is_only_planned() {
       before.planners()
     } else {
       [@holder].filter_map(each => each)
@@ -103,15 +103,15 @@ fn History.add(edit self, message: Message, now: Duration) {
   }
 }
 
-fn History.figures(self) -> List<Int?> {
-  planners = if @is_waiting() { @planners().size } else { 0 }
+fn TaskLog.figures(self) -> List<Int?> {
+  planners = if @is_only_planned() { @planners().size } else { 0 }
   [@furthest(), planners, @done(), @total(), @weight(), @workers(), @holders_count]
 }
 
-pub fn History.has_units(self) -> Bool { @total() is not none or @done() > 0 }
+pub fn TaskLog.has_units(self) -> Bool { @total() is not none or @done() > 0 }
 
 // The seconds that its own units have left, at its recent pace.
-pub fn History.seconds_left(self, now: Duration) -> F64? {
+pub fn TaskLog.seconds_left(self, now: Duration) -> F64? {
   var counts = copy @counts
   counts.dedup_by(count => count.done)
   var marks: List<Count> = [try counts.first()]  // counts that are at least a minute apart
@@ -129,7 +129,7 @@ pub fn History.seconds_left(self, now: Duration) -> F64? {
 }
 
 pub data Model {
-  tasks: Map<Text, History> = Map(),
+  tasks: Map<Text, TaskLog> = Map(),
   alive: List<ProcessId> = [],
   now: Duration = 0s,
   runs: Map<Text, List<Duration>> = Map(),  // all that were ever learned and not cleared
@@ -139,7 +139,7 @@ fn is_inside(path: Str, branch: Str) -> Bool {
   branch.is_empty() or "{path}/".starts_with("{branch}/")
 }
 
-pub fn Model.history(self, path: Str) -> History { @tasks.get(path) else History {} }
+pub fn Model.log(self, path: Str) -> TaskLog { @tasks.get(path) else TaskLog {} }
 
 // The tasks at or below `branch` that have reported.
 pub fn Model.inside(self, branch: Str) -> List<Text> {
@@ -171,10 +171,10 @@ pub fn Model.progress(self, path: Str) -> F64 {
   var parts = List<(F64, F64)>()
   for name in @children(path) {
     child = below(path, name)
-    parts.push((F64(@history(child).weight() else 1), @progress(child)))
+    parts.push((F64(@log(child).weight() else 1), @progress(child)))
   }
 
-  own = @history(path)
+  own = @log(path)
   if own.has_units() {
     counted = if own.total() is some(total) and own.done() > 0 {
       F64(own.done()) / F64(total)
@@ -203,12 +203,10 @@ pub fn Model.age(self, branch: Str) -> Duration? {
 
 // A task that hasn't begun could still be run by any process that planned it.
 pub fn Model.is_held(self, path: Str) -> Bool {
-  history = @tasks[path]
-  if history.is_waiting() {
-    return history.planners().any(planner => @alive.has(planner))
-  }
+  log = @tasks[path]
+  if log.is_only_planned() { return log.planners().any(planner => @alive.has(planner)) }
 
-  history.holder is some(holder) and @alive.has(holder)
+  log.holder is some(holder) and @alive.has(holder)
 }
 
 fn Model.is_under_way(self, branch: Str) -> Bool {
@@ -243,8 +241,7 @@ fn Model.is_expected_to_be_quiet(self, path: Str) -> Bool {
 }
 
 pub fn Model.is_overdue(self, path: Str) -> Bool {
-  (@usual_time(path), @history(path).began_at) is (some(usual), some(start))
-    and @now > start + usual
+  (@usual_time(path), @log(path).began_at) is (some(usual), some(start)) and @now > start + usual
 }
 
 pub fn Model.is_stalled(self, branch: Str) -> Bool {
@@ -261,14 +258,14 @@ pub fn Model.waits_its_turn(self, branch: Str) -> Bool {
 }
 
 pub fn Model.send(edit self, path: Str, message: Message) {
-  was_under_way = @history(path).is_under_way()
+  was_under_way = @log(path).is_under_way()
   has_died = was_under_way and not @is_held(path)
-  edit history = @tasks.get_or_insert(path, History {})
-  if has_died { history.lost_a_holder = true }
-  if message.kind is :report and history.is_waiting() { history.began_at = @now }
-  history.add(message, @now)
-  if message.kind is :finish and was_under_way and not history.lost_a_holder {
-    @runs.get_or_insert(path, []).push(@now - (history.began_at else panic("it was under way")))
+  edit log = @tasks.get_or_insert(path, TaskLog {})
+  if has_died { log.lost_a_holder = true }
+  if message.kind is :report and log.is_only_planned() { log.began_at = @now }
+  log.add(message, @now)
+  if message.kind is :finish and was_under_way and not log.lost_a_holder {
+    @runs.get_or_insert(path, []).push(@now - (log.began_at else panic("it was under way")))
   }
 }
 
@@ -303,9 +300,9 @@ pub fn Model.left_by_usual_time(self, path: Str) -> Duration? {
 
 // The process that a status names for the task.
 pub fn Model.process(self, path: Str) -> ProcessId? {
-  history = @history(path)
-  if not history.is_waiting() { return history.holder }
-  history.planners().filter(planner => @alive.has(planner)).first() else history.planners().last()
+  log = @log(path)
+  if not log.is_only_planned() { return log.holder }
+  log.planners().filter(planner => @alive.has(planner)).first() else log.planners().last()
 }
 
 // Returns false if it's refused.

@@ -1,4 +1,4 @@
-// Sends generated histories of requests to the service and to a plain model, and checks the rules
+// Sends generated sequences of requests to the service and to a plain model, and checks the rules
 // in NOTES.md on every branch after each step.
 import json
 import random
@@ -7,7 +7,7 @@ import zone { Zone }
 import ./display
 import ./estimate { Estimate }
 import ./holdup { Holdup }
-import ./model { History, Kind, Message, Model, Place, below, longest, stall_after }
+import ./model { Kind, Message, Model, Place, below, longest, stall_after }
 import ./peers { Sender }
 import ./processes { ProcessId }
 import ./protocol { Branch, HistoryQuery, Query, Reply, Request, Status, Update, UsualTime }
@@ -17,7 +17,7 @@ import ./task { Units, Weight, Workers }
 
 type Small = Int where 1 <= it <= 9
 type Milliseconds = Int where 0 <= it <= 1_000_000_000
-type Worker = Int where 101 <= it <= 104  // a process ID
+type ScriptPid = Int where 101 <= it <= 104
 
 // Small figures meet each other often. The rest reach the limits of a count and of a time.
 type Figure = small(Small) | zero | power_of_ten(Exponent) | largest | other(Units)
@@ -36,7 +36,7 @@ fn Figure.units(self) -> Units {
 data Sent {
   place: Place,
   kind: Kind,
-  worker: Worker,
+  pid: ScriptPid,
   weight: Figure?,
   total: Figure?,
   done: Figure?,
@@ -45,16 +45,16 @@ data Sent {
 
 type Step =
   | send(Sent)
-  | count(Place, Worker)
+  | count(Place, ScriptPid)
   | resend(u8)
   | wait(Small)
   | wait_ms(Milliseconds)
-  | kill(Worker)
-  | restart(Worker)  // A new process gets its ID.
+  | kill(ScriptPid)
+  | restart(ScriptPid)  // A new process gets its ID.
   | forget(Place)
   | clear_history(Place)
 
-// FakeClock ticks by itself in a long history, even if it's frozen. This only moves when it's told
+// FakeClock ticks by itself in a long test, even if it's frozen. This only moves when it's told
 // to.
 shared type ManualClock { elapsed: Duration = 0s }
 
@@ -78,23 +78,23 @@ fn Trial.ask(edit self, request: Request) -> Reply {
 }
 
 fn Trial.send(edit self, sent: Sent) {
-  Sent { place, kind, worker, .. } = sent
+  Sent { place, kind, pid, .. } = sent
   weight = Weight.of(sent.weight?.units() else 0)
   total = sent.total?.units()
   done = sent.done?.units() else 0
   workers = Workers.of(sent.workers?.units() else 0)
-  process = @model.alive.filter(each => each.pid == worker).first()
+  process = @model.alive.filter(each => each.pid == pid).first()
   @model.send(place.path, Message { kind, process, weight, total, done, workers })
   @sent.push(sent)
 
-  update = Update { task: place.path, process: :pid(worker), weight, total, done, workers }
+  update = Update { task: place.path, process: :pid(pid), weight, total, done, workers }
   reply = @ask(match kind {
     :plan => :plan(update)
     :report => :report(update)
     :finish => :finish(update)
   })
 
-  is_late = kind is not :finish and @model.history(place.path).has(:finish)
+  is_late = kind is not :finish and @model.log(place.path).has(:finish)
   expect if is_late { reply is :already_finished } else { reply is :ok }
 }
 
@@ -103,12 +103,12 @@ fn Trial.wait(edit self, time: Duration) {
   @model.now += time
 }
 
-fn Trial.kill(edit self, pid: Worker) {
+fn Trial.kill(edit self, pid: ScriptPid) {
   Machine.processes.swap_remove(pid)
   @model.alive.retain(process => process.pid != pid)
 }
 
-fn Trial.restart(edit self, pid: Worker) {
+fn Trial.restart(edit self, pid: ScriptPid) {
   @kill(pid)
   @processes_started += 1
   start_time = @processes_started
@@ -119,16 +119,16 @@ fn Trial.restart(edit self, pid: Worker) {
 fn Trial.take_step(edit self, step: Step) {
   match step {
     :send(sent) => @send(sent)
-    :count(place, worker) => {
+    :count(place, pid) => {
       @wait(2s)
-      done = Figure.other(@model.history(place.path).done().saturating_add(1))
-      @send(Sent { place, kind: :report, worker, weight: none, total: :small(9), done })
+      done = Figure.other(@model.log(place.path).done().saturating_add(1))
+      @send(Sent { place, kind: :report, pid, weight: none, total: :small(9), done })
     }
     :resend(number) => if @sent.size > 0 { @send(@sent[Int(number) % @sent.size]) }
     :wait(time) => @wait(5s * time)
     :wait_ms(time) => @wait(1ms * time)
-    :kill(worker) => @kill(worker)
-    :restart(worker) => @restart(worker)
+    :kill(pid) => @kill(pid)
+    :restart(pid) => @restart(pid)
     :forget(place) => {
       reply = @ask(:forget(Branch { task: place.path }))
       is_allowed = @model.forget(place.path)
@@ -162,11 +162,11 @@ fn has_stall(summary: Summary) -> Bool {
 
 // estimate.tests has the estimates that are guessed from weights.
 fn check_estimate(summary: Summary, path: Str, model: Model) {
-  history = model.history(path)
+  log = model.log(path)
   open = summary.children.filter(child => child.state is not :complete)
   var parts = open.map(child => (child.state is :planned, child.estimate?.left.float_seconds()))
-  if history.has_units() and not history.has(:finish) {
-    parts.push((not history.has(:report), history.seconds_left(model.now)))
+  if log.has_units() and not log.has(:finish) {
+    parts.push((not log.has(:report), log.seconds_left(model.now)))
   }
 
   timed = parts.filter(part => part.1 is not none)
@@ -176,7 +176,7 @@ fn check_estimate(summary: Summary, path: Str, model: Model) {
     side_by_side = timed.filter(part => not part.0).filter_map(part => part.1).max() else 0.0
     in_turn = timed.filter(part => part.0).filter_map(part => part.1).sum()
     var seconds = side_by_side + in_turn
-    if summary.children.size > 0 and history.workers() is some(workers) {
+    if summary.children.size > 0 and log.workers() is some(workers) {
       times = timed.filter_map(part => part.1)
       seconds = max(times.sum() / F64(workers), times.max() else 0.0)  // Rule 5 sets the floor.
     }
@@ -192,7 +192,7 @@ fn check_estimate(summary: Summary, path: Str, model: Model) {
       and (not estimate.is_rough or open.any(child => child.estimate?.is_rough == true))
   } else if parts.is_empty() or summary.children.is_empty() {
     expect summary.estimate == by_usual
-  } else if timed.is_empty() and open.size == summary.children.size and not history.has(:finish) {
+  } else if timed.is_empty() and open.size == summary.children.size and not log.has(:finish) {
     expect summary.estimate == if summary.state is :planned { by_usual } else { none }
   } else if summary.estimate is some(estimate) {
     expect estimate == by_usual or (estimate.is_rough and estimate.left >= (usual else 0s))
@@ -200,15 +200,15 @@ fn check_estimate(summary: Summary, path: Str, model: Model) {
 }
 
 fn check(summary: Summary, path: Str, model: Model) {
-  history = model.history(path)
+  log = model.log(path)
   unfinished = model.unfinished(path)
   abandoned = unfinished.filter(each => not model.is_held(each))
   is_complete = unfinished.is_empty() and not model.tasks.is_empty()
   expect (summary.state is :complete) == is_complete
   expect (summary.millionths == whole) == is_complete
-  expect summary.done == history.done() and summary.total == history.total()
-  expect summary.workers == history.workers()
-  expect summary.weight == (history.weight() else 1) and summary.pid == model.process(path)?.pid
+  expect summary.done == log.done() and summary.total == log.total()
+  expect summary.workers == log.workers()
+  expect summary.weight == (log.weight() else 1) and summary.pid == model.process(path)?.pid
   expect (summary.state is :abandoned) == abandoned.has(path)
   expect summary.state.cannot_finish() == (abandoned.size > 0)
   if summary.estimate is some(estimate) {
@@ -272,7 +272,7 @@ fn Trial.check_status(edit self, path: Str) {
   expect if status.holdup is some(found) { suspects.has(found.task) } else { suspects.is_empty() }
 
   // If any work was cut short, it's that, and not a step that never began or a parent that gave up.
-  crashed = abandoned.filter(each => @model.history(each).has(:report))
+  crashed = abandoned.filter(each => @model.log(each).has(:report))
   if status.holdup is some(found) and crashed.size > 0 {
     expect crashed.filter(each => @model.inside(found.task).has(each)) == [found.task]
   }
@@ -291,11 +291,11 @@ fn Trial.check_status(edit self, path: Str) {
 
     if found.reason is :slowest | :unmeasured {
       expect (found.reason is :slowest)
-        == (@model.history(found.task).seconds_left(@model.now) is not none
+        == (@model.log(found.task).seconds_left(@model.now) is not none
           or @model.left_by_usual_time(found.task) is not none)
     }
 
-    // Only a task that's waiting to start can be blamed for a silence that isn't its own.
+    // Only a task that has yet to start can be blamed for a silence that isn't its own.
     expect found.since_change == @model.silence(found.task)
       or (found.reason is :stalled and @model.age(found.task) is none)
     check_waiting(found, path, @model)
@@ -307,7 +307,7 @@ fn check_waiting(holdup: Holdup, asked_for: Str, model: Model) {
   for place in Place.all {
     branch = place.path
     if not (model.waits_its_turn(branch) and model.inside(branch).has(holdup.task)) { continue }
-    expect holdup.reason is :not_started and not model.history(holdup.task).has(:report)
+    expect holdup.reason is :not_started and not model.log(holdup.task).has(:report)
     expect model.age(holdup.task) is none or model.unfinished(holdup.task) == [holdup.task]
     expect "{asked_for}/".starts_with("{branch}/") or not model.has_sibling_under_way(branch)
   }
@@ -317,7 +317,7 @@ fn run(steps: [Step]) {
   var trial = Trial {}
 
   // A lower ID isn't always an older process.
-  for worker in [102, 104, 101, 103] { trial.restart(worker) }
+  for pid in [102, 104, 101, 103] { trial.restart(pid) }
   for step in steps {
     trial.take_step(step)
     trial.check_status("")
@@ -325,14 +325,14 @@ fn run(steps: [Step]) {
   }
 }
 
-test "the rules hold after any history" (steps: List<Step>) {
+test "the rules hold after any sequence of steps" (steps: List<Step>) {
   set_time_limit(120s)
   run(steps)
 }
 
-// Deaths and finishes soon end the work in most histories, so this one adds counts between its
+// Deaths and finishes soon end the work in most sequences, so this one adds counts between its
 // steps.
-test "the rules hold after a busy history" (steps: List<Step>, seed: u32) {
+test "the rules hold after a busy sequence of steps" (steps: List<Step>, seed: u32) {
   set_time_limit(120s)
   var rng = random.new(seed), busy = List<Step>()
   for step in steps {
@@ -344,25 +344,25 @@ test "the rules hold after a busy history" (steps: List<Step>, seed: u32) {
   run(busy)
 }
 
-// Few histories leave a branch between its steps, so this one begins with a job that's half done.
+// Few sequences leave a branch between its steps, so this one begins with a job that's half done.
 test "the rules hold after a job has gone quiet" (steps: List<Step>, seed: u32) {
   set_time_limit(120s)
   var rng = random.new(seed), job = List<Step>()
   kinds: List<Kind?> = [none, none, :plan, :plan, :finish, :finish, :report]
   for place in Place.all {
     kind = kinds[rng.below(kinds.size)] else continue
-    worker = 101 + rng.below(4)
-    job.push(:send(Sent { place, kind, worker, weight: none, total: none, done: none }))
+    pid = 101 + rng.below(4)
+    job.push(:send(Sent { place, kind, pid, weight: none, total: none, done: none }))
   }
 
   run(job + [:wait(6)] + steps.first_items(5))
 }
 
-fn plain(place: Place, kind: Kind, worker: Worker) -> Step {
-  :send(Sent { place, kind, worker, weight: none, total: none, done: none })
+fn plain(place: Place, kind: Kind, pid: ScriptPid) -> Step {
+  :send(Sent { place, kind, pid, weight: none, total: none, done: none })
 }
 
-// Few histories run a task twice, so this one begins with earlier runs, and the start of another.
+// Few sequences run a task twice, so this one begins with earlier runs, and the start of another.
 test "the rules hold when a job is run again" (steps: List<Step>, seed: u32) {
   set_time_limit(120s)
   var rng = random.new(seed), job = List<Step>()
@@ -381,7 +381,7 @@ test "the rules hold when a job is run again" (steps: List<Step>, seed: u32) {
   run(job)
 }
 
-// Few histories time all of a parent's children, so this one learns them first, and plans them
+// Few sequences time all of a parent's children, so this one learns them first, and plans them
 // again.
 test "the rules hold when steps share workers" (steps: List<Step>, seed: u32) {
   set_time_limit(120s)
@@ -395,21 +395,13 @@ test "the rules hold when steps share workers" (steps: List<Step>, seed: u32) {
   for place in Place.all {
     kind: Kind = if rng.below(2) == 0 { :plan } else { :report }
     workers = Figure.other(rng.below(4))
-    job.push(:send(Sent {
-      place,
-      kind,
-      worker: 101,
-      weight: none,
-      total: none,
-      done: none,
-      workers,
-    }))
+    job.push(:send(Sent { place, kind, pid: 101, weight: none, total: none, done: none, workers }))
   }
 
   run(job + steps.first_items(5))
 }
 
-// Few histories count after a late total, so this one begins with scans that may find some work.
+// Few sequences count after a late total, so this one begins with scans that may find some work.
 test "the rules hold when totals come late" (steps: List<Step>, seed: u32) {
   set_time_limit(120s)
   var rng = random.new(seed), job = List<Step>()
@@ -418,7 +410,7 @@ test "the rules hold when totals come late" (steps: List<Step>, seed: u32) {
     kind: Kind = if rng.below(3) == 0 { :plan } else { :report }
     total: Figure? = if rng.below(2) == 0 { none } else { :other(rng.below(12)) }
     done = Figure.other(if rng.below(4) == 0 { rng.below(3) } else { 0 })
-    job.push(:send(Sent { place, kind, worker: 101 + rng.below(2), weight: none, total, done }))
+    job.push(:send(Sent { place, kind, pid: 101 + rng.below(2), weight: none, total, done }))
     job.push(:wait(1 + rng.below(9)))
   }
 
@@ -430,7 +422,7 @@ test "the rules hold at the limits of each figure" {
   start = Sent {
     place: :a_b,
     kind: :report,
-    worker: 101,
+    pid: 101,
     weight: each(limits),
     total: each(limits),
     done: none,

@@ -1,5 +1,5 @@
 // Grows families of processes on a fake machine, and has them run commands. Each command has to do
-// what it would with a `--pid` that's worked out from the true history of forks.
+// what it would with a `--pid` that's worked out from the forks that really happened.
 import json
 import system { FakeDisk }
 import unix { FakeMachine, FakeProcess, ProcessInfo }
@@ -169,7 +169,7 @@ test "a command speaks for the holder just if it's from one of its subshells" (s
   run(steps)
 }
 
-// A drawn history seldom nests subshells below the holder, so these all begin that way.
+// A drawn sequence seldom nests subshells below the holder, so these all begin that way.
 test "subshells are known whichever of the processes above them end or run other programs" {
   changes: List<Step> = [
     :end(1),
