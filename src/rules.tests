@@ -43,6 +43,10 @@ data Sent {
   workers: Figure? = none,
 }
 
+fn plain(place: Place, kind: Kind, pid: ScriptPid) -> Sent {
+  Sent { place, kind, pid, weight: none, total: none, done: none }
+}
+
 type Step =
   | send(Sent)
   | count(Place, ScriptPid)
@@ -122,7 +126,7 @@ fn Trial.take_step(edit self, step: Step) {
     :count(place, pid) => {
       @wait(2s)
       done = Figure.other(@model.log(place.path).done().saturating_add(1))
-      @send(Sent { place, kind: :report, pid, weight: none, total: :small(9), done })
+      @send(Sent { ..plain(place, :report, pid), total: :small(9), done })
     }
     :resend(number) => if @sent.size > 0 { @send(@sent[Int(number) % @sent.size]) }
     :wait(time) => @wait(5s * time)
@@ -325,6 +329,25 @@ fn run(steps: [Step]) {
   }
 }
 
+fn draw_place(edit rng: random.Rng) -> Place { Place.all[rng.below(Place.all.size)] }
+fn draw_pid(edit rng: random.Rng) -> ScriptPid { 101 + rng.below(4) }
+
+// Sends each place one of these kinds of message. A place that draws none is left out of the job.
+fn draw_job(edit rng: random.Rng, kinds: [Kind?]) -> List<Step> {
+  var job = List<Step>()
+  for place in Place.all {
+    kind = kinds[rng.below(kinds.size)] else continue
+    job.push(:send(plain(place, kind, draw_pid(edit rng))))
+  }
+
+  job
+}
+
+// A whole run of one task, which gives it a usual time.
+fn draw_run(edit rng: random.Rng, place: Place) -> List<Step> {
+  [:send(plain(place, :report, 101)), :wait(1 + rng.below(9)), :send(plain(place, :finish, 101))]
+}
+
 test "the rules hold after any sequence of steps" (steps: List<Step>) {
   set_time_limit(120s)
   run(steps)
@@ -336,8 +359,8 @@ test "the rules hold after a busy sequence of steps" (steps: List<Step>, seed: u
   set_time_limit(120s)
   var rng = random.new(seed), busy = List<Step>()
   for step in steps {
-    place = Place.all[rng.below(Place.all.size)]
-    for _ in 0..rng.below(5) { busy.push(:count(place, 101 + rng.below(4))) }
+    place = draw_place(edit rng)
+    for _ in 0..rng.below(5) { busy.push(:count(place, draw_pid(edit rng))) }
     busy.push(step)
   }
 
@@ -347,19 +370,9 @@ test "the rules hold after a busy sequence of steps" (steps: List<Step>, seed: u
 // Few sequences leave a branch between its steps, so this one begins with a job that's half done.
 test "the rules hold after a job has gone quiet" (steps: List<Step>, seed: u32) {
   set_time_limit(120s)
-  var rng = random.new(seed), job = List<Step>()
-  kinds: List<Kind?> = [none, none, :plan, :plan, :finish, :finish, :report]
-  for place in Place.all {
-    kind = kinds[rng.below(kinds.size)] else continue
-    pid = 101 + rng.below(4)
-    job.push(:send(Sent { place, kind, pid, weight: none, total: none, done: none }))
-  }
-
+  var rng = random.new(seed)
+  job = draw_job(edit rng, [none, none, :plan, :plan, :finish, :finish, :report])
   run(job + [:wait(6)] + steps.first_items(5))
-}
-
-fn plain(place: Place, kind: Kind, pid: ScriptPid) -> Step {
-  :send(Sent { place, kind, pid, weight: none, total: none, done: none })
 }
 
 // Few sequences run a task twice, so this one begins with earlier runs, and the start of another.
@@ -367,16 +380,11 @@ test "the rules hold when a job is run again" (steps: List<Step>, seed: u32) {
   set_time_limit(120s)
   var rng = random.new(seed), job = List<Step>()
   for _ in 0..rng.below(10) {
-    place = Place.all[rng.below(Place.all.size)]
-    job.append([plain(place, :report, 101), :wait(1 + rng.below(9)), plain(place, :finish, 101)])
-    job.push(:forget(place))
+    place = draw_place(edit rng)
+    job.append(draw_run(edit rng, place) + [:forget(place)])
   }
 
-  kinds: List<Kind?> = [none, none, :plan, :plan, :finish, :report, :report]
-  for place in Place.all {
-    job.push(plain(place, kinds[rng.below(kinds.size)] else continue, 101 + rng.below(4)))
-  }
-
+  job.append(draw_job(edit rng, [none, none, :plan, :plan, :finish, :report, :report]))
   for step in steps.first_items(6) { job.append([:wait(1 + rng.below(6)), step]) }
   run(job)
 }
@@ -387,15 +395,12 @@ test "the rules hold when steps share workers" (steps: List<Step>, seed: u32) {
   set_time_limit(120s)
   var rng = random.new(seed), job = List<Step>()
   leaves: List<Place> = [:a_b_a, :a_b_d_e, :a_c_d]
-  for place in leaves {
-    job.append([plain(place, :report, 101), :wait(1 + rng.below(9)), plain(place, :finish, 101)])
-  }
-
+  for place in leaves { job.append(draw_run(edit rng, place)) }
   job.push(:forget(:a))
   for place in Place.all {
     kind: Kind = if rng.below(2) == 0 { :plan } else { :report }
     workers = Figure.other(rng.below(4))
-    job.push(:send(Sent { place, kind, pid: 101, weight: none, total: none, done: none, workers }))
+    job.push(:send(Sent { ..plain(place, kind, 101), workers }))
   }
 
   run(job + steps.first_items(5))
@@ -405,12 +410,12 @@ test "the rules hold when steps share workers" (steps: List<Step>, seed: u32) {
 test "the rules hold when totals come late" (steps: List<Step>, seed: u32) {
   set_time_limit(120s)
   var rng = random.new(seed), job = List<Step>()
-  place = Place.all[rng.below(Place.all.size)]
+  place = draw_place(edit rng)
   for _ in 0..5 {
     kind: Kind = if rng.below(3) == 0 { :plan } else { :report }
     total: Figure? = if rng.below(2) == 0 { none } else { :other(rng.below(12)) }
     done = Figure.other(if rng.below(4) == 0 { rng.below(3) } else { 0 })
-    job.push(:send(Sent { place, kind, pid: 101 + rng.below(2), weight: none, total, done }))
+    job.push(:send(Sent { ..plain(place, kind, 101 + rng.below(2)), total, done }))
     job.push(:wait(1 + rng.below(9)))
   }
 
@@ -419,15 +424,7 @@ test "the rules hold when totals come late" (steps: List<Step>, seed: u32) {
 
 test "the rules hold at the limits of each figure" {
   limits: List<Figure> = [:zero, :small(1), :power_of_ten(12), :largest]
-  start = Sent {
-    place: :a_b,
-    kind: :report,
-    pid: 101,
-    weight: each(limits),
-    total: each(limits),
-    done: none,
-  }
-
+  start = Sent { ..plain(:a_b, :report, 101), weight: each(limits), total: each(limits) }
   run([
     :send(start),
     :send(Sent { ..start, place: :a_c, kind: each(Kind.all), weight: each(limits) }),
