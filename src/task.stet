@@ -2,6 +2,7 @@
 //
 // Every figure in a report is a running total, and merging keeps the largest. That's what makes a
 // repeated or late report harmless.
+import ./attempt { Attempt }
 import ./pace { Pace, Sample }
 import ./paths { PathKey }
 import ./processes { ProcessId }
@@ -41,23 +42,23 @@ pub type Task {
   pub readonly workers: Workers? = none,  // how many of its children run at once
   pub readonly started_at: MonotonicTime? = none,
   pub readonly changed_at: MonotonicTime? = none,  // when a report last had any news
-  pub readonly was_cut_short: Bool = false,        // A holder died before the task left its hands.
-  pace: Pace? = none,
+  pub readonly was_cut_short: Bool = false,  // A holder died before the task left its hands.
   standbys: List<ProcessId> = [],  // the processes that would get the task by raising its count
-  process_done: Units = 0,         // the count of its present process, which for a retry starts low
-  is_catching_up: Bool = false,    // A retry is redoing units that were already counted.
+  attempt: Attempt = Attempt.new(),
 }
   // A task that has reported has the time of its last news, and one that has begun has its start.
   claim (@changed_at is none) == (@stage is :implied)
   claim if @stage is :implied { @key is none }
   claim (@started_at is none) == (@stage is :implied | :planned)
-  claim if @stage is :implied | :planned { @pace is none and not @is_catching_up }
-  claim if @stage is :started { (@pace is none) == (@is_catching_up and @process_done == 0) }
-  claim if @is_catching_up { @process_done < @done } else { @process_done <= @done }
+  claim if @stage is :implied | :planned { @attempt.pace is none and not @attempt.is_catching_up }
+  claim if @stage is :started {
+    (@attempt.pace is none) == (@attempt.is_catching_up and @attempt.done == 0)
+  }
+  claim if @attempt.is_catching_up { @attempt.done < @done } else { @attempt.done <= @done }
   claim @planners.is_empty() or @stage is :planned
   claim @process is none or @stage is :started | :finished
-  claim if @stage is :started and @pace is some(pace) {
-    pace.latest.done == if @is_catching_up { @process_done } else { @done }
+  claim if @stage is :started and @attempt.pace is some(pace) {
+    pace.latest.done == if @attempt.is_catching_up { @attempt.done } else { @done }
   }
 
 pub fn Task.new() -> Task {
@@ -77,29 +78,6 @@ pub fn Task.is_open(self) -> Bool { @stage is :planned | :started }
 // An unfinished task is abandoned once every process that it relies on has died.
 pub spec fn Task.relies_on(self, process: ProcessId) -> Bool {
   (@stage is :planned and @planners.has(process)) or (@stage is :started and @process == process)
-}
-
-// A task passes from the scripts that planned it to the one that works on it, and from there to a
-// retry, which is a younger process. An older one has to raise the count, so that a late report
-// can't hide the death of the process that came after it.
-//
-// Even that isn't enough from a stranger, which has to raise it twice. A supervisor that adopts a
-// killed script's last report can pass for its sender, but only once.
-fn Task.should_pass(edit self, report: Report) -> Bool {
-  if report.stage is :planned or Int(report.stage) < Int(@stage) { return false }
-  if report.stage != @stage { return true }
-  sender = report.process else return false
-  holder = @process else return true
-  if sender.is_younger_than(holder) { return true }
-  if sender == holder or report.done <= @done { return false }
-  if @standbys.has(sender) { return true }
-  @standbys.push(sender)
-  false
-}
-
-fn larger(known: Int?, reported: Int?) -> Int? {
-  first = known else return reported
-  max(first, reported else first)
 }
 
 // True if `merged` is the largest figure that was given, or none if none was.
@@ -128,7 +106,7 @@ spec fn takes_over(report: Report, task: Task) -> Bool {
 }
 
 spec fn is_new_attempt(report: Report, task: Task) -> Bool {
-  takes_over(report, task) and (report.done <= task.done or task.is_catching_up)
+  takes_over(report, task) and (report.done <= task.done or task.attempt.is_catching_up)
 }
 
 spec fn is_news(report: Report, task: Task) -> Bool {
@@ -142,7 +120,7 @@ spec fn is_news(report: Report, task: Task) -> Bool {
     or (report.total else -1) > (task.total else -1)
     or (report.weight else 0) > (task.weight else 0)
     or (report.workers else 0) > (task.workers else 0)
-    or (report.process == task.process and report.done > task.process_done)
+    or (report.process == task.process and report.done > task.attempt.done)
 }
 
 pub fn Task.merge(edit self, report: Report, now: MonotonicTime) {
@@ -190,8 +168,8 @@ pub fn Task.merge(edit self, report: Report, now: MonotonicTime) {
   }
 
   // A new holder's count starts afresh, so a retry that's catching up has news.
-  claim @process_done == max(
-    if takes_over(report, old self) { 0 } else { old @process_done },
+  claim @attempt.done == max(
+    if takes_over(report, old self) { 0 } else { old @attempt.done },
     if report.process == @process { report.done } else { 0 },
   )
 
@@ -201,39 +179,38 @@ pub fn Task.merge(edit self, report: Report, now: MonotonicTime) {
   claim @started_at
     == if report.stage is :planned { old @started_at } else { (old @started_at) else now }
 
-  claim @is_catching_up
-    == (@process_done < @done
-      and if takes_over(report, old self) { old @stage is :started } else { old @is_catching_up })
+  claim @attempt.is_catching_up
+    == (@attempt.done < @done
+      and if takes_over(report, old self) {
+        old @stage is :started
+      } else {
+        old @attempt.is_catching_up
+      })
 
   // The pace is measured from when an attempt starts or its scan ends, and hears of every count.
-  claim if @stage is :started and @pace is some(pace) {
-    sample = Sample { at: now, done: if @is_catching_up { @process_done } else { @done } }
+  claim if @stage is :started and @attempt.pace is some(pace) {
+    sample = Sample { at: now, done: if @attempt.is_catching_up { @attempt.done } else { @done } }
     is_late_total = old @done == 0 and @total != old @total
-    if old @pace is some(was) and not (is_new_attempt(report, old self) or is_late_total) {
+    if old @attempt.pace is some(was) and not (is_new_attempt(report, old self) or is_late_total) {
       pace.follows(was, sample)
     } else {
       pace == Pace.new(sample)
     }
   }
 
-  (stage, planners, process, process_done) = (@stage, @planners.size, @process, @process_done)
-  if @should_pass(report) {
-    if @stage is :started and @has_lost_holder(report) { @was_cut_short = true }
-    @standbys = if @process is some(holder) { [holder] } else { replace(edit @planners, []) }
-    @process = report.process
-    @process_done = 0
+  // These rules go by the task as it was, so they're asked before anything changes.
+  changes_hands = @passes_to(report)
+  has_news = @finds_news_in(report, changes_hands)
+  restarts_pace = @restarts_pace(report, changes_hands)
 
-    // The old pace only says something about a process that carries the same count further.
-    if report.done <= @done or @is_catching_up { @pace = none }
-    @is_catching_up = @stage is :started
+  if changes_hands {
+    @release(report)
+    @process = report.process
+    @attempt.change_hands(was_under_way: @stage is :started)
+  } else if @rival_in(report) is some(rival) and report.done > @done {
+    @standbys.push_unique(rival)
   }
 
-  if report.process == @process { @process_done = max(@process_done, report.done) }
-
-  // A task that finds more to do before it has counted anything was only scanning until now.
-  if @stage is :started and @done == 0 and larger(@total, report.total) != @total { @pace = none }
-
-  figures = (@weight, @total, @done, @workers)
   if Int(report.stage) > Int(@stage) { @stage = report.stage }
   if @stage is :planned and report.process is some(planner) { @planners.push_unique(planner) }
   @key = report.key else @key
@@ -241,21 +218,73 @@ pub fn Task.merge(edit self, report: Report, now: MonotonicTime) {
   @total = larger(@total, report.total)
   @done = max(@done, report.done)
   @workers = larger(@workers, report.workers)
-  if @process_done == @done { @is_catching_up = false }
+  if report.process == @process { @attempt.count(report.done, task_done: @done) }
 
-  has_news = (@weight, @total, @done, @workers) != figures
-    or (@stage, @planners.size, @process, @process_done) != (stage, planners, process, process_done)
-  if not has_news or stage is :finished { return }
+  if has_news { @changed_at = now }
+  if @stage is not :planned {
+    @started_at = @started_at else now
+    @attempt.measure(@done, now, restarts_pace)
+  }
+}
 
-  @changed_at = now
-  if @stage is :planned { return }
+// A task passes from the scripts that planned it to the one that works on it, and from there to a
+// retry, which is a younger process. An older one has to raise the count, so that a late report
+// can't hide the death of the process that came after it.
+//
+// Even that isn't enough from a stranger, which only becomes a standby the first time. A supervisor
+// that adopts a killed script's last report can pass for its sender, but only once.
+fn Task.passes_to(self, report: Report) -> Bool {
+  if report.stage is not :planned and Int(report.stage) > Int(@stage) { return true }
+  rival = @rival_in(report) else return false
+  holder = @process else return true
+  rival.is_younger_than(holder) or (report.done > @done and @standbys.has(rival))
+}
 
-  @started_at = @started_at else now
+// The report's process, if that's doing the same work as the holder and isn't the holder itself.
+fn Task.rival_in(self, report: Report) -> ProcessId? {
+  if report.stage is :planned or report.stage != @stage { return none }
+  if report.process == @process { none } else { report.process }
+}
 
-  // Until a retry gives a count, there's no telling whether it has resumed or started again.
-  if @is_catching_up and @process_done == 0 { return }
-  sample = Sample { at: now, done: if @is_catching_up { @process_done } else { @done } }
-  if edit @pace is some(pace) { pace.add(sample) } else { @pace = Pace.new(sample) }
+// Those who had the task become its standbys. If its holder had died, the run is spoiled.
+fn Task.release(edit self, report: Report) {
+  if @stage is :started and @has_lost_holder(report) { @was_cut_short = true }
+  @standbys = if @process is some(holder) { [holder] } else { replace(edit @planners, []) }
+}
+
+// News is what puts off a stall. A finished task has no more.
+fn Task.finds_news_in(self, report: Report, changes_hands: Bool) -> Bool {
+  if @stage is :finished { return false }
+  changes_hands
+    or Int(report.stage) > Int(@stage)
+    or @raises_a_figure(report)
+    or (report.process == @process and report.done > @attempt.done)
+    or (@stage is :planned and report.process is some(planner) and not @planners.has(planner))
+}
+
+fn Task.raises_a_figure(self, report: Report) -> Bool {
+  report.done > @done
+    or is_raised(@total, report.total)
+    or is_raised(@weight, report.weight)
+    or is_raised(@workers, report.workers)
+}
+
+// A pace starts again when the time that's in it says nothing about the work to come.
+fn Task.restarts_pace(self, report: Report, changes_hands: Bool) -> Bool {
+  // The old pace only says something about a process that carries the same count further.
+  is_retry = changes_hands and (report.done <= @done or @attempt.is_catching_up)
+
+  // A task that finds more to do before it has counted anything was only scanning until now.
+  ends_scan = @done == 0 and is_raised(@total, report.total)
+  is_retry or ends_scan
+}
+
+fn is_raised(known: Int?, reported: Int?) -> Bool {
+  reported is some(figure) and (known is not some(was) or figure > was)
+}
+
+fn larger(known: Int?, reported: Int?) -> Int? {
+  if is_raised(known, reported) { reported } else { known }
 }
 
 fn Task.has_lost_holder(self, report: Report) -> Bool { @process is none or report.doubts_holder }
@@ -284,9 +313,13 @@ pub fn Task.merged(self, report: Report, now: MonotonicTime) -> Task {
 // How much longer its own units should take, if that can be measured.
 pub fn Task.time_left(self, now: MonotonicTime) -> Duration? {
   claim result
-    == if (@pace, @total) is (some(pace), some(total)) { pace.time_left(total, now) } else { none }
+    == if (@attempt.pace, @total) is (some(pace), some(total)) {
+      pace.time_left(total, now)
+    } else {
+      none
+    }
 
-  (try @pace).time_left(try @total, now)
+  (try @attempt.pace).time_left(try @total, now)
 }
 
 fn Task.has_same_figures(self, other: Task) -> Bool {
@@ -353,7 +386,7 @@ pub fn a_repeat_changes_nothing(
 pub proof fn a_scan_is_never_part_of_the_pace(task: Task, report: Report, now: MonotonicTime) {
   require task.stage is :started and task.total is none and task.done == 0
   require report.total is not none
-  claim task.merged(report, now).pace == Pace.new(Sample { at: now, done: report.done })
+  claim task.merged(report, now).attempt.pace == Pace.new(Sample { at: now, done: report.done })
 }
 
 // However late a repeat comes, the holder's pace carries on. `task` has already had these figures.
@@ -362,7 +395,7 @@ pub proof fn a_repeat_never_restarts_a_pace(task: Task, report: Report, now: Mon
   require report.done <= task.done and (report.total else -1) <= (task.total else -1)
 
   spec after = task.merged(report, now)
-  claim if task.pace is some(was) and after.process == task.process {
-    after.pace is some(pace) and pace.follows(was, pace.latest)
+  claim if task.attempt.pace is some(was) and after.process == task.process {
+    after.attempt.pace is some(pace) and pace.follows(was, pace.latest)
   }
 }
