@@ -69,6 +69,8 @@ pub spec fn is_recorded_at(
   report: Report,
   now: MonotonicTime,
 ) -> Bool {
+  opaque
+
   if other == names {
     task_at(node, other) == (task_at(was, other) else Task.new()).merged(report, now)
   } else if other.is_prefix_of(names) {

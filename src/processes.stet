@@ -143,7 +143,7 @@ fn Lineage.is_original_of(self, subshell: Lineage) -> Bool {
 
 // Who a script's command speaks for, on a task that `holder` has. Returns none if the script is
 // dying, since what it's a copy of may no longer show.
-pub fn find_speaker(script: ProcessId, holder: ProcessId) -> ProcessId? {
+pub fn resolve_subshell(script: ProcessId, holder: ProcessId) -> ProcessId? {
   // It's never a third process, and a dead holder gains nothing from a subshell that outlives it.
   claim if succeeds and result is some(speaker) and speaker != script {
     speaker == holder and is_alive(holder) returned true

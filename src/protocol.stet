@@ -27,19 +27,18 @@ pub data Update {
   workers: Workers? = none,
 }
 
-// The process that an update speaks for. The sender is whichever one opened the connection.
+// The process that an update names. The sender is whichever one opened the connection.
+//
+// A `board` command names the script that ran it, by `family` or `senders_script`. Those two speak
+// for the task's holder if that script is one of its subshells, and the others never do.
 pub type Reporter =
   | sender
   | senders_parent
-  // The sender's parent, as the sender found it. By the time that the daemon reads a report, its
-  // sender may have given up, or been adopted.
+  // The command's script, as the command found it. By the time that the daemon reads a report, the
+  // command may have given up, or been adopted.
   | family(Family)
-  | senders_script  // The sender's parent, from a command that couldn't find it.
+  | senders_script  // The command couldn't find its script, which is taken to be its parent.
   | pid(Pid)
-
-// A `board` command sends these. If its script is a subshell of the task's holder, it speaks for
-// the holder. For a step that's being planned, that's the holder of a task above.
-pub fn Reporter.is_script(self) -> Bool { self is :family(_) | :senders_script }
 
 // With no task, a query is about the whole board.
 pub data Query { task: Text? = none, parent: Text = "" }

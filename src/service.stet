@@ -5,13 +5,13 @@ import ./history { Change, History }
 import ./holdup { find_holdup }
 import ./paths { BadPath, TaskPath }
 import ./peers { Sender }
-import ./processes { CannotInspect, ProcessId, Sighting }
+import ./processes { CannotInspect, ProcessId }
 import ./protocol {
-  Branch, HistoryQuery, Listing, Query, Refusal, Reply, Reporter, Request, Status, Update,
-  UsualTime,
+  Branch, HistoryQuery, Listing, Query, Refusal, Reply, Request, Status, Update, UsualTime,
 }
+import ./speaker { Speaker, named_process }
 import ./summary { Conditions, Context, Summary, is_between_steps, shows, summarize }
-import ./task { Report, ReportedStage, Task }
+import ./task { Report, ReportedStage }
 
 pub type Service { board: Board, history: History, stall_after: Duration }
 
@@ -58,10 +58,6 @@ fn Service.carry_out(edit self, request: Request, sender: Sender) -> Reply {
   }
 }
 
-spec fn relevant_holder(root: Node, names: [Text], stage: ReportedStage) -> ProcessId? {
-  task_at(root, names)?.process else if stage is :planned { root.holder_above(names) } else { none }
-}
-
 fn Service.record(edit self, stage: ReportedStage, update: Update, sender: Sender) -> Reply {
   // An update that's accepted goes on the board once, with its own path, figures and process.
   claim if succeeds { Board.record.calls.size == 1 }
@@ -97,69 +93,40 @@ fn Service.record(edit self, stage: ReportedStage, update: Update, sender: Sende
     }
   }
 
-  // A holder is only taken to have lived until now if it's the speaker, or the kernel says so.
+  // It speaks for whoever speaker.stet finds, from its own sender and the board as it stands.
   claim before Board.record(board, path, report, _) {
-    if stage is not :planned
-        and not report.doubts_holder
-        and task_at(board.root, path.names) is some(task)
-        and task.stage is :started {
-      task.process is some(holder)
-        and (report.process == holder or processes.is_alive(holder) returned true)
-    }
-  }
-
-  // Only a `board` command can speak for another process, and only for the holder of its own task,
-  // or of the nearest one under way above a step that it plans.
-  claim before Board.record(board, path, report, _) {
-    any identify(reporter, asker) returned named {
+    any named_process(reporter, asker) returned named {
       (reporter, asker) == (update.process, sender)
-        and if reporter is :family(_) | :senders_script
-            and named is some(script)
-            and relevant_holder(board.root, path.names, stage) is some(holder) {
-              processes.find_speaker(script, holder) returned report.process
-            } else {
-              report.process == named
-            }
+        and any Speaker.find(from, process, reported, root, names) returned speaker {
+          (from, process, reported) == (reporter, named, stage)
+            and identical(root, board.root)
+            and names == path.names
+            and (report.process, report.doubts_holder) == (speaker.process, speaker.doubts_holder)
+        }
     }
   }
 
-  var process = identify(update.process, sender)
+  named = named_process(update.process, sender)
   path = TaskPath.parse(update.parent, update.task)
-  known = @board.root.find(path.names)
-  if update.process.is_script() and process is some(script) {
-    var holder = known?.task.process
-    if holder is none and stage is :planned { holder = @board.root.holder_above(path.names) }
-    if holder is some(found) { process = processes.find_speaker(script, found) }
-  }
-
+  speaker = Speaker.find(update.process, named, stage, @board.root, path.names)
   report = Report {
     stage,
-    process,
+    process: speaker.process,
     weight: update.weight,
     total: update.total,
     done: update.done,
     workers: update.workers,
     key: path.key(),
-    doubts_holder: stage is not :planned
-      and known is some(node)
-      and doubts_holder(node.task, process),
+    doubts_holder: speaker.doubts_holder,
   }
 
   now = Clock.monotonic()
+  known = @board.root.find(path.names)
   run = known?.task.run_ended_by(report, now)
+  was_finished = known?.task.stage is some(:finished)
   @board.record(path, report, now)
   if run is some(took) { @history.learn(path, took) }
-  is_finished = @board.root.find(path.names)?.task.stage is some(:finished)
-  if is_finished and stage is not :finished { :already_finished } else { :ok }
-}
-
-// True if the task is under way, and its holder can't be shown to be alive. `speaker` just was.
-fn doubts_holder(task: Task, speaker: ProcessId?) -> Bool {
-  if task.stage is not :started { return false }
-  holder = task.process else return true
-
-  // It's better to lose one run than to refuse a report.
-  speaker != holder and not (processes.is_alive(holder) catch CannotInspect(_) { false })
+  if was_finished and stage is not :finished { :already_finished } else { :ok }
 }
 
 fn Service.list_history(self, query: HistoryQuery) -> Listing {
@@ -282,54 +249,6 @@ fn Service.conditions(self, node: Node) -> Conditions {
     alive: living_processes(node),
     stall_after: @stall_after,
     history: @history,
-  }
-}
-
-spec fn is_known_dead(sighting: Sighting) -> Bool {
-  sighting is :gone or (sighting is :seen(process) and processes.is_alive(process) returned false)
-}
-
-fn identify(reporter: Reporter, sender: Sender) -> ProcessId? {
-  // A connection speaks for the very process that opened it, or that ran that one, or for nobody.
-  claim if succeeds and result is some(process) {
-    match reporter {
-      :sender => sender.own == :seen(process)
-      :senders_parent | :senders_script => sender.parent == :seen(process)
-      :family(family) => process == family.script
-        or (sender.parent == :seen(process) and sender.own != :seen(family.command))
-      :pid(pid) => process.pid == pid
-    }
-  }
-
-  // It only speaks for nobody if the kernel has said that its process is dead.
-  claim if succeeds and result is none {
-    match reporter {
-      :sender => is_known_dead(sender.own)
-      :senders_parent | :senders_script => is_known_dead(sender.parent)
-      :family(family) => if sender.own is :seen(own) and own != family.command {
-        is_known_dead(sender.parent)
-      } else {
-        is_known_dead(:seen(family.script))
-      }
-      :pid(pid) => Machine.process(pid) returned :failed(:missing)
-    }
-  }
-
-  sighting: Sighting = match reporter {
-    :sender => sender.own
-    :senders_parent | :senders_script => sender.parent
-    :family(family) => match sender.own {
-      :seen(own) if own != family.command => sender.parent  // Its IDs are another namespace's.
-      :seen(_) | :gone => :seen(family.script)
-      :hidden => :hidden
-    }
-    :pid(pid) => return processes.identify(pid)
-  }
-
-  match sighting {
-    :seen(process) => if processes.is_alive(process) { process } else { none }
-    :gone => none
-    :hidden => fail Refusal { reason: "your process is outside the daemon's PID namespace" }
   }
 }
 

@@ -105,6 +105,13 @@ test "a sender in another PID namespace is refused" {
     is :refused(_)
 }
 
+test "a sender that's refused hears of that before any fault in its path" {
+  var service = Service.new(30s)
+  expect service.answer(`{"type":"report","task":""}`, Sender { own: :hidden, parent: :hidden })
+      is :refused(refusal)
+    and refusal.reason.contains("PID namespace")
+}
+
 test "a command's word on its script is only taken if their IDs mean the same here" {
   var service = Service.new(30s)
   report = `{"type":"report","task":"a","process":{"family":{"command":{"pid":2,"start_time":200},`
