@@ -98,7 +98,7 @@ spec fn is_guessed(part: Part) -> Bool {
 // With a number of workers, the parts' time is shared among them. Otherwise those that are under
 // way are taken to run side by side, and those that are planned to follow them one at a time.
 // Returns none if no part is left, or if one can be neither measured nor guessed.
-pub fn combine(parts: [Part], workers: Workers? = none) -> Estimate? {
+pub fn combine(parts: [Part], workers: Workers?) -> Estimate? {
   claim if result is some(overall) {
     every part in parts {
       if part.outlook is :measured(_, estimate) | :expected(estimate) {
@@ -177,6 +177,11 @@ pub fn combine(parts: [Part], workers: Workers? = none) -> Estimate? {
 
   // Idle workers can't hurry a part along, and a parent never finishes before its child.
   Estimate { left: max(share, longest), is_rough }
+}
+
+// A task with no children goes by its pace, and only by its usual time if it has no pace.
+pub fn for_childless(by_pace: Duration?, by_usual_time: Duration?) -> Estimate? {
+  Estimate { left: try (by_pace else by_usual_time) }
 }
 
 // The longer of what a parent's usual time leaves it and what its parts give.

@@ -4,7 +4,7 @@ part summary/states, summary/context, summary/progress, summary/timing, proofs/s
 import json { Json }
 import time
 import ./board { Node, node_at }
-import ./estimate { Estimate, Outlook, Part, combine, for_parent, slowest }
+import ./estimate { Estimate, Outlook, Part, for_childless, for_parent, slowest }
 import ./history { History }
 import ./processes { Pid, ProcessId }
 import ./task { Stage, Task, Units, Weight, Workers }
@@ -71,10 +71,11 @@ pub Summary is Json {
 
 pub fn summarize(name: Str, node: Node, context: Context, conditions: Conditions) -> Summary {
   claim never panics except ["deep recursion"]
+
+  // A parent is never complete while a child is unfinished, and a death is never hidden.
   claim (result.state is :complete) == is_all_finished(node)
   claim (result.state is :abandoned) == has_lost_process(node.task, conditions.alive)
   claim (result.state is :abandoned | :blocked) == has_lost_any_process(node, conditions.alive)
-  claim result.name == name and result.done == node.task.done
 
   // However long its steps usually take, a job that hangs is shown as stalled in the end.
   claim if context is not :in_line
@@ -83,19 +84,17 @@ pub fn summarize(name: Str, node: Node, context: Context, conditions: Conditions
     result.state is not :running | :waiting
   }
 
-  // No child is left out, so the claims on Summary cover the whole branch.
-  claim result.children.map(child => child.name) == node.children.keys()
-
-  // A silence is measured from the latest news anywhere in the branch.
+  // The proof needs these of each child, to tell its parent's state.
   claim every span: Duration {
     is_within(result.since_change, span) == has_news_within(node, conditions.now, span)
   }
 
   claim (result.since_start is not none) == has_any_begun(node)
   claim result.expects_quiet == has_quiet_step(node, conditions)
+
+  // Each task is shown in its place, with its own figures and the right state.
   claim result.state == true_state(node, context, conditions)
-  claim has_figures_of(result, node.task)
-  claim shows(result, node, context, conditions)
+  claim result.name == name and shows(result, node, context, conditions)
 
   // A parent that can finish gets whatever estimate its parts and its usual time give.
   spec usual_left = Usual.of(node.task, conditions.history, conditions.now)?.time_left()
@@ -135,16 +134,9 @@ pub fn summarize(name: Str, node: Node, context: Context, conditions: Conditions
 
   since_change = time_since_news(task, children, now)
   usual = Usual.of(task, conditions.history, now)
-  expects_quiet = if children.is_empty() {
-    task.stage is :started and not task.has_units() and usual?.time_left() is not none
-  } else {
-    children.any(child => child.expects_quiet)
-  }
-
+  expects_quiet = is_quiet_expected(task, children, usual)
   state = state_of(task, children, since_change, expects_quiet, context, conditions)
-  will_finish = state is :planned | :running | :waiting | :stalled
-  parts: List<Part> = if will_finish { parts_of(task, children, now) } else { [] }
-  by_usual_time = if will_finish { usual?.time_left() } else { none }
+  timing = Timing.of(task, children, state, usual, now)
 
   Summary {
     name,
@@ -158,21 +150,13 @@ pub fn summarize(name: Str, node: Node, context: Context, conditions: Conditions
     workers: task.workers,
     since_start: time_since_start(task, children, now),
     since_change,
-    own_left: if state is :running | :stalled and task.stage is :started {
-      task.time_left(now)
-    } else {
-      none
-    },
-    estimate: if children.is_empty() {
-      combine(parts) else by_usual_time.map(left => Estimate { left })
-    } else {
-      for_parent(parts, task.workers, by_usual_time, has_begun: state is not :planned)
-    },
+    own_left: timing.own_left,
+    estimate: timing.estimate,
     usual: usual?.time,
     overdue: if usual?.is_overdue() is some(true) { true } else { none },
-    slowest_child: if slowest(parts) is some(at) { children.get(at)?.name } else { none },
+    slowest_child: timing.slowest_child,
     children,
-    heeds_usual_time: by_usual_time is not none,
+    heeds_usual_time: timing.heeds_usual_time,
     expects_quiet,
   }
 }

@@ -48,6 +48,12 @@ fn is_any_at_work(children: [Summary]) -> Bool {
   children.any(child => child.state is :running | :stalled)
 }
 
+// A step with nothing to count has no news to give while its usual time holds.
+fn is_quiet_expected(task: Task, children: [Summary], usual: Usual?) -> Bool {
+  if not children.is_empty() { return children.any(child => child.expects_quiet) }
+  task.stage is :started and not task.has_units() and usual?.time_left() is not none
+}
+
 fn time_since_news(task: Task, children: [Summary], now: MonotonicTime) -> Duration? {
   claim (result is none)
     == (task.changed_at is none and children.all(child => child.since_change is none))

@@ -1,6 +1,40 @@
 // How long a branch has left. Its children's summaries become the parts of an estimate.
 part of summary
 
+// The fields of a summary that look ahead.
+data Timing {
+  own_left: Duration? = none,
+  estimate: Estimate? = none,
+  slowest_child: Text? = none,
+  heeds_usual_time: Bool = false,
+}
+
+fn Timing.of(
+  task: Task,
+  children: [Summary],
+  state: State,
+  usual: Usual?,
+  now: MonotonicTime,
+) -> Timing {
+  if state is :complete or state.cannot_finish() { return Timing {} }
+
+  parts = parts_of(task, children, now)
+  own_left = if task.stage is :started { task.time_left(now) } else { none }
+  by_usual_time = usual?.time_left()
+  estimate = if children.is_empty() {
+    for_childless(own_left, by_usual_time)
+  } else {
+    for_parent(parts, task.workers, by_usual_time, has_begun: state is not :planned)
+  }
+
+  Timing {
+    own_left,
+    estimate,
+    slowest_child: if slowest(parts) is some(at) { children.get(at)?.name } else { none },
+    heeds_usual_time: by_usual_time is not none,
+  }
+}
+
 // The children come first, in their order, and then any units of the task's own.
 fn parts_of(task: Task, children: [Summary], now: MonotonicTime) -> List<Part> {
   claim result.size == children.size + if task.total is not none or task.done > 0 { 1 } else { 0 }
