@@ -1,5 +1,5 @@
-// A plain model of the board, written from NOTES.md. It has no tree, and shares no logic with the
-// program.
+// A plain model of the board, written from README.md and NOTES.md. It has no tree, and shares no
+// logic with the program.
 import ./processes { ProcessId }
 import ./task { Units, Weight, Workers }
 

@@ -1,5 +1,5 @@
 // Sends generated sequences of requests to the service and to a plain model, and checks the rules
-// in NOTES.md on every branch after each step.
+// in README.md and NOTES.md on every branch after each step.
 import json
 import random
 import unix { FakeMachine, FakeProcess, ProcessInfo }
